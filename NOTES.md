@@ -1,0 +1,18 @@
+# Notes
+
+## Open questions
+SPEC.md doesn't settle these. Each has the answer that the package gives today.
+
+- **How large is the size limit?** It's 65,536 bits (about 19,700 digits) for each of the numerator and the denominator, in lowest terms. A caller can pass another to each call.
+- **What is an integer past the limit, when no F64 can hold it?** A float here has an F64's 53 bits and a far wider exponent, so 10^100000 is `~1e+100000` and not an infinity.
+- **Which reason does a value record when its operands have different ones?** All of them.
+- **Is the text "0.1" a float?** No, it's exactly 1/10. Only an F64, or text that starts with `~`, is a float operand.
+- **Is the float 0.3 less than 3/10?** Not here, though its bits are. When a float is compared, rounded or made exact, it stands for the decimal that it prints as, since that's all that its user sees. The price is that the float 2^60, which prints as 1152921504606847000, is more than the exact 2^60.
+
+## Rules that must always hold
+1. A result that says it's exact is the true answer.
+2. An exact result takes the simplest form that holds it, so a third times three is the integer one.
+3. Exactness is given up only for a float operand, an irrational result or the size limit, and the value records which.
+4. A root that is itself a fraction comes out exact, within the size limit.
+5. An approximate value never becomes exact unless I ask for that by name.
+6. No formula crashes my program or runs away with its time or memory. I get a number, or I'm told why there's none.
