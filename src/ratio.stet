@@ -1,0 +1,68 @@
+// Exact rational numbers of any size. The size limit is the caller's concern.
+
+import big { Integer }
+import ./whole { bit_length, gcd, quotient }
+
+// Always in lowest terms, with a positive denominator, so == compares values.
+pub type Ratio { pub readonly numerator: Integer, pub readonly denominator: Integer }
+
+pub fn Ratio.from_integer(take n: Integer) -> Ratio {
+  Ratio { numerator: n, denominator: Integer.from_int(1) }
+}
+
+pub fn Ratio.from_int(n: Int) -> Ratio { Ratio.from_integer(Integer.from_int(n)) }
+
+pub fn Ratio.is_zero(self) -> Bool { @numerator.is_zero() }
+
+pub fn Ratio.is_whole(self) -> Bool { @denominator.to_int() == 1 }
+
+// The bits in the longer of the numerator and the denominator.
+pub fn Ratio.bits(self) -> Int { max(bit_length(@numerator), bit_length(@denominator)) }
+
+pub fn Ratio.neg(self) -> Ratio {
+  Ratio { numerator: @numerator.neg(), denominator: @denominator }
+}
+
+// Returns none for zero.
+pub fn Ratio.reciprocal(self) -> Ratio? {
+  if @is_zero() { return none }
+  numerator = if @numerator.negative { @denominator.neg() } else { @denominator }
+  Ratio { numerator, denominator: @numerator.abs() }
+}
+
+// Only a factor that the denominators share can cancel (Knuth, TAOCP 4.5.1). So adding a short
+// fraction to a long one takes linear time, where reducing the whole sum would take quadratic.
+pub fn Ratio.add(self, other: Ratio) -> Ratio {
+  common = gcd(@denominator, other.denominator)
+  own_part = quotient(@denominator, common)
+  other_part = quotient(other.denominator, common)
+  sum = @numerator.mul(other_part).add(other.numerator.mul(own_part))
+  canceled = gcd(sum, common)
+  Ratio {
+    numerator: quotient(sum, canceled),
+    denominator: own_part.mul(other_part).mul(quotient(common, canceled)),
+  }
+}
+
+// Cancels before it multiplies, for the same reason.
+pub fn Ratio.mul(self, other: Ratio) -> Ratio {
+  first = reduced(@numerator, other.denominator)
+  second = reduced(other.numerator, @denominator)
+  Ratio {
+    numerator: first.numerator.mul(second.numerator),
+    denominator: first.denominator.mul(second.denominator),
+  }
+}
+
+// Returns -1, 0 or 1, as this is less than, equal to or greater than the other.
+pub fn Ratio.compare(self, other: Ratio) -> Int {
+  @numerator.mul(other.denominator).compare(other.numerator.mul(@denominator))
+}
+
+// Puts a fraction in lowest terms.
+pub fn reduced(numerator: Integer, denominator: Integer) -> Ratio {
+  require not denominator.negative and not denominator.is_zero()
+
+  common = gcd(numerator, denominator)
+  Ratio { numerator: quotient(numerator, common), denominator: quotient(denominator, common) }
+}
