@@ -1,0 +1,10 @@
+// Why a call has no number to return.
+pub table Problem  | message: Str {
+  division_by_zero | "can't divide by zero"
+  too_large        | "the number is too large even to approximate"
+  not_finite       | "an infinity or NaN isn't a number"
+}
+
+Problem is Shown {
+  fn text(self) -> Text { @message }
+}
