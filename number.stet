@@ -2,3 +2,156 @@
 // and always knows whether it is still exact.
 
 pub module
+
+part src/arithmetic
+
+import big { Integer }
+import ./src/float { Float }
+import ./src/problem
+import ./src/ratio { Ratio }
+
+pub type Problem = problem.Problem
+
+// The size limit: the most bits that an exact result may have in its numerator, and in its
+// denominator. Every Int fits under the lowest limit, and no memory holds a number at the highest.
+pub type MaxBits = Int where 64 <= it <= 1 << 48
+
+// About 19,700 digits, at which no call takes more than some tens of milliseconds.
+pub const default_max_bits = 65_536
+
+// The form that a number has. A small integer is one that fits in an Int.
+pub type Kind = small_integer | long_integer | fraction | float
+
+// Why exactness was given up.
+pub type Reason = float_operand | irrational | size_limit
+
+// == is true for two exact numbers with the same value, and for two approximate ones with the same
+// value and reasons. To go by value alone, use `compare`.
+pub type Number { form: Form }
+
+Number is Equal
+
+type Form = small(Int) | long(Integer) | fraction(Ratio) | approximate(Float, Losses)
+
+// A set of reasons.
+data Losses { float_operand: Bool = false, irrational: Bool = false, size_limit: Bool = false }
+
+pub fn Number.from_int(n: Int) -> Number { Number { form: :small(n) } }
+
+pub fn Number.from_integer(take n: Integer, max_bits: MaxBits = default_max_bits) -> Number
+    fails Problem {
+  limited(Ratio.from_integer(n), max_bits)
+}
+
+// For a fraction of long integers, divide one by the other.
+pub fn Number.fraction(numerator: Int, denominator: Int) -> Number fails Problem {
+  Number.from_int(numerator).div(Number.from_int(denominator))
+}
+
+// The result is approximate even if x is whole, since nothing says that x wasn't rounded.
+pub fn Number.from_float(x: F64) -> Number fails Problem {
+  approximate(float.scaled(x, 0), Losses { float_operand: true })
+}
+
+pub fn Number.is_exact(self) -> Bool { @form is not :approximate(_, _) }
+
+pub fn Number.kind(self) -> Kind {
+  match @form {
+    :small(_) => :small_integer
+    :long(_) => :long_integer
+    :fraction(_) => :fraction
+    :approximate(_, _) => :float
+  }
+}
+
+// Each reason that applied to this number or to any that went into it, in Reason's order. An exact
+// number has none.
+pub fn Number.reasons(self) -> List<Reason> {
+  losses = @losses()
+  Reason.all.filter(reason => losses.has(reason))
+}
+
+// Returns -1, 0 or 1.
+pub fn Number.sign(self) -> Int {
+  match @form {
+    :small(n) => n.sign()
+    :long(n) => n.sign()
+    :fraction(value) => value.numerator.sign()
+    :approximate(value, _) => value.sign()
+  }
+}
+
+// Returns none unless this is an exact integer that fits.
+pub fn Number.to_int(self) -> Int? {
+  if @form is :small(n) { n } else { none }
+}
+
+// Returns the numerator and the positive denominator, in lowest terms, or none if this is
+// approximate.
+pub fn Number.to_fraction(self) -> (Integer, Integer)? {
+  value = try @exact_value()
+  (value.numerator, value.denominator)
+}
+
+// Returns the nearest F64, or none if that would be infinite.
+pub fn Number.to_float(self) -> F64? {
+  if @form is :approximate(value, _) { return value.to_f64() }
+  value = try @exact_value()
+  value.numerator.divide_to_float(value.denominator)
+}
+
+fn Number.exact_value(self) -> Ratio? {
+  match @form {
+    :small(n) => Ratio.from_int(n)
+    :long(n) => Ratio.from_integer(n)
+    :fraction(value) => value
+    :approximate(_, _) => none
+  }
+}
+
+fn Number.nearest_float(self) -> Float {
+  match @form {
+    :small(n) => float.scaled(F64(n), 0)
+    :long(n) => float.nearest(n, Integer.from_int(1))
+    :fraction(value) => float.nearest(value.numerator, value.denominator)
+    :approximate(value, _) => value
+  }
+}
+
+fn Number.losses(self) -> Losses {
+  if @form is :approximate(_, losses) { losses } else { Losses {} }
+}
+
+fn Losses.has(self, reason: Reason) -> Bool {
+  match reason {
+    :float_operand => @float_operand
+    :irrational => @irrational
+    :size_limit => @size_limit
+  }
+}
+
+fn Losses.union(self, other: Losses) -> Losses {
+  Losses {
+    float_operand: @float_operand or other.float_operand,
+    irrational: @irrational or other.irrational,
+    size_limit: @size_limit or other.size_limit,
+  }
+}
+
+fn approximate(value: Float, losses: Losses) -> Number {
+  Number { form: :approximate(value, losses) }
+}
+
+// An exact value, in the simplest form that holds it.
+fn simplest(take value: Ratio) -> Number {
+  if not value.is_whole() { return Number { form: :fraction(value) } }
+  Number {
+    form: if value.numerator.to_int() is some(n) { :small(n) } else { :long(value.numerator) },
+  }
+}
+
+// An exact value if it's within the size limit, and otherwise the nearest float.
+fn limited(take value: Ratio, max_bits: MaxBits) -> Number {
+  if value.bits() <= max_bits { return simplest(value) }
+  approximate(float.nearest(value.numerator, value.denominator), Losses { size_limit: true })
+}

@@ -16,6 +16,8 @@ type Exponent = Int where -max_exponent <= it <= max_exponent
 pub type Float { pub readonly significand: Significand, pub readonly exponent: Exponent }
   where significand != 0 or exponent == 0
 
+Float is Equal
+
 pub const zero = Float { significand: 0, exponent: 0 }
 
 // Returns x * 2^shift, or zero if that's too close to zero to hold.

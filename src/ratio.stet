@@ -6,6 +6,8 @@ import ./whole { bit_length, gcd, quotient }
 // Always in lowest terms, with a positive denominator, so == compares values.
 pub type Ratio { pub readonly numerator: Integer, pub readonly denominator: Integer }
 
+Ratio is Equal
+
 pub fn Ratio.from_integer(take n: Integer) -> Ratio {
   Ratio { numerator: n, denominator: Integer.from_int(1) }
 }
