@@ -3,12 +3,13 @@
 
 pub module
 
-part src/arithmetic
+part src/arithmetic, src/powers
 
 import big { Integer }
 import ./src/float { Float }
 import ./src/problem
 import ./src/ratio { Ratio }
+import ./src/wide { Operand }
 
 pub type Problem = problem.Problem
 

@@ -53,6 +53,12 @@ pub fn Float.is_zero(self) -> Bool { @significand == 0 }
 
 pub fn Float.sign(self) -> Int { @significand.sign() }
 
+pub fn Float.is_whole(self) -> Bool { @is_zero() or @exponent + @significand.trailing_zeros() >= 0 }
+
+pub fn Float.is_odd(self) -> Bool {
+  not @is_zero() and @exponent + @significand.trailing_zeros() == 0
+}
+
 pub fn Float.neg(self) -> Float { Float { significand: -@significand, exponent: @exponent } }
 
 pub fn Float.add(self, other: Float) -> Float fails Problem {

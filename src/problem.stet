@@ -1,6 +1,7 @@
 // Why a call has no number to return.
 pub table Problem  | message: Str {
   division_by_zero | "can't divide by zero"
+  not_real         | "a negative number has no such root or power"
   too_large        | "the number is too large even to approximate"
   not_finite       | "an infinity or NaN isn't a number"
 }

@@ -1,7 +1,7 @@
 // Exact rational numbers of any size. The size limit is the caller's concern.
 
 import big { Integer }
-import ./whole { bit_length, gcd, quotient }
+import ./whole { bit_length, exact_root, gcd, quotient }
 
 // Always in lowest terms, with a positive denominator, so == compares values.
 pub type Ratio { pub readonly numerator: Integer, pub readonly denominator: Integer }
@@ -53,6 +53,34 @@ pub fn Ratio.mul(self, other: Ratio) -> Ratio {
   Ratio {
     numerator: first.numerator.mul(second.numerator),
     denominator: first.denominator.mul(second.denominator),
+  }
+}
+
+pub fn Ratio.abs(self) -> Ratio {
+  Ratio { numerator: @numerator.abs(), denominator: @denominator }
+}
+
+// Returns this to the power `exponent`, unless that has more than `max_bits` bits. It never works
+// out a number of more than twice that length.
+pub fn Ratio.pow_within(self, exponent: Integer, max_bits: Size) -> Ratio? {
+  require not @numerator.negative, not exponent.negative and not exponent.is_zero(), max_bits > 0
+
+  // Zero and one are their own powers.
+  if @bits() <= 1 { return self }
+  count = try exponent.to_int()
+  if i128(@bits() - 1) * count >= max_bits { return none }
+
+  power = Ratio { numerator: @numerator.pow(count), denominator: @denominator.pow(count) }
+  if power.bits() <= max_bits { power } else { none }
+}
+
+// Returns none if the root is irrational. In lowest terms, that's unless both parts have one.
+pub fn Ratio.root(self, degree: Integer) -> Ratio? {
+  require not @numerator.negative, not degree.negative and not degree.is_zero()
+
+  Ratio {
+    numerator: try exact_root(@numerator, degree),
+    denominator: try exact_root(@denominator, degree),
   }
 }
 

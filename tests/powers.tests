@@ -1,0 +1,89 @@
+import number { Number }
+import ./samples { float, int, long_power, over }
+
+test "whole powers are exact" {
+  expect int(2).pow(int(100)) == long_power(2, 100)
+  expect over(-2, 3).pow(int(-3)) == over(-27, 8) and over(1, 2).pow(int(-2)) == int(4)
+  expect int(-2).pow(int(63)) == int(Int.min_value())
+  expect each(int(0), int(-5), over(1, 3)).pow(int(0)) == int(1)
+}
+
+test "a root that is a fraction is exact" {
+  expect over(4, 9).sqrt() == over(2, 3) and int(0).sqrt() == int(0)
+  expect over(-8, 27).root(3) == over(-2, 3) and int(4).root(-2) == over(1, 2)
+  expect int(-8).pow(over(2, 3)) == int(4) and over(16, 81).pow(over(-3, 4)) == over(27, 8)
+}
+
+type Degree = Int where 1 <= it <= 12
+
+test "a root undoes a power" (n: Int, d: Int, degree: Degree, count: i8) {
+  if n == 0 or d == 0 { return }
+  x = over(n, d).abs()
+  var power = int(1), expected = int(1)
+  for _ in 0..degree { power = power.mul(x) }
+  for _ in 0..Int(count).abs() {
+    expected = if count < 0 { expected.div(x) } else { expected.mul(x) }
+  }
+
+  expect power.root(degree) == x and power.pow(over(count, degree)) == expected
+  if degree > 1 {
+    expect power.mul(int(2)).root(degree).reasons() == [:irrational]
+  }
+}
+
+test "an irrational result says so, and never turns exact again" {
+  root = int(2).sqrt()
+  expect root.to_float() == 2.0.sqrt() and root.reasons() == [:irrational]
+  expect over(4, 3).sqrt().reasons() == [:irrational] and int(-2).root(3).sign() == -1
+  expect each(root.mul(root), root.pow(int(2)), root.pow(int(0)), root.sub(root)).reasons()
+    == [:irrational]
+  expect root.add(float(1.0)).reasons() == [:float_operand, :irrational]
+}
+
+test "a float on either side makes a power approximate" {
+  (base, exponent, expected) = each(
+    (float(4.0), over(1, 2), 2.0),
+    (int(4), float(0.5), 2.0),
+    (int(1), float(0.3), 1.0),
+    (int(0), float(2.0), 0.0),
+    (int(0), float(0.0), 1.0),
+    (float(-8.0), over(1, 3), -2.0),
+    (int(-2), float(3.0), -8.0),
+    (float(-2.0), float(-2.0), 0.25),
+  )
+
+  expect base.pow(exponent) == float(expected)
+}
+
+test "a power is exact right up to the size limit" {
+  // 3^41348 has 65,536 bits.
+  expect int(3).pow(int(41_348)) == long_power(3, 41_348) and over(1, 3).pow(int(41_348)).is_exact()
+  expect int(3).pow(int(each(41_349, -41_349))).reasons() == [:size_limit]
+  expect int(2).pow(int(65_535)).is_exact() and int(2).pow(int(65_536)) == long_power(2, 65_536)
+  expect long_power(2, 60_000).pow(over(59_999, 60_000)) == long_power(2, 59_999)
+  expect long_power(3, 40_000).sqrt() == long_power(3, 20_000)
+  expect long_power(3, 40_000).sqrt(max_bits: 64).reasons() == [:size_limit]
+}
+
+test "huge exponents and degrees are answered without the work" {
+  huge = long_power(10, 1000)
+  expect int(1).pow(huge) == int(1) and int(0).pow(huge) == int(0)
+  expect int(-1).pow(huge.add(int(1))) == int(-1) and int(1).pow(int(1).div(huge)) == int(1)
+  expect int(2).pow(int(1).div(huge)).reasons() == [:irrational]
+  expect int(9).pow(int(9).pow(int(9))).reasons() == [:size_limit]
+  expect int(2).pow(huge) fails :too_large
+
+  tiny = over(1, 2).pow(huge)
+  expect tiny.sign() == 0 and tiny.reasons() == [:size_limit]
+
+  e = int(1).add(int(1).div(huge)).pow(huge)
+  expect e.to_float() == 2.718281828459045 and e.reasons() == [:size_limit]
+}
+
+test "a power with no real value fails" {
+  expect each(int(-4), float(-4.0)).sqrt() fails :not_real
+  expect int(-8).pow(each(over(1, 6), float(1.0 / 3.0), int(2).sqrt())) fails :not_real
+  expect each(int(0), float(0.0))
+    .pow(each(int(-1), over(-1, 2), float(-1.0))) fails :division_by_zero
+  expect int(2).root(0) fails :division_by_zero
+}
