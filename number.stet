@@ -3,12 +3,13 @@
 
 pub module
 
-part src/arithmetic, src/powers
+part src/arithmetic, src/powers, src/text
 
 import big { Integer }
 import ./src/float { Float }
 import ./src/problem
 import ./src/ratio { Ratio }
+import ./src/scientific { Scientific }
 import ./src/wide { Operand }
 
 pub type Problem = problem.Problem

@@ -49,6 +49,11 @@ pub fn Float.to_f64(self) -> F64? {
   if x.is_finite() { x } else { none }
 }
 
+// Returns the same number as an F64, unless it's outside the range where an F64 has all 53 bits.
+pub fn Float.to_normal_f64(self) -> F64? {
+  if -1074 <= @exponent <= 971 { @to_f64() } else { none }
+}
+
 pub fn Float.is_zero(self) -> Bool { @significand == 0 }
 
 pub fn Float.sign(self) -> Int { @significand.sign() }

@@ -3,6 +3,7 @@ pub table Problem  | message: Str {
   division_by_zero | "can't divide by zero"
   not_real         | "a negative number has no such root or power"
   too_large        | "the number is too large even to approximate"
+  not_a_number     | "the text isn't a number"
   not_finite       | "an infinity or NaN isn't a number"
 }
 

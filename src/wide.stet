@@ -43,7 +43,9 @@ pub fn Wide.mul(self, other: Wide) -> Wide {
   Wide { units: @units.mul(other.units), shift: @shift + other.shift }
 }
 
-pub fn Wide.floor(self) -> Integer { shifted(@units, @shift) }
+pub fn Wide.whole_part(self) -> Integer {
+  Integer.from_sign_and_magnitude(@units.negative, shifted(@units.abs(), @shift).magnitude)
+}
 
 pub fn Wide.to_float(self) -> Float fails Problem {
   float.scaled(@units.to_float() else panic("a Wide has only a few hundred bits"), @shift)

@@ -1,0 +1,138 @@
+// Decimal numbers with an exponent of any size, and the ways between them, fractions and floats.
+
+import big { Integer }
+import system
+import ./float { Float }
+import ./problem { Problem }
+import ./ratio { Ratio }
+import ./whole { bit_length, quotient }
+import ./wide { Operand }
+
+// The number digits * 10^exponent.
+pub data Scientific { digits: Integer, exponent: Integer }
+
+// No F64, and no point halfway between two, needs this many decimal places or digits.
+const f64_digits = 1100
+
+// log10(2) * 2^64.
+const log10_of_2 = 0x4d10_4d42_7de7_fbcc
+
+pub fn power_of_ten(exponent: Size) -> Integer { Integer.from_int(10).pow(exponent) }
+
+// Returns the value, unless it has more than `max_bits` bits in lowest terms.
+pub fn Scientific.to_ratio(self, max_bits: Size) -> Ratio? {
+  if @digits.is_zero() { return Ratio.from_int(0) }
+
+  // Each power of ten adds more than three bits, and no more can cancel than the digits have.
+  (top, bottom) = try @as_fraction((max_bits + bit_length(@digits)) / 3)
+  value = ratio.reduced(top, bottom)
+  if value.bits() <= max_bits { value } else { none }
+}
+
+// Returns the nearest float.
+pub fn Scientific.to_float(self) -> Float fails Problem {
+  if @digits.is_zero() { return float.zero }
+
+  // Past this exponent, the value can't be halfway between two floats.
+  if @as_fraction(f64_digits + bit_length(@digits)) is some((top, bottom)) {
+    return float.nearest(top, bottom)
+  }
+
+  times_power_of_ten(Operand.from_integer(@digits), @exponent).to_float()
+}
+
+// Returns a numerator and a denominator, unless the exponent is further from zero than `reach`.
+fn Scientific.as_fraction(self, reach: Int) -> (Integer, Integer)? {
+  count = try @exponent.abs().to_int()
+  if count > reach { return none }
+  scale = power_of_ten(count)
+  if @exponent.negative { (@digits, scale) } else { (@digits.mul(scale), Integer.from_int(1)) }
+}
+
+fn times_power_of_ten(x: Operand, exponent: Integer) -> wide.Wide fails Problem {
+  x.rounded()
+    .mul(wide.power(Operand.from_integer(Integer.from_int(10)), Operand.from_integer(exponent)))
+}
+
+// The decimal that x prints as: a short one whose nearest float is x.
+pub fn shown(x: Float) -> Scientific {
+  if x.to_normal_f64() is some(plain) {
+    (digits, exponent) = plain.decimal_digits() else panic("it's finite")
+    return Scientific { digits: Integer.from_int(digits), exponent: Integer.from_int(exponent) }
+  }
+
+  // Take about 20 digits, of which 17 always tell two floats apart, and drop as many as will go.
+  exponent = Integer.from_int(x.exponent).mul_int(log10_of_2).shr(64).sub_int(4)
+  scaled = times_power_of_ten(Operand.from_float(x), exponent.neg()) catch _ {
+    panic("the power is about the size of 1 / x")
+  }
+
+  for dropped in reverse 0..22 {
+    digits =
+      scaled.whole_part().div_rounded(power_of_ten(dropped), :half_even) else panic("not zero")
+    candidate = Scientific { digits, exponent: exponent.add_int(dropped) }
+
+    // Rounding up can take the largest floats out of range.
+    if (candidate.to_float() catch _ { continue }) == x { return candidate }
+  }
+
+  panic("20 digits tell any two floats apart")
+}
+
+// The text of x, in the style of an F64's.
+pub fn float_text(x: Float) -> Text {
+  if x.to_normal_f64() is some(plain) { return "{plain}" }
+
+  Scientific { digits, exponent } = shown(x)
+  all_digits = digits.magnitude.decimal()
+  leading_place = exponent.add_int(all_digits.size - 1)
+  mantissa = with_point(digits, all_digits.size - 1)
+  "{mantissa}e{if leading_place.negative { "" } else { "+" }}{leading_place}"
+}
+
+// Writes a fraction as a decimal, or returns none if its digits never end.
+pub fn decimal_text(value: Ratio) -> Text? {
+  // A denominator has fewer factors of two, or of five, than it has bits.
+  places = bit_length(value.denominator)
+  division = value.numerator.mul(power_of_ten(places)).div_rem_floor(value.denominator)
+    else panic("a denominator isn't zero")
+  if division.remainder.is_zero() { with_point(division.quotient, places) } else { none }
+}
+
+// Writes digits / 10^places, with no zeros at the end of its fraction.
+fn with_point(digits: Integer, places: Size) -> Text {
+  padded = digits.magnitude.decimal().pad_start(places + 1, '0')
+  point = padded.size - places
+  fraction = without_last_zeros(padded[point..])
+  "{if digits.negative { "-" } else { "" }}{padded[..point]}{if fraction.is_empty() { "" } else { "." }}{fraction}"
+}
+
+fn without_last_zeros(digits: Str) -> Str {
+  last = digits.bytes.find_last_where(digit => digit != '0') else return ""
+  digits[..last + 1]
+}
+
+// Reads text such as "12", "-.5" or "6.02e23".
+//
+// If there are too many digits for the value to fit in `max_bits`, the last ones are replaced by a
+// single 1. That's still too long to be exact, and it keeps the time in proportion to the text.
+pub fn parse(text: Str, max_bits: Size) -> Scientific? {
+  lower = text.lower_ascii()
+  (mantissa, exponent_text) = lower.cut('e')
+  exponent = try Integer.parse_decimal(exponent_text else "0", system.no_limit)
+
+  is_negative = mantissa.starts_with("-")
+  (whole_part, fraction) = (mantissa.strip_prefix("-") else mantissa.trim_prefix("+")).cut('.')
+  written = "{whole_part}{fraction else ""}"
+  if written.is_empty() or not written.bytes.all(byte => byte.is_digit()) { return none }
+
+  leading_zeros = written.skip(0, "0")
+  significant = without_last_zeros(written[leading_zeros..])
+  max_digits = max(max_bits, f64_digits)
+  kept = if significant.size > max_digits { "{significant[..max_digits]}1" } else { significant }
+  magnitude = big.Nat.parse_decimal("0{kept}", system.no_limit) else panic("they're all digits")
+  Scientific {
+    digits: Integer.from_sign_and_magnitude(is_negative, magnitude),
+    exponent: exponent.add_int(whole_part.size - leading_zeros - kept.size),
+  }
+}

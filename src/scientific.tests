@@ -1,0 +1,18 @@
+type Shift = Int where -float.max_exponent + 1100 <= it <= float.max_exponent - 1100
+
+fn reads_back(x: Float) -> Bool {
+  decimal = parse(float_text(x), 64) else return false
+  decimal.to_float() == x and shown(x).to_float() == x
+}
+
+test "a float's text reads back as that float, at any size" (x: F64, shift: Shift) {
+  if x.is_finite() {
+    expect reads_back(float.scaled(x, 0)) and reads_back(float.scaled(x, shift))
+  }
+}
+
+test "so do the floats at each edge of a range" {
+  significand = F64(each(1 << 52, (1 << 52) + 1, (1 << 53) - 1)) * each(1.0, -1.0)
+  exponent = each(-float.max_exponent, -1075, -1074, 971, 972, float.max_exponent)
+  expect reads_back(float.scaled(significand, exponent))
+}
