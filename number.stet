@@ -6,6 +6,7 @@ pub module
 part src/arithmetic, src/powers, src/text
 
 import big { Integer }
+import system
 import ./src/float { Float }
 import ./src/problem
 import ./src/ratio { Ratio }
@@ -46,7 +47,7 @@ pub fn Number.from_integer(take n: Integer, max_bits: MaxBits = default_max_bits
 }
 
 // For a fraction of long integers, divide one by the other.
-pub fn Number.fraction(numerator: Int, denominator: Int) -> Number fails Problem {
+pub fn Number.fraction(numerator: Int, denominator: Int) -> Number fails problem.Problem {
   Number.from_int(numerator).div(Number.from_int(denominator))
 }
 
@@ -83,6 +84,30 @@ pub fn Number.sign(self) -> Int {
   }
 }
 
+// Returns -1, 0 or 1, as this is less than, equal to or greater than the other. A float counts as
+// the decimal that it prints as, so ~0.1 is level with 1/10. This is a total order.
+pub fn Number.compare(self, other: Number) -> Int {
+  if @form is :small(a) and other.form is :small(b) {
+    return if a < b { -1 } else if a == b { 0 } else { 1 }
+  }
+
+  if @exact_value() is some(a) and other.exact_value() is some(b) { return a.compare(b) }
+
+  // Rounding to a float can make a tie, but never reverses an order.
+  order = @nearest_float().compare(other.nearest_float())
+  if order != 0 or not (@is_exact() or other.is_exact()) { return order }
+
+  a = @shown_value(system.no_limit) else panic("it's about as long as the exact one")
+  b = other.shown_value(system.no_limit) else panic("it's about as long as the exact one")
+  a.compare(b)
+}
+
+// Takes an approximate number to be exactly the decimal that it prints as, so ~0.1 gives 1/10. This
+// is the only way back to exactness. Returns none if the result would be past the size limit.
+pub fn Number.assume_exact(self, max_bits: MaxBits = default_max_bits) -> Number? {
+  simplest(try @shown_value(max_bits))
+}
+
 // Returns none unless this is an exact integer that fits.
 pub fn Number.to_int(self) -> Int? {
   if @form is :small(n) { n } else { none }
@@ -111,9 +136,16 @@ fn Number.exact_value(self) -> Ratio? {
   }
 }
 
+// The value that this prints as, unless it's longer than `max_bits`.
+fn Number.shown_value(self, max_bits: Size) -> Ratio? {
+  if @form is :approximate(value, _) { return scientific.shown(value).to_ratio(max_bits) }
+  value = try @exact_value()
+  if value.bits() <= max_bits { value } else { none }
+}
+
 fn Number.nearest_float(self) -> Float {
   match @form {
-    :small(n) => float.scaled(F64(n), 0)
+    :small(n) => float.from_int(n)
     :long(n) => float.nearest(n, Integer.from_int(1))
     :fraction(value) => float.nearest(value.numerator, value.denominator)
     :approximate(value, _) => value

@@ -35,12 +35,20 @@ pub fn scaled(x: F64, shift: Int) -> Float fails Problem {
   Float { significand, exponent: Int(exponent) }
 }
 
+pub fn from_int(n: Int) -> Float {
+  scaled(F64(n), 0) catch _ { panic("every Int is in range") }
+}
+
 // Returns the float nearest to numerator / denominator. A tie goes to the even one.
-pub fn nearest(numerator: Integer, denominator: Integer) -> Float fails Problem {
+pub fn nearest(numerator: Integer, denominator: Integer) -> Float {
+  require not denominator.is_zero()
+
   // With both at the same length, the quotient is well inside an F64's range.
   shift = bit_length(numerator) - bit_length(denominator)
   quotient = numerator.shl(max(-shift, 0)).divide_to_float(denominator.shl(max(shift, 0)))
-  scaled(quotient else fail :division_by_zero, shift)
+  scaled(quotient else panic("the quotient is below two"), shift) catch _ {
+    panic("no integer in memory is long enough to be out of range")
+  }
 }
 
 // Returns the nearest F64, or none if that would be infinite.

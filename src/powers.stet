@@ -68,7 +68,7 @@ fn exact_power(base: Ratio, exponent: Ratio, max_bits: MaxBits) -> Number fails 
 
 // Ignores the base's sign.
 fn float_power(base: Operand, exponent: Operand) -> Float fails Problem {
-  if exponent.numerator.is_zero() { return float.scaled(1.0, 0) }
+  if exponent.numerator.is_zero() { return float.from_int(1) }
   if base.numerator.is_zero() { return float.zero }
   wide.power(base, exponent).to_float()
 }

@@ -1,4 +1,3 @@
-import number { Number }
 import ./samples { float, int, long_power, over }
 
 test "whole powers are exact" {

@@ -1,0 +1,52 @@
+import number { Number }
+import ./samples { float, int, long_power, over }
+
+test "numbers of every kind are in one order" {
+  huge = int(10).pow(int(1_000_000_000))
+
+  // Each row is level, and less than the next.
+  rows: List<List<Number>> = [
+    [huge.neg()],
+    [long_power(10, 400).neg(), Number.parse("~-1e400")],
+    [int(Int.min_value())],
+    [over(-1, 3)],
+    [float(-1.0 / 3.0)],
+    [int(0), float(0.0)],
+    [int(1).div(huge)],
+    [int(1).div(long_power(10, 400))],
+    [over(3, 10), float(0.3)],
+    [over(3, 10).add(int(1).div(long_power(10, 30)))],
+    [float(0.1).add(float(0.2))],
+    [int(1 << 53), float(F64(1 << 53))],
+    [int((1 << 53) + 1)],
+    [int(Int.max_value())],
+    [long_power(2, 63)],
+    [long_power(10, 23), float(1e23)],
+    [long_power(2, 65_535)],
+    [huge],
+  ]
+
+  for i, left_row in rows {
+    for j, right_row in rows {
+      expect left_row.all(left => right_row.all(right => left.compare(right) == (i - j).sign()))
+    }
+  }
+}
+
+test "exact numbers compare as their difference's sign" (a: Int, b: Int, c: Int, d: Int) {
+  if b == 0 or d == 0 { return }
+  expect over(a, b).compare(over(c, d)) == over(a, b).sub(over(c, d)).sign()
+}
+
+test "assume_exact takes the printed digits" {
+  expect float(0.1).assume_exact() == over(1, 10) and float(-4.0).assume_exact() == int(-4)
+  expect float(0.0).assume_exact() == int(0) and over(1, 3).assume_exact() == over(1, 3)
+  expect int(10).pow(int(1_000_000_000)).assume_exact() is none
+  expect int(10).pow(int(20_000)).assume_exact(max_bits: 70_000) == int(10).pow(int(20_000), 70_000)
+}
+
+test "assume_exact keeps a float's value" (x: F64) {
+  if not x.is_finite() { return }
+  exact = float(x).assume_exact() else panic("an F64 is well within the limit")
+  expect exact.is_exact() and exact.to_float() == x and exact.compare(float(x)) == 0
+}
