@@ -3,7 +3,7 @@
 
 pub module
 
-part src/arithmetic, src/powers, src/text
+part src/arithmetic, src/powers, src/rounding, src/text
 
 import big { Integer }
 import system
@@ -47,7 +47,7 @@ pub fn Number.from_integer(take n: Integer, max_bits: MaxBits = default_max_bits
 }
 
 // For a fraction of long integers, divide one by the other.
-pub fn Number.fraction(numerator: Int, denominator: Int) -> Number fails problem.Problem {
+pub fn Number.fraction(numerator: Int, denominator: Int) -> Number fails Problem {
   Number.from_int(numerator).div(Number.from_int(denominator))
 }
 

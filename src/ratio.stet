@@ -1,7 +1,7 @@
 // Exact rational numbers of any size. The size limit is the caller's concern.
 
 import big { Integer }
-import ./whole { bit_length, exact_root, gcd, quotient }
+import ./whole { bit_length, exact_root, gcd, quotient, rounded_quotient }
 
 // Always in lowest terms, with a positive denominator, so == compares values.
 pub type Ratio { pub readonly numerator: Integer, pub readonly denominator: Integer }
@@ -82,6 +82,10 @@ pub fn Ratio.root(self, degree: Integer) -> Ratio? {
     numerator: try exact_root(@numerator, degree),
     denominator: try exact_root(@denominator, degree),
   }
+}
+
+pub fn Ratio.round(self, rounding: Round) -> Ratio {
+  Ratio.from_integer(rounded_quotient(@numerator, @denominator, rounding))
 }
 
 // Returns -1, 0 or 1, as this is less than, equal to or greater than the other.

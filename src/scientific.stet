@@ -5,7 +5,7 @@ import system
 import ./float { Float }
 import ./problem { Problem }
 import ./ratio { Ratio }
-import ./whole { bit_length, quotient }
+import ./whole { bit_length, quotient, rounded_quotient }
 import ./wide { Operand }
 
 // The number digits * 10^exponent.
@@ -54,6 +54,45 @@ fn times_power_of_ten(x: Operand, exponent: Integer) -> wide.Wide fails Problem 
     .mul(wide.power(Operand.from_integer(Integer.from_int(10)), Operand.from_integer(exponent)))
 }
 
+// Rounds to a number of decimal places, or returns none if it has no more than that.
+pub fn Scientific.round(self, places: Int, rounding: Round) -> Scientific? {
+  extra_places = @exponent.add_int(places).neg()
+  if extra_places.sign() <= 0 { return none }
+  Scientific {
+    digits: drop_digits(Ratio.from_integer(@digits), extra_places, rounding),
+    exponent: Integer.from_int(places).neg(),
+  }
+}
+
+// Rounds to a number of decimal places. If that's positive, the work grows with it.
+pub fn round_ratio(value: Ratio, places: Int, rounding: Round) -> Scientific {
+  exponent = Integer.from_int(places).neg()
+  digits = if places < 0 {
+    drop_digits(value, exponent, rounding)
+  } else {
+    rounded_quotient(value.numerator.mul(power_of_ten(places)), value.denominator, rounding)
+  }
+
+  Scientific { digits, exponent }
+}
+
+// Rounds value / 10^count to a whole number.
+fn drop_digits(value: Ratio, count: Integer, rounding: Round) -> Integer {
+  // Once the quotient is under a tenth, a smaller one rounds the same way.
+  enough = bit_length(value.numerator) + 1
+  dropped = if count.to_int() is some(n) and n < enough { n } else { enough }
+  rounded_quotient(value.numerator, value.denominator.mul(power_of_ten(dropped)), rounding)
+}
+
+// Whether the value can be written with this many digits after the point.
+pub fn ends_within(value: Ratio, places: Int) -> Bool {
+  if places < 0 { return false }
+
+  // A denominator has fewer factors of two, or of five, than it has bits.
+  scale = power_of_ten(min(places, bit_length(value.denominator)))
+  quotient(scale, value.denominator).mul(value.denominator) == scale
+}
+
 // The decimal that x prints as: a short one whose nearest float is x.
 pub fn shown(x: Float) -> Scientific {
   if x.to_normal_f64() is some(plain) {
@@ -92,11 +131,9 @@ pub fn float_text(x: Float) -> Text {
 
 // Writes a fraction as a decimal, or returns none if its digits never end.
 pub fn decimal_text(value: Ratio) -> Text? {
-  // A denominator has fewer factors of two, or of five, than it has bits.
   places = bit_length(value.denominator)
-  division = value.numerator.mul(power_of_ten(places)).div_rem_floor(value.denominator)
-    else panic("a denominator isn't zero")
-  if division.remainder.is_zero() { with_point(division.quotient, places) } else { none }
+  if not ends_within(value, places) { return none }
+  with_point(round_ratio(value, places, :down).digits, places)
 }
 
 // Writes digits / 10^places, with no zeros at the end of its fraction.

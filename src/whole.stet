@@ -14,6 +14,10 @@ pub fn quotient(dividend: Integer, divisor: Integer) -> Integer {
   division.quotient
 }
 
+pub fn rounded_quotient(dividend: Integer, divisor: Integer, rounding: Round) -> Integer {
+  dividend.div_rounded(divisor, rounding) else panic("the divisor is never zero")
+}
+
 // Returns the whole number whose power `degree` is n, if there is one.
 pub fn exact_root(n: Integer, degree: Integer) -> Integer? {
   require not n.negative, not degree.negative and not degree.is_zero()

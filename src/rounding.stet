@@ -1,0 +1,46 @@
+// Rounding. An exact number stays exact. An approximate one stays approximate, and is rounded as it
+// prints, so ~0.3 doesn't go down to ~0.2 for being a hair under 3/10.
+
+part of number
+
+// Rounds to a whole number. By default, that's the nearest, and a half goes away from zero.
+pub fn Number.round(self, rounding: Round = :half_up) -> Number {
+  match @form {
+    :small(_) | :long(_) => self
+    :fraction(value) => simplest(value.round(rounding))
+    :approximate(value, losses) => {
+      whole = round_float(value, 0, rounding) catch _ { panic("a float near its limit is whole") }
+      approximate(whole, losses)
+    }
+  }
+}
+
+pub fn Number.floor(self) -> Number { @round(:floor) }
+
+pub fn Number.ceil(self) -> Number { @round(:ceiling) }
+
+// Rounds to a number of decimal places. With -2, that's to a multiple of 100.
+pub fn Number.round_to(
+  self,
+  places: Int,
+  rounding: Round = :half_up,
+  max_bits: MaxBits = default_max_bits,
+) -> Number fails Problem {
+  value = @exact_value()
+    else return approximate(round_float(@nearest_float(), places, rounding), @losses())
+
+  if scientific.ends_within(value, places) { return limited(value, max_bits) }
+
+  // The result is within 10^-places of the value without being equal to it, so the product of their
+  // denominators is at least 10^places. Here that's too long, and no float could tell them apart.
+  if places > (max_bits + value.bits()) / 3 {
+    return approximate(@nearest_float(), Losses { size_limit: true })
+  }
+
+  from_scientific(scientific.round_ratio(value, places, rounding), max_bits)
+}
+
+fn round_float(x: Float, places: Int, rounding: Round) -> Float fails Problem {
+  decimal = scientific.shown(x)
+  if decimal.round(places, rounding) is some(rounded) { rounded.to_float() } else { x }
+}

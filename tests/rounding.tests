@@ -1,0 +1,71 @@
+import number { Number }
+import ./samples { float, int, long_power, over }
+
+fn rounded(text: Str, places: Int, rounding: Round) -> Text {
+  Number.parse(text).round_to(places, rounding).decimal_text()
+}
+
+test rounded {
+  "2/3", 2, :half_up                  => "0.67"
+  "2.675", 2, :half_up                => "2.68"
+  "-2.5", 0, :half_up                 => "-3"
+  "2.5", 0, :half_even                => "2"
+  "0.999", 2, :half_up                => "1"
+  "1250", -2, :half_even              => "1200"
+  "1/3", -2, :up                      => "100"
+  "~2.675", 2, :half_up               => "~2.68"
+  "~0.3", 1, :floor                   => "~0.3"
+  "~0.1", 1, :ceiling                 => "~0.1"
+  "~-0.4", 0, :half_up                => "~0"
+  "~1e-1000000", 2, :ceiling          => "~0.01"
+  "~1e1000000", 2, :ceiling           => "~1e+1000000"
+  "~1.55e1000000", -999_999, :half_up => "~1.6e+1000000"
+}
+
+test "by default, a half goes away from zero" {
+  expect over(5, 2).round() == int(3) and over(-5, 2).round() == int(-3)
+  expect over(1, 8).round_to(2) == over(13, 100)
+}
+
+type Places = Int where -6 <= it <= 6
+
+test "rounding agrees with an Int's" (n: i32, d: i32, places: Places, rounding: Round) {
+  if d == 0 { return }
+  (up, down) = (10.pow(max(places, 0)), 10.pow(max(-places, 0)))
+  units = Int(n).mul_div(up, Int(d) * down, rounding) else panic("it fits")
+  expect over(n, d).round_to(places, rounding) == over(units * down, up)
+  expect over(n, d).round(rounding).to_int() == Int(n).mul_div(1, d, rounding)
+}
+
+test "a float rounds to a whole number as an F64 does, and stays approximate" (x: F64) {
+  if not x.is_finite() { return }
+  expect float(x).floor() == float(x.floor()) and float(x).ceil() == float(x.ceil())
+  expect float(x).round() == float(x.round())
+  expect float(x).round(:half_even) == float(x.round_half_even())
+}
+
+test "rounding keeps the reasons" {
+  expect each(int(2).sqrt().round(), int(2).sqrt().round_to(3)).reasons() == [:irrational]
+}
+
+test "any number of places is answered without the work" {
+  many = each(1_000_000_000, Int.max_value())
+  expect over(1, 4).round_to(many) == over(1, 4) and float(0.1).round_to(many) == float(0.1)
+  expect over(1, 3).round_to(many).reasons() == [:size_limit]
+  expect over(1, 3).round_to(many).to_float() == 1.0 / 3.0
+  expect long_power(10, 500).round_to(-many - 1) == int(0)
+  expect float(5.0).round_to(-many - 1) == float(0.0)
+}
+
+test "rounding away from zero can pass the size limit" {
+  expect rounded("5", -1_000_000_000, :up) == "~1e+1000000000"
+  expect each(int(5), float(5.0)).round_to(Int.min_value(), :up) fails :too_large
+}
+
+test "a rounded number is exact whenever it's within the size limit" (n: Int, d: Int, places: u8) {
+  if d == 0 { return }
+  unlimited = over(n, d).round_to(places)
+  expect unlimited.is_exact()
+  expect over(n, d).round_to(places, max_bits: 64).is_exact()
+    == (unlimited.assume_exact(64) is not none)
+}
