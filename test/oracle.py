@@ -1,0 +1,142 @@
+#!/usr/bin/env python3
+"""Compares the built package with Python's fractions and decimals, up to the size limit."""
+
+import decimal
+import math
+import random
+import subprocess
+import sys
+import tempfile
+from decimal import Decimal
+from fractions import Fraction
+
+if hasattr(sys, "set_int_max_str_digits"):
+    sys.set_int_max_str_digits(0)
+decimal.setcontext(decimal.Context(prec=120, Emax=decimal.MAX_EMAX, Emin=decimal.MIN_EMIN))
+rng = random.Random(1)
+LIMIT = 65536
+
+# Each case is a line for the driver, and a check of the words in its answer.
+cases = []
+
+
+def bits(x):
+    return max(x.numerator.bit_length(), x.denominator.bit_length())
+
+
+def to_decimal(x):
+    # Converting all of a long number would take Decimal far longer.
+    shift = 450 - x.numerator.bit_length() + x.denominator.bit_length()
+    return math.floor(x * Fraction(2) ** shift) * Decimal(2) ** -shift
+
+
+def near(value, reason):
+    """Half a step for the rounding, and half a step for the printing."""
+    return lambda words: (
+        words[1:] == ["float", reason]
+        and words[0].startswith("~")
+        and abs(Decimal(words[0][1:]) - value) <= abs(value) * Decimal(2) ** -52
+    )
+
+
+def exactly(x, limit):
+    if bits(x) > limit:
+        return near(to_decimal(x), "size_limit")
+    if x.denominator > 1:
+        kind = "fraction"
+    else:
+        kind = "small_integer" if -(2**63) <= x < 2**63 else "long_integer"
+    return lambda words: words == [str(x), kind]
+
+
+def same_float(x):
+    return lambda words: words[1:] == ["float", "float_operand"] and float(words[0][1:]) == x
+
+
+def whole(length):
+    edge = 2 ** rng.randint(1, length - 1) + rng.randint(-1, 1)
+    return rng.choice([edge, rng.getrandbits(length) or 1, rng.randint(1, 12)])
+
+
+def fraction(length):
+    return Fraction(whole(length) * rng.choice([1, -1]), rng.choice([1, whole(length), whole(length)]))
+
+
+def add_arithmetic(length, limit):
+    # A shared factor gives the results something to cancel.
+    common = whole(length // 2)
+    x, y = fraction(length // 2) / common, fraction(length // 2) * Fraction(common) ** rng.choice([1, -1])
+    for name, result in [("add", x + y), ("sub", x - y), ("mul", x * y), ("div", x / y)]:
+        cases.append((f"{limit} {name} {x} {y}", exactly(result, limit)))
+    cases.append((f"{limit} compare {x} {y}", exactly(Fraction((x > y) - (x < y)), limit)))
+
+
+def add_floats():
+    x, y = fraction(80), rng.uniform(-1, 1) * 10.0 ** rng.randint(-30, 30)
+    for name, result in [("add", x + y), ("sub", x - y), ("mul", x * y), ("div", x / y)]:
+        cases.append((f"{LIMIT} {name} {x} ~{y!r}", same_float(result)))
+
+    exponent = rng.uniform(-1, 1) * 10.0 ** rng.randint(-5, 14)
+    expected = Decimal(abs(y)) ** Decimal(exponent)
+    cases.append((f"{LIMIT} pow ~{abs(y)!r} ~{exponent!r}", near(expected, "float_operand")))
+
+
+def add_powers(length, degree, limit):
+    root, count = abs(fraction(length)), rng.choice([1, -1, rng.randint(-9, 9)])
+    cases.append((f"{limit} pow {root**degree} {count}/{degree}", exactly(root**count, limit)))
+
+    # Twice a perfect power isn't one.
+    exponent = Fraction(count * degree + 1, degree)
+    expected = to_decimal(2 * root**degree) ** to_decimal(exponent)
+    cases.append((f"{limit} pow {2 * root**degree} {exponent}", near(expected, "irrational")))
+
+
+def add_huge_power():
+    n = rng.randint(2, 10 ** rng.randint(1, 30))
+    base, exponent = Fraction(n + rng.choice([1, -1]), n), n * rng.randint(LIMIT, 10**15)
+    cases.append((f"{LIMIT} pow {base} {exponent}", near(to_decimal(base) ** exponent, "size_limit")))
+
+
+def add_rounding(length, places, limit):
+    x, step = fraction(length), Fraction(10) ** -places
+    for mode, to_whole in [("floor", math.floor), ("ceiling", math.ceil), ("half_even", round)]:
+        cases.append((f"{limit} round_to {x} {places} {mode}", exactly(to_whole(x / step) * step, limit)))
+
+
+def add_parsing(length, limit):
+    text = f"{whole(length)}.{whole(length)}e{rng.randint(-length, length)}"
+    cases.append((f"{limit} parse {text}", exactly(Fraction(text), limit)))
+
+
+for _ in range(1000):
+    limit = rng.choice([64, 100, 256, LIMIT])
+    length = rng.choice([8, 64, 128, 300, 1000])
+    add_arithmetic(length, limit)
+    add_floats()
+    add_powers(length, rng.randint(2, 9), limit)
+    add_huge_power()
+    add_rounding(length, rng.randint(-100, 100), limit)
+    add_parsing(length, limit)
+
+for _ in range(8):
+    add_arithmetic(LIMIT, LIMIT)
+    degree = rng.choice([2, 3, 50, 5000])
+    add_powers((LIMIT - 1) // degree, degree, LIMIT)
+    add_rounding(LIMIT, rng.randint(-45000, 45000), LIMIT)
+    add_parsing(LIMIT // 2, LIMIT)
+
+cases.append((f"{LIMIT} parse 0.{'3' * 10_000_000}", near(Decimal(1) / 3, "size_limit")))
+
+with tempfile.TemporaryDirectory() as folder:
+    driver = f"{folder}/driver"
+    subprocess.run(["stet", "build", "tests/driver/main.stet", "-o", driver], check=True)
+    questions = "".join(f"{line}\n" for line, _ in cases)
+    output = subprocess.run([driver], input=questions, text=True, stdout=subprocess.PIPE, check=True, timeout=120)
+
+answers = output.stdout.splitlines()
+assert len(answers) == len(cases)
+wrong = [(line, answer) for (line, check), answer in zip(cases, answers) if not check(answer.split())]
+for line, answer in wrong[:10]:
+    print(f"{line[:200]}\n  gave {answer[:200]}")
+print(f"{len(cases) - len(wrong)} of {len(cases)} agree")
+sys.exit(1 if wrong else 0)
