@@ -41,8 +41,7 @@ data Losses { float_operand: Bool = false, irrational: Bool = false, size_limit:
 
 pub fn Number.from_int(n: Int) -> Number { Number { form: :small(n) } }
 
-pub fn Number.from_integer(take n: Integer, max_bits: MaxBits = default_max_bits) -> Number
-    fails Problem {
+pub fn Number.from_integer(take n: Integer, max_bits: MaxBits = default_max_bits) -> Number {
   limited(Ratio.from_integer(n), max_bits)
 }
 

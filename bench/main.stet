@@ -1,0 +1,39 @@
+// Times everyday calls, and the slowest ones that the default size limit allows.
+
+import number { Number }
+
+fn time(name: Str, count: Int, call: fn(Int) -> Number fails number.Problem) {
+  start = Clock.monotonic()
+  var signs = 0
+  for i in 1..=count { signs += call(i).sign() }
+  elapsed = Clock.monotonic() - start
+  Console.print(
+    "{name.pad_end(28)}{(elapsed.micros() * 1000 / count).with_commas().pad_start(12)} ns ({signs})"
+  )
+}
+
+fn main() {
+  int = Number.from_int(7)
+  third = Number.fraction(1, 3)
+  float = Number.from_float(1.1)
+  time("small add", 1_000_000, i => Number.from_int(i).add(int))
+  time("small divide", 100_000, i => Number.from_int(i).div(int))
+  time("fraction add", 100_000, i => Number.from_int(i).add(third))
+  time("float multiply", 1_000_000, i => Number.from_int(i).mul(float))
+  time("small square", 100_000, i => Number.from_int(i).pow(Number.from_int(2)))
+  time("irrational square root", 10_000, i => Number.from_int(i).sqrt())
+  time("float power", 10_000, i => Number.from_int(i).pow(float))
+  time("round to cents", 100_000, i => Number.fraction(i, 7).round_to(2))
+
+  a = Number.fraction(3, 7).pow(Number.from_int(23_000)).add(third)
+  b = Number.parse("1e19000").add(int).div(Number.from_int(7).pow(Number.from_int(23_001)))
+  text = "{a}"
+  time("longest add", 10, _ => a.add(b))
+  time("longest divide", 10, _ => a.div(b))
+  time("longest plus short", 100, _ => a.add(Number.fraction(1, 11)))
+  time("longest square root", 10, _ => a.sqrt())
+  time("longest exponent", 10, _ => a.pow(b))
+  time("longest rounding", 10, _ => a.round_to(43_000))
+  time("longest parse", 10, _ => Number.parse(text))
+  time("longest decimal", 10, _ => Number.parse("0.{"1234567".repeat(20_000)}"))
+}
