@@ -1,12 +1,95 @@
 // What fractions need from whole numbers.
 
 import big { Integer }
+import ./divisors { absolute, common_divisor }
 
 // The number of bits in n, not counting its sign.
 pub fn bit_length(n: Integer) -> Int { n.magnitude.bit_length() }
 
-// The greatest common divisor, which is never negative.
-pub fn gcd(a: Integer, b: Integer) -> Integer { a.magnitude.gcd(b.magnitude).to_integer() }
+// The greatest common divisor, which is never negative. `big` has one that's about as fast, but it
+// isn't proved, and lowest terms depend on it.
+pub fn gcd(a: Integer, b: Integer) -> Integer {
+  claim result.value() == common_divisor(a.value(), b.value())
+
+  proof divisors.signs_and_order_are_ignored(a.value(), b.value())
+  var x = a.abs(), y = b.abs()
+  while not y.is_zero() {
+    invariant x.value() >= 0 and y.value() >= 0
+    invariant common_divisor(x.value(), y.value()) == common_divisor(a.value(), b.value())
+
+    if x.to_int() is some(short_x) and y.to_int() is some(short_y) {
+      return Integer.from_int(short_gcd(short_x, short_y))
+    }
+
+    (x, y) = shorten(x, y)
+  }
+
+  proof divisors.is_greatest(x.value(), 0, x.value(), 1, 0, 1, 0)
+  x
+}
+
+fn short_gcd(a: Int, b: Int) -> Int {
+  require a >= 0, b >= 0
+  claim result == common_divisor(a, b)
+
+  var x = a, y = b
+  while y != 0 {
+    invariant x >= 0 and y >= 0 and common_divisor(x, y) == common_divisor(a, b)
+
+    proof divisors.reversible_step(x, y, 0, 1, 1, -(x / y))
+    (x, y) = (y, x % y)
+  }
+
+  proof divisors.is_greatest(x, 0, x, 1, 0, 1, 0)
+  x
+}
+
+// Returns a smaller pair with the same common divisors, by Lehmer's method: run Euclid's algorithm
+// on just the leading bits, and then apply all of those steps to the whole numbers at once.
+fn shorten(x: Integer, take y: Integer) -> (Integer, Integer) {
+  claim result.0.value() >= 0 and result.1.value() >= 0
+  claim common_divisor(result.0.value(), result.1.value())
+    == common_divisor(x.value(), (old y).value())
+
+  dropped = max(max(bit_length(x), bit_length(y)) - 126, 0)
+  Steps { p, q, r, s } = leading_steps(leading_bits(x, dropped), leading_bits(y, dropped))
+  (first, second) = if q != 0 {
+    proof divisors.reversible_step(x.value(), y.value(), p, q, r, s)
+    (x.mul_int(p).add(y.mul_int(q)), x.mul_int(r).add(y.mul_int(s)))
+  } else {
+    // The leading bits didn't settle even one step, so it takes a full division.
+    division = x.div_rem_floor(y) else panic("y isn't zero")
+    proof divisors.reversible_step(x.value(), y.value(), 0, 1, 1, -division.quotient.value())
+    (y, division.remainder)
+  }
+
+  proof divisors.signs_and_order_are_ignored(first.value(), second.value())
+  (first.abs(), second.abs())
+}
+
+fn leading_bits(n: Integer, dropped: Size) -> i128 {
+  n.shr(dropped).to_i128() else panic("no more than 126 bits are left")
+}
+
+// Some steps of Euclid's algorithm, which take x and y to p * x + q * y and r * x + s * y.
+data Steps { p: Int, q: Int, r: Int, s: Int }
+
+// Stops while the factors still fit in an Int. Any further, and the bits that were dropped would
+// outweigh what's left.
+fn leading_steps(leading_x: i128, leading_y: i128) -> Steps {
+  claim absolute(result.p * result.s - result.q * result.r) == 1
+
+  var x = leading_x, y = leading_y, p = 1, q = 0, r = 0, s = 1
+  while y >= i128(1) << 64 {
+    invariant p * s - q * r == 1 or p * s - q * r == -1
+
+    times = Int(x / y)
+    (x, y) = (y, x - y * times)
+    (p, q, r, s) = (r, s, p - times * r, q - times * s)
+  }
+
+  Steps { p, q, r, s }
+}
 
 // Divides, and rounds toward zero.
 pub fn quotient(dividend: Integer, divisor: Integer) -> Integer {

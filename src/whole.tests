@@ -29,3 +29,15 @@ test "high degrees don't take many steps" {
   expect exact_root(n, Integer.from_int(degree)) == Integer.from_int(root)
   expect exact_root(n.sub_int(1), Integer.from_int(degree)) is none
 }
+
+test "gcd agrees with the library's" (
+  a: List<u64>,
+  b: List<u64>,
+  common: List<u64>,
+  signs: (Bool, Bool),
+) {
+  factor = big.Nat.from_limbs(common).add(big.Nat.from_u64(1))
+  x = Integer.from_sign_and_magnitude(signs.0, big.Nat.from_limbs(a).mul(factor))
+  y = Integer.from_sign_and_magnitude(signs.1, big.Nat.from_limbs(b).mul(factor))
+  expect gcd(x, y) == x.magnitude.gcd(y.magnitude).to_integer()
+}

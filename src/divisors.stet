@@ -1,0 +1,124 @@
+// The facts about common divisors that the proofs rely on. None of this is compiled.
+
+// What Euclid's algorithm finds for a and b: they're gcd * a_part and gcd * b_part, and the weights
+// show that those parts have no factor in common.
+pub spec data Euclid { gcd: Int, a_part: Int, b_part: Int, a_weight: Int, b_weight: Int }
+
+pub spec fn absolute(n: Int) -> Int {
+  if n < 0 { -n } else { n }
+}
+
+pub spec fn euclid(a: Int, b: Int) -> Euclid {
+  opaque
+
+  decreases absolute(b)
+  claim result.gcd >= 0 and a == result.gcd * result.a_part and b == result.gcd * result.b_part
+  claim result.a_part * result.a_weight + result.b_part * result.b_weight == 1
+
+  if b == 0 {
+    sign = if a < 0 { -1 } else { 1 }
+    return Euclid { gcd: absolute(a), a_part: sign, b_part: 0, a_weight: sign, b_weight: 0 }
+  }
+
+  rest = euclid(b, a % b)
+  Euclid {
+    gcd: rest.gcd,
+    a_part: rest.a_part * (a / b) + rest.b_part,
+    b_part: rest.a_part,
+    a_weight: rest.b_weight,
+    b_weight: rest.a_weight - (a / b) * rest.b_weight,
+  }
+}
+
+pub spec fn common_divisor(a: Int, b: Int) -> Int { euclid(a, b).gcd }
+
+pub spec fn are_coprime(a: Int, b: Int) -> Bool { common_divisor(a, b) == 1 }
+
+// Checks the definition above against the usual one.
+pub proof fn coprime_means_no_common_factor(a: Int, b: Int, factor: Int, p: Int, q: Int) {
+  require are_coprime(a, b), factor > 0, a == factor * p, b == factor * q
+  claim factor == 1
+
+  found = euclid(a, b)
+  divide_each_other(factor, 1, factor, p * found.a_weight + q * found.b_weight)
+}
+
+proof fn divide_each_other(a: Int, b: Int, p: Int, q: Int) {
+  require a >= 0, b >= 0, a == b * p, b == a * q
+  claim a == b
+}
+
+pub proof fn cancel(factor: Int, a: Int, b: Int) {
+  require factor != 0, factor * a == factor * b
+  claim a == b
+}
+
+// A divisor of both numbers that's also a combination of them is the greatest.
+pub proof fn is_greatest(a: Int, b: Int, divisor: Int, p: Int, q: Int, x: Int, y: Int) {
+  require divisor >= 0, a == divisor * p, b == divisor * q, a * x + b * y == divisor
+  claim common_divisor(a, b) == divisor
+
+  found = euclid(a, b)
+  prove found.gcd == a * found.a_weight + b * found.b_weight
+  divide_each_other(
+    divisor,
+    found.gcd,
+    found.a_part * x + found.b_part * y,
+    p * found.a_weight + q * found.b_weight,
+  )
+}
+
+pub proof fn coprime_by_weights(a: Int, b: Int, x: Int, y: Int) {
+  require a * x + b * y == 1
+  claim are_coprime(a, b) and are_coprime(b, a)
+
+  is_greatest(a, b, 1, a, b, x, y)
+  is_greatest(b, a, 1, b, a, y, x)
+}
+
+// A change of a and b that can be undone in whole numbers keeps their common divisors.
+pub proof fn reversible_step(a: Int, b: Int, p: Int, q: Int, r: Int, s: Int) {
+  require p * s - q * r == 1 or p * s - q * r == -1
+  claim common_divisor(p * a + q * b, r * a + s * b) == common_divisor(a, b)
+
+  found = euclid(a, b)
+  (x, y) = (found.a_weight, found.b_weight)
+  prove a * x + b * y == found.gcd
+  first = p * found.a_part + q * found.b_part
+  second = r * found.a_part + s * found.b_part
+  prove (p * a + q * b) * (s * x - r * y) + (r * a + s * b) * (p * y - q * x)
+    == (p * s - q * r) * (a * x + b * y)
+  if p * s - q * r == 1 {
+    is_greatest(
+      p * a + q * b,
+      r * a + s * b,
+      found.gcd,
+      first,
+      second,
+      s * x - r * y,
+      p * y - q * x,
+    )
+  } else {
+    is_greatest(
+      p * a + q * b,
+      r * a + s * b,
+      found.gcd,
+      first,
+      second,
+      r * y - s * x,
+      q * x - p * y,
+    )
+  }
+}
+
+pub proof fn signs_and_order_are_ignored(a: Int, b: Int) {
+  claim common_divisor(-a, b) == common_divisor(a, b)
+  claim common_divisor(a, -b) == common_divisor(a, b)
+  claim common_divisor(-a, -b) == common_divisor(a, b)
+  claim common_divisor(b, a) == common_divisor(a, b)
+
+  reversible_step(a, b, -1, 0, 0, 1)
+  reversible_step(a, b, 1, 0, 0, -1)
+  reversible_step(a, b, -1, 0, 0, -1)
+  reversible_step(a, b, 0, 1, 1, 0)
+}
