@@ -122,3 +122,74 @@ pub proof fn signs_and_order_are_ignored(a: Int, b: Int) {
   reversible_step(a, b, -1, 0, 0, -1)
   reversible_step(a, b, 0, 1, 1, 0)
 }
+
+// Dividing two numbers by their greatest common divisor leaves no factor in common.
+pub proof fn parts_are_coprime(a: Int, b: Int) {
+  require b > 0
+
+  spec divisor = common_divisor(a, b)
+  claim divisor > 0 and b / divisor > 0
+  claim a == divisor * (a / divisor) and b == divisor * (b / divisor)
+  claim are_coprime(a / divisor, b / divisor) and are_coprime(b / divisor, a / divisor)
+
+  found = euclid(a, b)
+  divides_exactly(found.gcd, found.a_part)
+  divides_exactly(found.gcd, found.b_part)
+  coprime_by_weights(found.a_part, found.b_part, found.a_weight, found.b_weight)
+}
+
+proof fn divides_exactly(divisor: Int, part: Int) {
+  require divisor > 0
+  claim divisor * part / divisor == part
+}
+
+pub proof fn product_is_coprime(a: Int, b: Int, other: Int) {
+  require are_coprime(a, other), are_coprime(b, other)
+  claim are_coprime(a * b, other) and are_coprime(other, a * b)
+
+  (x, y) = (euclid(a, other).a_weight, euclid(a, other).b_weight)
+  (u, v) = (euclid(b, other).a_weight, euclid(b, other).b_weight)
+  prove (a * x + other * y) * (b * u + other * v) == 1
+  coprime_by_weights(a * b, other, x * u, a * x * v + y * b * u + other * y * v)
+}
+
+// If a and b are coprime, then so are a factor of each.
+pub proof fn factors_are_coprime(
+  a: Int,
+  b: Int,
+  a_factor: Int,
+  a_rest: Int,
+  b_factor: Int,
+  b_rest: Int,
+) {
+  require are_coprime(a, b), a == a_rest * a_factor, b == b_rest * b_factor
+  claim are_coprime(a_factor, b_factor) and are_coprime(b_factor, a_factor)
+
+  found = euclid(a, b)
+  coprime_by_weights(a_factor, b_factor, a_rest * found.a_weight, b_rest * found.b_weight)
+}
+
+// A fraction has only one form in lowest terms.
+pub proof fn lowest_terms_are_unique(n: Int, d: Int, top: Int, bottom: Int) {
+  require d > 0, bottom > 0, are_coprime(top, bottom), top * d == n * bottom
+  claim top == n / common_divisor(n, d) and bottom == d / common_divisor(n, d)
+
+  (x, y) = (euclid(top, bottom).a_weight, euclid(top, bottom).b_weight)
+  prove top * x + bottom * y == 1
+  divisor = n * x + d * y
+  prove divisor * top == n * (top * x + bottom * y)
+  prove divisor * bottom == d * (top * x + bottom * y)
+  is_greatest(n, d, divisor, top, bottom, x, y)
+  divides_exactly(divisor, top)
+  divides_exactly(divisor, bottom)
+}
+
+// In a/b + c/d, the sum's numerator has no factor of b_part, the part of b that d doesn't share.
+pub proof fn sum_is_coprime_to_part(a: Int, c: Int, shared: Int, b_part: Int, d_part: Int) {
+  require are_coprime(a, shared * b_part), are_coprime(d_part, b_part)
+  claim are_coprime(a * d_part + c * b_part, b_part)
+
+  factors_are_coprime(a, shared * b_part, a, 1, b_part, shared)
+  product_is_coprime(a, d_part, b_part)
+  reversible_step(a * d_part, b_part, 1, c, 0, 1)
+}

@@ -1,10 +1,15 @@
 // What fractions need from whole numbers.
 
-import big { Integer }
+import big { Integer, bit_size, power }
 import ./divisors { absolute, common_divisor }
+import ./power_laws { Natural }
 
 // The number of bits in n, not counting its sign.
-pub fn bit_length(n: Integer) -> Int { n.magnitude.bit_length() }
+pub fn bit_length(n: Integer) -> Int {
+  claim result == bit_size(absolute(n.value())) and 0 <= result <= 1 << 54
+
+  n.magnitude.bit_length()
+}
 
 // The greatest common divisor, which is never negative. `big` has one that's about as fast, but it
 // isn't proved, and lowest terms depend on it.
@@ -93,6 +98,8 @@ fn leading_steps(leading_x: i128, leading_y: i128) -> Steps {
 
 // Divides, and rounds toward zero.
 pub fn quotient(dividend: Integer, divisor: Integer) -> Integer {
+  claim if divisor.value() > 0 { result.value() == dividend.value() / divisor.value() }
+
   division = dividend.div_rem_truncated(divisor) else panic("the divisor is never zero")
   division.quotient
 }
@@ -105,19 +112,49 @@ pub fn rounded_quotient(dividend: Integer, divisor: Integer, rounding: Round) ->
 pub fn exact_root(n: Integer, degree: Integer) -> Integer? {
   require not n.negative, not degree.negative and not degree.is_zero()
 
+  claim if result is some(root) {
+    root.value() >= 0 and power(root.value(), degree.value()) == n.value()
+  }
+
+  claim every root: Natural {
+    if power(root.value, degree.value()) == n.value() { result is not none }
+  } by {
+    power_laws.zero_and_one_are_fixed(degree.value())
+    if root.value >= 2 { power_laws.power_is_long(root.value, degree.value()) }
+  }
+
+  proof power_laws.zero_and_one_are_fixed(degree.value())
   if bit_length(n) <= 1 or degree.to_int() == 1 { return n }
 
   // Any other root is at least 2, so its power has more bits than the degree.
   if degree.compare(Integer.from_int(bit_length(n))) >= 0 { return none }
   short_degree = degree.to_int() else panic("the degree is less than a length")
   root = floor_root(n, short_degree)
+  prove every other: Natural {
+    if power(other.value, short_degree) == n.value() { other.value == root.value() }
+  } by {
+    if other.value < root.value() {
+      power_laws.power_grows(other.value, root.value(), short_degree)
+    }
+
+    if other.value > root.value() {
+      power_laws.power_grows(root.value() + 1, other.value, short_degree)
+    }
+  }
+
   if root.pow(short_degree).compare(n) == 0 { root } else { none }
 }
 
 // Newton's method. A step from anywhere lands on or above the answer, and from above it goes down.
 fn floor_root(n: Integer, degree: Size) -> Integer {
+  proved require n.value() >= 1 and degree >= 1
+  claim result.value() >= 1
+  claim power(result.value(), degree) <= n.value() < power(result.value() + 1, degree)
+
   var root = newton_step(n, degree, estimate_root(n, degree))
   loop {
+    invariant root.value() >= 1 and n.value() < power(root.value() + 1, degree)
+
     next = newton_step(n, degree, root)
     if next.compare(root) >= 0 { return root }
     root = next
@@ -125,12 +162,30 @@ fn floor_root(n: Integer, degree: Size) -> Integer {
 }
 
 fn newton_step(n: Integer, degree: Size, guess: Integer) -> Integer {
+  proved require n.value() >= 1 and degree >= 1 and guess.value() >= 1
+  claim result.value() >= 1 and n.value() < power(result.value() + 1, degree)
+  claim if result.value() >= guess.value() { power(guess.value(), degree) <= n.value() }
+
   sum = guess.mul_int(degree - 1).add(quotient(n, guess.pow(degree - 1)))
+  proof {
+    (x, lower) = (guess.value(), power(guess.value(), degree - 1))
+    above = sum.value() / degree + 1
+    prove n.value() / lower >= 0
+      and (n.value() / lower) * lower <= n.value() < (n.value() / lower + 1) * lower
+    prove degree * above - (degree - 1) * x >= n.value() / lower + 1
+    prove (degree * above - (degree - 1) * x) * lower >= (n.value() / lower + 1) * lower
+    power_laws.curve_is_above_tangent(x, above, degree)
+    power_laws.zero_and_one_are_fixed(degree)
+    prove if above > x { n.value() / lower >= x }
+  }
+
   quotient(sum, Integer.from_int(degree))
 }
 
 // A guess that's close and rounded up. From a rough one, the steps would be as many as the degree.
 fn estimate_root(n: Integer, degree: Size) -> Integer {
+  claim result.value() >= 1
+
   dropped = max(bit_length(n) - 64, 0)
   leading = n.shr(dropped).to_float() else panic("64 bits fit in a float")
   root_log = (leading.log2() + F64(dropped)) / F64(degree)

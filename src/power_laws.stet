@@ -1,0 +1,92 @@
+// The facts about powers that the proofs rely on. None of this is compiled.
+
+import big { bit_size, power }
+import ./divisors { are_coprime }
+
+// A whole number with no limit, for a claim about every one.
+pub spec data Natural { value: Int } where value >= 0
+
+pub proof fn power_grows(a: Int, b: Int, n: Int) {
+  require 0 <= a <= b
+  decreases n
+  claim 0 <= power(a, n) <= power(b, n)
+  claim if a < b and n >= 1 { power(a, n) < power(b, n) }
+
+  if n >= 1 { power_grows(a, b, n - 1) }
+}
+
+pub proof fn roots_are_unique(a: Int, b: Int, n: Int) {
+  require a >= 0, b >= 0, n >= 1, power(a, n) == power(b, n)
+  claim a == b
+
+  power_grows(min(a, b), max(a, b), n)
+}
+
+pub proof fn zero_and_one_are_fixed(n: Int) {
+  require n >= 1
+  claim power(0, n) == 0 and power(1, n) == 1
+}
+
+pub proof fn exponents_multiply(a: Int, m: Int, n: Int) {
+  require m >= 0, n >= 0
+  decreases n
+  claim power(power(a, m), n) == power(a, m * n)
+
+  if n >= 1 {
+    exponents_multiply(a, m, n - 1)
+    big.exponents_add(a, m, m * (n - 1))
+  }
+}
+
+// A bound on a power's length that doesn't need the power.
+pub proof fn power_is_long(a: Int, n: Int) {
+  require a >= 1, n >= 0
+  claim bit_size(power(a, n)) > (bit_size(a) - 1) * n
+
+  big.bit_size_lower_bound(a)
+  power_grows(power(2, bit_size(a) - 1), a, n)
+  exponents_multiply(2, bit_size(a) - 1, n)
+  big.bit_size_upper_bound(power(a, n))
+  if bit_size(power(a, n)) <= (bit_size(a) - 1) * n {
+    big.power_of_two_is_monotonic(bit_size(power(a, n)), (bit_size(a) - 1) * n)
+  }
+}
+
+proof fn power_is_coprime(a: Int, b: Int, n: Int) {
+  require are_coprime(a, b)
+  decreases n
+  claim are_coprime(power(a, n), b) and are_coprime(b, power(a, n))
+
+  if n >= 1 {
+    power_is_coprime(a, b, n - 1)
+    divisors.product_is_coprime(a, power(a, n - 1), b)
+  } else {
+    divisors.coprime_by_weights(1, b, 1, 0)
+  }
+}
+
+pub proof fn powers_keep_lowest_terms(a: Int, b: Int, n: Int) {
+  require n >= 1
+  claim are_coprime(power(a, n), power(b, n)) == are_coprime(a, b)
+
+  if are_coprime(a, b) {
+    power_is_coprime(a, b, n)
+    power_is_coprime(b, power(a, n), n)
+  } else if are_coprime(power(a, n), power(b, n)) {
+    divisors.factors_are_coprime(power(a, n), power(b, n), a, power(a, n - 1), b, power(b, n - 1))
+  }
+}
+
+// The curve of y^n never dips below its tangent at x. That's why a Newton step can't undershoot.
+pub proof fn curve_is_above_tangent(x: Int, y: Int, n: Int) {
+  require x >= 1, y >= 0, n >= 1
+  decreases n
+  claim power(y, n) >= (n * y - (n - 1) * x) * power(x, n - 1)
+
+  if n > 1 {
+    curve_is_above_tangent(x, y, n - 1)
+    lower = power(x, n - 2)
+    prove y * power(y, n - 1) >= y * (((n - 1) * y - (n - 2) * x) * lower)
+    prove (n - 1) * lower * ((y - x) * (y - x)) >= 0
+  }
+}
