@@ -3,13 +3,14 @@
 
 pub module
 
-part src/arithmetic, src/powers, src/rounding, src/text
+part src/arithmetic, src/powers, src/rounding, src/rules, src/text
 
-import big { Integer }
+import big { Integer, power }
 import system
+import ./src/divisors { absolute, are_coprime, common_divisor }
 import ./src/float { Float }
 import ./src/problem
-import ./src/ratio { Ratio }
+import ./src/ratio { Ratio, fraction_bits }
 import ./src/scientific { Scientific }
 import ./src/wide { Operand }
 
@@ -31,6 +32,12 @@ pub type Reason = float_operand | irrational | size_limit
 // == is true for two exact numbers with the same value, and for two approximate ones with the same
 // value and reasons. To go by value alone, use `compare`.
 pub type Number { form: Form }
+  claim match @form {
+    :small(_) => true
+    :long(n) => n.value() < Int.min_value() or n.value() > Int.max_value()
+    :fraction(value) => value.bottom() > 1
+    :approximate(_, losses) => losses != Losses {}
+  }
 
 Number is Equal
 
@@ -39,19 +46,34 @@ type Form = small(Int) | long(Integer) | fraction(Ratio) | approximate(Float, Lo
 // A set of reasons.
 data Losses { float_operand: Bool = false, irrational: Bool = false, size_limit: Bool = false }
 
-pub fn Number.from_int(n: Int) -> Number { Number { form: :small(n) } }
+pub fn Number.from_int(n: Int) -> Number {
+  claim result.is_exactly(n, 1)
+
+  Number { form: :small(n) }
+}
 
 pub fn Number.from_integer(take n: Integer, max_bits: MaxBits = default_max_bits) -> Number {
+  claim result.is_outcome((old n).value(), 1, max_bits)
+
   limited(Ratio.from_integer(n), max_bits)
 }
 
 // For a fraction of long integers, divide one by the other.
 pub fn Number.fraction(numerator: Int, denominator: Int) -> Number fails Problem {
+  claim fails == (denominator == 0)
+  claim if succeeds {
+    result.is_exact() and result.top() * denominator == numerator * result.bottom()
+  }
+
+  proof if denominator > 0 { ints_are_within_limit(numerator, denominator) }
+  proof if denominator < 0 { ints_are_within_limit(-numerator, -denominator) }
   Number.from_int(numerator).div(Number.from_int(denominator))
 }
 
 // The result is approximate even if x is whole, since nothing says that x wasn't rounded.
 pub fn Number.from_float(x: F64) -> Number fails Problem {
+  claim if succeeds { result.has_only(:float_operand) }
+
   approximate(float.scaled(x, 0), Losses { float_operand: true })
 }
 
@@ -69,12 +91,19 @@ pub fn Number.kind(self) -> Kind {
 // Each reason that applied to this number or to any that went into it, in Reason's order. An exact
 // number has none.
 pub fn Number.reasons(self) -> List<Reason> {
+  claim every reason: Reason { result.has(reason) == @has_reason(reason) }
+  claim result.is_empty() == @is_exact()
+
   losses = @losses()
   Reason.all.filter(reason => losses.has(reason))
 }
 
 // Returns -1, 0 or 1.
 pub fn Number.sign(self) -> Int {
+  claim if @is_exact() {
+    result == if @top() < 0 { -1 } else if @top() == 0 { 0 } else { 1 }
+  }
+
   match @form {
     :small(n) => n.sign()
     :long(n) => n.sign()
@@ -86,6 +115,11 @@ pub fn Number.sign(self) -> Int {
 // Returns -1, 0 or 1, as this is less than, equal to or greater than the other. A float counts as
 // the decimal that it prints as, so ~0.1 is level with 1/10. This is a total order.
 pub fn Number.compare(self, other: Number) -> Int {
+  spec difference = @top() * other.bottom() - other.top() * @bottom()
+  claim if @is_exact() and other.is_exact() {
+    result == if difference < 0 { -1 } else if difference == 0 { 0 } else { 1 }
+  }
+
   if @form is :small(a) and other.form is :small(b) {
     return if a < b { -1 } else if a == b { 0 } else { 1 }
   }
@@ -109,12 +143,18 @@ pub fn Number.assume_exact(self, max_bits: MaxBits = default_max_bits) -> Number
 
 // Returns none unless this is an exact integer that fits.
 pub fn Number.to_int(self) -> Int? {
+  claim (result is not none) == (@kind() == :small_integer)
+  claim if result is some(n) { @is_exactly(n, 1) }
+
   if @form is :small(n) { n } else { none }
 }
 
 // Returns the numerator and the positive denominator, in lowest terms, or none if this is
 // approximate.
 pub fn Number.to_fraction(self) -> (Integer, Integer)? {
+  claim (result is not none) == @is_exact()
+  claim if result is some((top, bottom)) { @is_exactly(top.value(), bottom.value()) }
+
   value = try @exact_value()
   (value.numerator, value.denominator)
 }
@@ -127,6 +167,9 @@ pub fn Number.to_float(self) -> F64? {
 }
 
 fn Number.exact_value(self) -> Ratio? {
+  claim (result is not none) == @is_exact()
+  claim if result is some(value) { @is_exactly(value.top(), value.bottom()) }
+
   match @form {
     :small(n) => Ratio.from_int(n)
     :long(n) => Ratio.from_integer(n)
@@ -172,11 +215,15 @@ fn Losses.union(self, other: Losses) -> Losses {
 }
 
 fn approximate(value: Float, losses: Losses) -> Number {
+  proved require losses != Losses {}
+
   Number { form: :approximate(value, losses) }
 }
 
 // An exact value, in the simplest form that holds it.
 fn simplest(take value: Ratio) -> Number {
+  claim result.is_exactly((old value).top(), (old value).bottom())
+
   if not value.is_whole() { return Number { form: :fraction(value) } }
   Number {
     form: if value.numerator.to_int() is some(n) { :small(n) } else { :long(value.numerator) },
@@ -185,6 +232,8 @@ fn simplest(take value: Ratio) -> Number {
 
 // An exact value if it's within the size limit, and otherwise the nearest float.
 fn limited(take value: Ratio, max_bits: MaxBits) -> Number {
+  claim result.is_outcome((old value).top(), (old value).bottom(), max_bits)
+
   if value.bits() <= max_bits { return simplest(value) }
   approximate(float.nearest(value.numerator, value.denominator), Losses { size_limit: true })
 }

@@ -4,6 +4,12 @@
 part of number
 
 pub fn Number.neg(self) -> Number {
+  claim if @is_exact() {
+    result.is_exactly(-@top(), @bottom())
+  } else {
+    result.inherits(self, self)
+  }
+
   match @form {
     :small(n) if n > Int.min_value() => Number.from_int(-n)
     :small(n) => simplest(Ratio.from_int(n).neg())
@@ -14,17 +20,34 @@ pub fn Number.neg(self) -> Number {
 }
 
 pub fn Number.abs(self) -> Number {
+  claim if @is_exact() {
+    result.is_exactly(absolute(@top()), @bottom())
+  } else {
+    result.inherits(self, self)
+  }
+
   if @sign() < 0 { @neg() } else { self }
 }
 
 pub fn Number.add(self, other: Number, max_bits: MaxBits = default_max_bits) -> Number
     fails Problem {
+  spec n = @top() * other.bottom() + other.top() * @bottom()
+  spec d = @bottom() * other.bottom()
+  claim if @is_exact() and other.is_exact() {
+    succeeds and result.is_reduced_outcome(n, d, max_bits)
+  } else if succeeds {
+    result.inherits(self, other)
+  }
+
   if @form is :small(a) and other.form is :small(b) and a.checked_add(b) is some(sum) {
+    proof ints_are_within_limit(sum, 1)
     return Number.from_int(sum)
   }
 
   if @exact_value() is some(a) and other.exact_value() is some(b) {
-    return limited(a.add(b), max_bits)
+    sum = a.add(b)
+    proof divisors.lowest_terms_are_unique(n, d, sum.top(), sum.bottom())
+    return limited(sum, max_bits)
   }
 
   approximate(@nearest_float().add(other.nearest_float()), @losses().union(other.losses()))
@@ -32,17 +55,36 @@ pub fn Number.add(self, other: Number, max_bits: MaxBits = default_max_bits) -> 
 
 pub fn Number.sub(self, other: Number, max_bits: MaxBits = default_max_bits) -> Number
     fails Problem {
+  spec n = @top() * other.bottom() - other.top() * @bottom()
+  spec d = @bottom() * other.bottom()
+  claim if @is_exact() and other.is_exact() {
+    succeeds and result.is_reduced_outcome(n, d, max_bits)
+  } else if succeeds {
+    result.inherits(self, other)
+  }
+
   @add(other.neg(), max_bits)
 }
 
 pub fn Number.mul(self, other: Number, max_bits: MaxBits = default_max_bits) -> Number
     fails Problem {
+  spec n = @top() * other.top()
+  spec d = @bottom() * other.bottom()
+  claim if @is_exact() and other.is_exact() {
+    succeeds and result.is_reduced_outcome(n, d, max_bits)
+  } else if succeeds {
+    result.inherits(self, other)
+  }
+
   if @form is :small(a) and other.form is :small(b) and a.checked_mul(b) is some(product) {
+    proof ints_are_within_limit(product, 1)
     return Number.from_int(product)
   }
 
   if @exact_value() is some(a) and other.exact_value() is some(b) {
-    return limited(a.mul(b), max_bits)
+    product = a.mul(b)
+    proof divisors.lowest_terms_are_unique(n, d, product.top(), product.bottom())
+    return limited(product, max_bits)
   }
 
   approximate(@nearest_float().mul(other.nearest_float()), @losses().union(other.losses()))
@@ -51,9 +93,23 @@ pub fn Number.mul(self, other: Number, max_bits: MaxBits = default_max_bits) -> 
 // Fails if the divisor is zero, whether exact or approximate.
 pub fn Number.div(self, divisor: Number, max_bits: MaxBits = default_max_bits) -> Number
     fails Problem {
+  spec n = @top() * divisor.bottom() * (if divisor.top() < 0 { -1 } else { 1 })
+  spec d = @bottom() * absolute(divisor.top())
+  claim if @is_exact() and divisor.is_exact() {
+    if d == 0 {
+      fails :division_by_zero
+    } else {
+      succeeds and result.is_reduced_outcome(n, d, max_bits)
+    }
+  } else if succeeds {
+    result.inherits(self, divisor)
+  }
+
   if @exact_value() is some(a) and divisor.exact_value() is some(b) {
     reciprocal = b.reciprocal() else fail Problem.division_by_zero
-    return limited(a.mul(reciprocal), max_bits)
+    quotient = a.mul(reciprocal)
+    proof divisors.lowest_terms_are_unique(n, d, quotient.top(), quotient.bottom())
+    return limited(quotient, max_bits)
   }
 
   approximate(@nearest_float().div(divisor.nearest_float()), @losses().union(divisor.losses()))

@@ -1,0 +1,112 @@
+// The terms that Number's claims are written in. None of this is compiled.
+
+part of number
+
+// An exact number's value is top() / bottom().
+pub spec fn Number.top(self) -> Int {
+  match @form {
+    :small(n) => n
+    :long(n) => n.value()
+    :fraction(value) => value.top()
+    :approximate(_, _) => 0
+  }
+}
+
+pub spec fn Number.bottom(self) -> Int {
+  if @form is :fraction(value) { value.bottom() } else { 1 }
+}
+
+// Whether this is exact, with that numerator and denominator.
+pub spec fn Number.is_exactly(self, top: Int, bottom: Int) -> Bool {
+  @is_exact() and @top() == top and @bottom() == bottom
+}
+
+pub spec fn Number.has_reason(self, reason: Reason) -> Bool {
+  @form is :approximate(_, losses) and match reason {
+    :float_operand => losses.float_operand
+    :irrational => losses.irrational
+    :size_limit => losses.size_limit
+  }
+}
+
+// Whether this is approximate for that reason and no other.
+pub spec fn Number.has_only(self, only: Reason) -> Bool {
+  not @is_exact() and every reason: Reason { @has_reason(reason) == (reason == only) }
+}
+
+// Whether this is approximate, for just the reasons that a and b have.
+pub spec fn Number.inherits(self, a: Number, b: Number) -> Bool {
+  not @is_exact() and every reason: Reason {
+    @has_reason(reason) == (a.has_reason(reason) or b.has_reason(reason))
+  }
+}
+
+// Whether this is right for a true result of top / bottom, in lowest terms: it's exactly that if
+// that's within the size limit, and otherwise it blames the limit.
+pub spec fn Number.is_outcome(self, top: Int, bottom: Int, max_bits: Int) -> Bool {
+  if fraction_bits(top, bottom) <= max_bits {
+    @is_exactly(top, bottom)
+  } else {
+    @has_only(:size_limit)
+  }
+}
+
+// The same, for a true result of n / d that may not be in lowest terms. d is positive.
+pub spec fn Number.is_reduced_outcome(self, n: Int, d: Int, max_bits: Int) -> Bool {
+  divisor = common_divisor(n, d)
+  divisor > 0 and @is_outcome(n / divisor, d / divisor, max_bits)
+}
+
+// An exact number's kind is the simplest that holds its value, and its parts have no common factor.
+pub proof fn form_is_simplest(x: Number) {
+  require x.is_exact()
+  claim x.bottom() > 0 and are_coprime(x.top(), x.bottom())
+  claim (x.kind() == :fraction) == (x.top() % x.bottom() != 0)
+  claim (x.kind() == :small_integer)
+    == (x.bottom() == 1 and Int.min_value() <= x.top() <= Int.max_value())
+
+  divisors.coprime_by_weights(x.top(), 1, 0, 1)
+  if x.top() % x.bottom() == 0 {
+    divisors.coprime_means_no_common_factor(
+      x.top(),
+      x.bottom(),
+      x.bottom(),
+      x.top() / x.bottom(),
+      1,
+    )
+  }
+}
+
+// So it doesn't matter how an exact value was reached.
+pub proof fn equal_values_are_equal(a: Number, b: Number) {
+  require a.is_exact(), b.is_exact()
+  claim (a == b) == (a.top() * b.bottom() == b.top() * a.bottom())
+
+  form_is_simplest(a)
+  form_is_simplest(b)
+  if a.top() * b.bottom() == b.top() * a.bottom() {
+    divisors.lowest_terms_are_unique(a.top(), a.bottom(), a.top(), a.bottom())
+    divisors.lowest_terms_are_unique(a.top(), a.bottom(), b.top(), b.bottom())
+  }
+
+  if a.form is :long(m) and b.form is :long(n) { m.equals_by_value(n) }
+  if a.form is :fraction(m) and b.form is :fraction(n) {
+    m.numerator.equals_by_value(n.numerator)
+    m.denominator.equals_by_value(n.denominator)
+  }
+}
+
+// No size limit is too low for an Int, or for a fraction of two.
+proof fn ints_are_within_limit(n: Int, d: Int) {
+  require absolute(n) <= 1 << 63, 0 < d <= 1 << 63
+
+  spec divisor = common_divisor(n, d)
+  claim fraction_bits(n / divisor, d / divisor) <= 64
+  claim divisor > 0 and (n / divisor) * d == n * (d / divisor)
+  claim if d == 1 { divisor == 1 }
+
+  divisors.parts_are_coprime(n, d)
+  prove power(2, 64) == 1 << 64 by { unfold power(2, 64) 65 }
+  big.bit_size_at_most(absolute(n / common_divisor(n, d)), 64)
+  big.bit_size_at_most(d / common_divisor(n, d), 64)
+}
