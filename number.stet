@@ -9,6 +9,7 @@ import big { Integer, power }
 import system
 import ./src/divisors { absolute, are_coprime, common_divisor }
 import ./src/float { Float }
+import ./src/power_laws { Parts }
 import ./src/problem
 import ./src/ratio { Ratio, fraction_bits }
 import ./src/scientific { Scientific }

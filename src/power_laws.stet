@@ -6,6 +6,25 @@ import ./divisors { are_coprime }
 // A whole number with no limit, for a claim about every one.
 pub spec data Natural { value: Int } where value >= 0
 
+// The same for a fraction that isn't negative.
+pub spec data Parts { top: Int, bottom: Int } where top >= 0 and bottom >= 0
+
+// Whether these parts to the power `degree` are n and d.
+pub spec fn Parts.is_root_of(self, n: Int, d: Int, degree: Int) -> Bool {
+  power(@top, degree) == n and power(@bottom, degree) == d
+}
+
+pub spec fn Parts.pow(self, n: Int) -> Parts {
+  proof big.power_is_nonnegative(@top, divisors.absolute(n))
+  proof big.power_is_nonnegative(@bottom, divisors.absolute(n))
+
+  if n < 0 {
+    Parts { top: power(@bottom, -n), bottom: power(@top, -n) }
+  } else {
+    Parts { top: power(@top, n), bottom: power(@bottom, n) }
+  }
+}
+
 pub proof fn power_grows(a: Int, b: Int, n: Int) {
   require 0 <= a <= b
   decreases n
@@ -27,7 +46,12 @@ pub proof fn zero_and_one_are_fixed(n: Int) {
   claim power(0, n) == 0 and power(1, n) == 1
 }
 
-pub proof fn exponents_multiply(a: Int, m: Int, n: Int) {
+pub proof fn sign_of_power(a: Int, n: Int) {
+  require n >= 0
+  claim power(-a, n) == if n % 2 == 0 { power(a, n) } else { -power(a, n) }
+}
+
+proof fn exponents_multiply(a: Int, m: Int, n: Int) {
   require m >= 0, n >= 0
   decreases n
   claim power(power(a, m), n) == power(a, m * n)

@@ -9,6 +9,30 @@ part of number
 // -8 to the power 1/3 is -2. Anything else fails with `not_real`.
 pub fn Number.pow(self, exponent: Number, max_bits: MaxBits = default_max_bits) -> Number
     fails Problem {
+  spec p = exponent.top()
+  spec q = exponent.bottom()
+  spec is_from_exact = @is_exact() and exponent.is_exact()
+  spec is_defined = (@top() != 0 or p >= 0) and (@top() >= 0 or q % 2 == 1)
+  spec sign = if @top() < 0 and p % 2 != 0 { -1 } else { 1 }
+  claim if succeeds and not is_from_exact { result.inherits(self, exponent) }
+  claim if is_from_exact and not is_defined { fails }
+
+  // If the base has a q-th root, the result is its p-th power. If not, it's irrational.
+  claim every root: Parts {
+    if is_from_exact and is_defined and root.is_root_of(absolute(@top()), @bottom(), q) {
+      if succeeds {
+        result.is_outcome(sign * root.pow(p).top, root.pow(p).bottom, max_bits)
+      } else {
+        fraction_bits(root.pow(p).top, root.pow(p).bottom) > max_bits
+      }
+    }
+  }
+
+  claim if succeeds and is_from_exact {
+    result.has_only(:irrational)
+      or any root: Parts { root.is_root_of(absolute(@top()), @bottom(), q) }
+  }
+
   if @sign() == 0 and exponent.sign() < 0 { fail :division_by_zero }
   is_negative = @sign() < 0 and exponent.keeps_negative()
 
@@ -24,7 +48,33 @@ pub fn Number.pow(self, exponent: Number, max_bits: MaxBits = default_max_bits) 
 // The same as the power 1/degree.
 pub fn Number.root(self, degree: Int, max_bits: MaxBits = default_max_bits) -> Number
     fails Problem {
-  @pow(Number.fraction(1, degree), max_bits)
+  claim if succeeds and not @is_exact() { result.inherits(self, self) }
+  claim every root: Parts {
+    if @is_exact()
+        and degree >= 1
+        and (@top() >= 0 or degree % 2 == 1)
+        and root.is_root_of(absolute(@top()), @bottom(), degree)
+        and fraction_bits(root.top, root.bottom) <= max_bits {
+      succeeds and result.is_exactly(if @top() < 0 { -root.top } else { root.top }, root.bottom)
+    }
+  } by {
+    prove root.pow(1) == root
+  }
+
+  exponent = Number.fraction(1, degree)
+  proof if degree >= 1 {
+    form_is_simplest(exponent)
+    divisors.coprime_means_no_common_factor(
+      exponent.top(),
+      exponent.bottom(),
+      exponent.top(),
+      1,
+      degree,
+    )
+    prove exponent.is_exactly(1, degree)
+  }
+
+  @pow(exponent, max_bits)
 }
 
 pub fn Number.sqrt(self, max_bits: MaxBits = default_max_bits) -> Number fails Problem {
@@ -33,6 +83,9 @@ pub fn Number.sqrt(self, max_bits: MaxBits = default_max_bits) -> Number fails P
 
 // Whether a negative number to this power is negative. Fails if that isn't a real number.
 fn Number.keeps_negative(self) -> Bool fails Problem {
+  claim if @is_exact() { fails == (@bottom() % 2 == 0) }
+  claim if @is_exact() and succeeds { result == (@top() % 2 != 0) }
+
   if @form is :approximate(value, _) {
     if not value.is_whole() { fail :not_real }
     return value.is_odd()
@@ -45,8 +98,32 @@ fn Number.keeps_negative(self) -> Bool fails Problem {
 
 // The root comes first, so that only the result has to be within the size limit.
 fn exact_power(base: Ratio, exponent: Ratio, max_bits: MaxBits) -> Number fails Problem {
-  if exponent.is_zero() { return Number.from_int(1) }
+  proved require base.top() > 0 or (base.top() == 0 and exponent.top() >= 0)
 
+  spec p = exponent.top()
+  spec q = exponent.bottom()
+  claim every root: Parts {
+    if root.is_root_of(base.top(), base.bottom(), q) {
+      if succeeds {
+        result.is_outcome(root.pow(p).top, root.pow(p).bottom, max_bits)
+      } else {
+        fraction_bits(root.pow(p).top, root.pow(p).bottom) > max_bits
+      }
+    }
+  }
+
+  claim if succeeds {
+    result.has_only(:irrational)
+      or any root: Parts { root.is_root_of(base.top(), base.bottom(), q) }
+  }
+
+  if exponent.is_zero() {
+    proof divisors.coprime_means_no_common_factor(0, q, q, 0, 1)
+    prove Parts { top: base.top(), bottom: base.bottom() }.is_root_of(base.top(), base.bottom(), q)
+    return Number.from_int(1)
+  }
+
+  proof power_laws.zero_and_one_are_fixed(q)
   losses = if base.root(exponent.denominator) is some(root) {
     factor = if exponent.numerator.negative {
       root.reciprocal() else fail :division_by_zero
@@ -54,8 +131,8 @@ fn exact_power(base: Ratio, exponent: Ratio, max_bits: MaxBits) -> Number fails 
       root
     }
 
-    if factor.pow_within(exponent.numerator.abs(), max_bits) is some(power) {
-      return simplest(power)
+    if factor.pow_within(exponent.numerator.abs(), max_bits) is some(value) {
+      return simplest(value)
     }
 
     Losses { size_limit: true }

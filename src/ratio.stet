@@ -2,7 +2,7 @@
 
 import big { Integer, bit_size, power }
 import ./divisors { absolute, are_coprime, common_divisor }
-import ./power_laws { Natural }
+import ./power_laws { Natural, Parts }
 import ./whole { bit_length, exact_root, gcd, quotient, rounded_quotient }
 
 // Always in lowest terms, with a positive denominator, so == compares values.
@@ -17,11 +17,6 @@ pub spec fn Ratio.bottom(self) -> Int { @denominator.value() }
 
 // Whether this has the value n / d.
 pub spec fn Ratio.has_value(self, n: Int, d: Int) -> Bool { @top() * d == n * @bottom() }
-
-// Whether this isn't negative, and its parts to the power `degree` are n and d.
-pub spec fn Ratio.is_root_of(self, n: Int, d: Int, degree: Int) -> Bool {
-  @top() >= 0 and power(@top(), degree) == n and power(@bottom(), degree) == d
-}
 
 pub spec fn fraction_bits(n: Int, d: Int) -> Int { max(bit_size(absolute(n)), bit_size(d)) }
 
@@ -158,13 +153,27 @@ pub fn Ratio.pow_within(self, exponent: Integer, max_bits: Size) -> Ratio? {
 pub fn Ratio.root(self, degree: Integer) -> Ratio? {
   require not @numerator.negative, not degree.negative and not degree.is_zero()
 
-  claim if result is some(root) { root.is_root_of(@top(), @bottom(), degree.value()) }
-  claim every root: Ratio {
-    if root.is_root_of(@top(), @bottom(), degree.value()) { result is not none }
+  claim if result is some(root) {
+    root.top() >= 0
+      and Parts { top: root.top(), bottom: root.bottom() }.is_root_of(
+        @top(),
+        @bottom(),
+        degree.value(),
+      )
+  }
+
+  claim every root: Parts {
+    if root.is_root_of(@top(), @bottom(), degree.value()) {
+      result is some(found) and found.top() == root.top and found.bottom() == root.bottom
+    }
   } by {
-    (top, bottom) = (Natural { value: root.top() }, Natural { value: root.bottom() })
+    (top, bottom) = (Natural { value: root.top }, Natural { value: root.bottom })
     prove power(top.value, degree.value()) == @top()
       and power(bottom.value, degree.value()) == @bottom()
+    if result is some(found) {
+      power_laws.roots_are_unique(found.top(), root.top, degree.value())
+      power_laws.roots_are_unique(found.bottom(), root.bottom, degree.value())
+    }
   }
 
   numerator = try exact_root(@numerator, degree)

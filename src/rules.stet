@@ -96,6 +96,30 @@ pub proof fn equal_values_are_equal(a: Number, b: Number) {
   }
 }
 
+// A root that is itself a fraction comes out exact, within the size limit.
+pub proof fn fraction_root_is_exact(x: Number, root: Number, degree: Int, max_bits: MaxBits) {
+  require x.is_exact(), root.is_exact(), 1 <= degree <= Int.max_value()
+  require power(root.top(), degree) * x.bottom() == x.top() * power(root.bottom(), degree)
+  require root.top() >= 0 or degree % 2 == 1
+  require fraction_bits(root.top(), root.bottom()) <= max_bits
+  claim if x.root(degree, max_bits) returns found { found.is_exactly(root.top(), root.bottom()) }
+
+  form_is_simplest(x)
+  form_is_simplest(root)
+  power_laws.powers_keep_lowest_terms(root.top(), root.bottom(), degree)
+  divisors.lowest_terms_are_unique(x.top(), x.bottom(), x.top(), x.bottom())
+  divisors.lowest_terms_are_unique(
+    x.top(),
+    x.bottom(),
+    power(root.top(), degree),
+    power(root.bottom(), degree),
+  )
+  power_laws.sign_of_power(root.top(), degree)
+  big.power_is_nonnegative(absolute(root.top()), degree)
+  parts = Parts { top: absolute(root.top()), bottom: root.bottom() }
+  prove parts.is_root_of(absolute(x.top()), x.bottom(), degree)
+}
+
 // No size limit is too low for an Int, or for a fraction of two.
 proof fn ints_are_within_limit(n: Int, d: Int) {
   require absolute(n) <= 1 << 63, 0 < d <= 1 << 63
