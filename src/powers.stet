@@ -78,6 +78,16 @@ pub fn Number.root(self, degree: Int, max_bits: MaxBits = default_max_bits) -> N
 }
 
 pub fn Number.sqrt(self, max_bits: MaxBits = default_max_bits) -> Number fails Problem {
+  claim if succeeds and not @is_exact() { result.inherits(self, self) }
+  claim every root: Parts {
+    if @is_exact()
+        and @top() >= 0
+        and root.is_root_of(@top(), @bottom(), 2)
+        and fraction_bits(root.top, root.bottom) <= max_bits {
+      succeeds and result.is_exactly(root.top, root.bottom)
+    }
+  }
+
   @root(2, max_bits)
 }
 

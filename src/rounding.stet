@@ -5,6 +5,14 @@ part of number
 
 // Rounds to a whole number. By default, that's the nearest, and a half goes away from zero.
 pub fn Number.round(self, rounding: Round = :half_up) -> Number {
+  claim if @is_exact() {
+    result.is_exact()
+      and result.bottom() == 1
+      and big.is_rounded_quotient(result.top(), @top(), @bottom(), rounding)
+  } else {
+    result.inherits(self, self)
+  }
+
   match @form {
     :small(_) | :long(_) => self
     :fraction(value) => simplest(value.round(rounding))
@@ -15,9 +23,29 @@ pub fn Number.round(self, rounding: Round = :half_up) -> Number {
   }
 }
 
-pub fn Number.floor(self) -> Number { @round(:floor) }
+pub fn Number.floor(self) -> Number {
+  claim if @is_exact() {
+    result.is_exact()
+      and result.bottom() == 1
+      and result.top() * @bottom() <= @top() < (result.top() + 1) * @bottom()
+  } else {
+    result.inherits(self, self)
+  }
 
-pub fn Number.ceil(self) -> Number { @round(:ceiling) }
+  @round(:floor)
+}
+
+pub fn Number.ceil(self) -> Number {
+  claim if @is_exact() {
+    result.is_exact()
+      and result.bottom() == 1
+      and (result.top() - 1) * @bottom() < @top() <= result.top() * @bottom()
+  } else {
+    result.inherits(self, self)
+  }
+
+  @round(:ceiling)
+}
 
 // Rounds to a number of decimal places. With -2, that's to a multiple of 100.
 pub fn Number.round_to(
@@ -26,6 +54,9 @@ pub fn Number.round_to(
   rounding: Round = :half_up,
   max_bits: MaxBits = default_max_bits,
 ) -> Number fails Problem {
+  claim if succeeds and @is_exact() { result.is_exact() or result.has_only(:size_limit) }
+  claim if succeeds and not @is_exact() { result.inherits(self, self) }
+
   value = @exact_value()
     else return approximate(round_float(@nearest_float(), places, rounding), @losses())
 

@@ -24,6 +24,8 @@ pub fn Number.decimal_text(self) -> Text {
 // Reads an integer, a decimal such as "0.1" or "6.02e23", or one of those over another, as in
 // "-1/3". They're all exact, within the size limit. After a ~, the number is a float.
 pub fn Number.parse(text: Str, max_bits: MaxBits = default_max_bits) -> Number fails Problem {
+  claim if succeeds and text.trim().starts_with("~") { result.has_only(:float_operand) }
+
   trimmed = text.trim()
   is_float = trimmed.starts_with("~")
   (top, bottom) = trimmed.trim_prefix("~").cut('/')
@@ -33,6 +35,8 @@ pub fn Number.parse(text: Str, max_bits: MaxBits = default_max_bits) -> Number f
 }
 
 fn parse_decimal(text: Str, is_float: Bool, max_bits: MaxBits) -> Number fails Problem {
+  claim if succeeds and is_float { result.has_only(:float_operand) }
+
   decimal = scientific.parse(text.trim(), max_bits) else fail :not_a_number
   if is_float {
     return approximate(decimal.to_float(), Losses { float_operand: true })
@@ -42,6 +46,8 @@ fn parse_decimal(text: Str, is_float: Bool, max_bits: MaxBits) -> Number fails P
 }
 
 fn from_scientific(decimal: Scientific, max_bits: MaxBits) -> Number fails Problem {
+  claim if succeeds { result.is_exact() or result.has_only(:size_limit) }
+
   if decimal.to_ratio(max_bits) is some(value) { return simplest(value) }
   approximate(decimal.to_float(), Losses { size_limit: true })
 }
