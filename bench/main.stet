@@ -28,6 +28,7 @@ fn main() {
   a = Number.fraction(3, 7).pow(Number.from_int(23_000)).add(third)
   b = Number.parse("1e19000").add(int).div(Number.from_int(7).pow(Number.from_int(23_001)))
   text = "{a}"
+  digits = "0.{int.pow(Number.from_int(80_000), max_bits: 300_000)}"
   time("longest add", 10, _ => a.add(b))
   time("longest divide", 10, _ => a.div(b))
   time("longest plus short", 100, _ => a.add(Number.fraction(1, 11)))
@@ -35,5 +36,5 @@ fn main() {
   time("longest exponent", 10, _ => a.pow(b))
   time("longest rounding", 10, _ => a.round_to(43_000))
   time("longest parse", 10, _ => Number.parse(text))
-  time("longest decimal", 10, _ => Number.parse("0.{"1234567".repeat(20_000)}"))
+  time("longest decimal", 10, _ => Number.parse(digits))
 }

@@ -107,8 +107,7 @@ pub fn shown(x: Float) -> Scientific {
   }
 
   for dropped in reverse 0..22 {
-    digits =
-      scaled.whole_part().div_rounded(power_of_ten(dropped), :half_even) else panic("not zero")
+    digits = rounded_quotient(scaled.whole_part(), power_of_ten(dropped), :half_even)
     candidate = Scientific { digits, exponent: exponent.add_int(dropped) }
 
     // Rounding up can take the largest floats out of range.

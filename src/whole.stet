@@ -153,6 +153,7 @@ fn floor_root(n: Integer, degree: Size) -> Integer {
 
   var root = newton_step(n, degree, estimate_root(n, degree))
   loop {
+    decreases root.value()
     invariant root.value() >= 1 and n.value() < power(root.value() + 1, degree)
 
     next = newton_step(n, degree, root)
