@@ -16,3 +16,15 @@ SPEC.md doesn't settle these. Each has the answer that the package gives today.
 4. A root that is itself a fraction comes out exact, within the size limit.
 5. An approximate value never becomes exact unless I ask for that by name.
 6. No formula crashes my program or runs away with its time or memory. I get a number, or I'm told why there's none.
+
+## Other rules
+- Zero to the power zero is one.
+- A negative number has real odd roots, so -8 to the power 1/3 is -2. Its even roots fail, and so does an approximate exponent that isn't whole.
+- An approximate exponent of 2^53 or more counts as even, since its last digits are unknown.
+- An exact zero times an approximate number is `~0`, and an approximate number to the power zero is `~1`.
+- A result that's both irrational and very long records only `irrational`.
+- A float that's too close to zero for its range becomes `~0`, and one that's too large fails. There's no negative zero.
+- Where an exact number meets a float in `add`, `sub`, `mul` or `div`, it's first rounded to the nearest float.
+- The size limit applies to what comes in by `parse` or `from_integer` too, and to each side of a "/" in text.
+- An approximate number's text doesn't keep its reasons, so it reads back with `float_operand` alone.
+- `to_int` and `to_fraction` return none for an approximate number, even a whole one.
