@@ -59,7 +59,6 @@ pub proof fn is_greatest(a: Int, b: Int, divisor: Int, p: Int, q: Int, x: Int, y
   claim common_divisor(a, b) == divisor
 
   found = euclid(a, b)
-  prove found.gcd == a * found.a_weight + b * found.b_weight
   divide_each_other(
     divisor,
     found.gcd,
@@ -83,11 +82,8 @@ pub proof fn reversible_step(a: Int, b: Int, p: Int, q: Int, r: Int, s: Int) {
 
   found = euclid(a, b)
   (x, y) = (found.a_weight, found.b_weight)
-  prove a * x + b * y == found.gcd
   first = p * found.a_part + q * found.b_part
   second = r * found.a_part + s * found.b_part
-  prove (p * a + q * b) * (s * x - r * y) + (r * a + s * b) * (p * y - q * x)
-    == (p * s - q * r) * (a * x + b * y)
   if p * s - q * r == 1 {
     is_greatest(
       p * a + q * b,
@@ -149,7 +145,6 @@ pub proof fn product_is_coprime(a: Int, b: Int, other: Int) {
 
   (x, y) = (euclid(a, other).a_weight, euclid(a, other).b_weight)
   (u, v) = (euclid(b, other).a_weight, euclid(b, other).b_weight)
-  prove (a * x + other * y) * (b * u + other * v) == 1
   coprime_by_weights(a * b, other, x * u, a * x * v + y * b * u + other * y * v)
 }
 
@@ -177,11 +172,7 @@ pub proof fn lowest_terms_are_unique(n: Int, d: Int, top: Int, bottom: Int) {
   (x, y) = (euclid(top, bottom).a_weight, euclid(top, bottom).b_weight)
   prove top * x + bottom * y == 1
   divisor = n * x + d * y
-  prove divisor * top == n * (top * x + bottom * y)
-  prove divisor * bottom == d * (top * x + bottom * y)
   is_greatest(n, d, divisor, top, bottom, x, y)
-  divides_exactly(divisor, top)
-  divides_exactly(divisor, bottom)
 }
 
 // In a/b + c/d, the sum's numerator has no factor of b_part, the part of b that d doesn't share.

@@ -84,8 +84,6 @@ proof fn power_is_coprime(a: Int, b: Int, n: Int) {
   if n >= 1 {
     power_is_coprime(a, b, n - 1)
     divisors.product_is_coprime(a, power(a, n - 1), b)
-  } else {
-    divisors.coprime_by_weights(1, b, 1, 0)
   }
 }
 
@@ -95,7 +93,6 @@ pub proof fn powers_keep_lowest_terms(a: Int, b: Int, n: Int) {
 
   if are_coprime(a, b) {
     power_is_coprime(a, b, n)
-    power_is_coprime(b, power(a, n), n)
   } else if are_coprime(power(a, n), power(b, n)) {
     divisors.factors_are_coprime(power(a, n), power(b, n), a, power(a, n - 1), b, power(b, n - 1))
   }
@@ -110,7 +107,6 @@ pub proof fn curve_is_above_tangent(x: Int, y: Int, n: Int) {
   if n > 1 {
     curve_is_above_tangent(x, y, n - 1)
     lower = power(x, n - 2)
-    prove y * power(y, n - 1) >= y * (((n - 1) * y - (n - 2) * x) * lower)
     prove (n - 1) * lower * ((y - x) * (y - x)) >= 0
   }
 }

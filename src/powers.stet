@@ -63,7 +63,6 @@ pub fn Number.root(self, degree: Int, max_bits: MaxBits = default_max_bits) -> N
 
   exponent = Number.fraction(1, degree)
   proof if degree >= 1 {
-    form_is_simplest(exponent)
     divisors.coprime_means_no_common_factor(
       exponent.top(),
       exponent.bottom(),
@@ -71,7 +70,6 @@ pub fn Number.root(self, degree: Int, max_bits: MaxBits = default_max_bits) -> N
       1,
       degree,
     )
-    prove exponent.is_exactly(1, degree)
   }
 
   @pow(exponent, max_bits)

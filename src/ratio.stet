@@ -23,8 +23,6 @@ pub spec fn fraction_bits(n: Int, d: Int) -> Int { max(bit_size(absolute(n)), bi
 pub fn Ratio.from_integer(take n: Integer) -> Ratio {
   claim result.top() == (old n).value() and result.bottom() == 1
 
-  proof divisors.coprime_by_weights(n.value(), 1, 0, 1)
-
   Ratio { numerator: n, denominator: Integer.from_int(1) }
 }
 
@@ -78,6 +76,8 @@ pub fn Ratio.add(self, other: Ratio) -> Ratio {
   other_part = quotient(other.denominator, common)
   sum = @numerator.mul(other_part).add(other.numerator.mul(own_part))
   rest = reduced(sum, common)
+
+  // What's left of the sum is coprime to each of the three factors of the new denominator.
   proof {
     (b, d) = (own_part.value(), other_part.value())
     canceled = common_divisor(sum.value(), common.value())
@@ -99,6 +99,8 @@ pub fn Ratio.mul(self, other: Ratio) -> Ratio {
 
   first = reduced(@numerator, other.denominator)
   second = reduced(other.numerator, @denominator)
+
+  // Each new numerator is coprime to both new denominators.
   proof {
     g = common_divisor(@top(), other.bottom())
     h = common_divisor(other.top(), @bottom())
@@ -133,6 +135,7 @@ pub fn Ratio.pow_within(self, exponent: Integer, max_bits: Size) -> Ratio? {
   claim (result is not none) == (fraction_bits(top, bottom) <= max_bits)
   claim if result is some(found) { found.top() == top and found.bottom() == bottom }
 
+  // Powers stay in lowest terms, and each part's is at least as long as the test below assumes.
   proof {
     power_laws.zero_and_one_are_fixed(exponent.value())
     power_laws.powers_keep_lowest_terms(@top(), @bottom(), exponent.value())
@@ -167,9 +170,6 @@ pub fn Ratio.root(self, degree: Integer) -> Ratio? {
       result is some(found) and found.top() == root.top and found.bottom() == root.bottom
     }
   } by {
-    (top, bottom) = (Natural { value: root.top }, Natural { value: root.bottom })
-    prove power(top.value, degree.value()) == @top()
-      and power(bottom.value, degree.value()) == @bottom()
     if result is some(found) {
       power_laws.roots_are_unique(found.top(), root.top, degree.value())
       power_laws.roots_are_unique(found.bottom(), root.bottom, degree.value())
@@ -178,7 +178,6 @@ pub fn Ratio.root(self, degree: Integer) -> Ratio? {
 
   numerator = try exact_root(@numerator, degree)
   denominator = try exact_root(@denominator, degree)
-  proof power_laws.zero_and_one_are_fixed(degree.value())
   proof power_laws.powers_keep_lowest_terms(numerator.value(), denominator.value(), degree.value())
   Ratio { numerator, denominator }
 }

@@ -65,7 +65,6 @@ pub proof fn form_is_simplest(x: Number) {
   claim (x.kind() == :small_integer)
     == (x.bottom() == 1 and Int.min_value() <= x.top() <= Int.max_value())
 
-  divisors.coprime_by_weights(x.top(), 1, 0, 1)
   if x.top() % x.bottom() == 0 {
     divisors.coprime_means_no_common_factor(
       x.top(),
@@ -82,10 +81,7 @@ pub proof fn equal_values_are_equal(a: Number, b: Number) {
   require a.is_exact(), b.is_exact()
   claim (a == b) == (a.top() * b.bottom() == b.top() * a.bottom())
 
-  form_is_simplest(a)
-  form_is_simplest(b)
   if a.top() * b.bottom() == b.top() * a.bottom() {
-    divisors.lowest_terms_are_unique(a.top(), a.bottom(), a.top(), a.bottom())
     divisors.lowest_terms_are_unique(a.top(), a.bottom(), b.top(), b.bottom())
   }
 
@@ -130,7 +126,6 @@ proof fn ints_are_within_limit(n: Int, d: Int) {
   claim if d == 1 { divisor == 1 }
 
   divisors.parts_are_coprime(n, d)
-  prove power(2, 64) == 1 << 64 by { unfold power(2, 64) 65 }
   big.bit_size_at_most(absolute(n / common_divisor(n, d)), 64)
   big.bit_size_at_most(d / common_divisor(n, d), 64)
 }

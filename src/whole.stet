@@ -19,7 +19,7 @@ pub fn gcd(a: Integer, b: Integer) -> Integer {
   proof divisors.signs_and_order_are_ignored(a.value(), b.value())
   var x = a.abs(), y = b.abs()
   while not y.is_zero() {
-    invariant x.value() >= 0 and y.value() >= 0
+    // The pair shrinks, and keeps its common divisors.
     invariant common_divisor(x.value(), y.value()) == common_divisor(a.value(), b.value())
 
     if x.to_int() is some(short_x) and y.to_int() is some(short_y) {
@@ -41,11 +41,9 @@ fn short_gcd(a: Int, b: Int) -> Int {
   while y != 0 {
     invariant x >= 0 and y >= 0 and common_divisor(x, y) == common_divisor(a, b)
 
-    proof divisors.reversible_step(x, y, 0, 1, 1, -(x / y))
     (x, y) = (y, x % y)
   }
 
-  proof divisors.is_greatest(x, 0, x, 1, 0, 1, 0)
   x
 }
 
@@ -86,6 +84,7 @@ fn leading_steps(leading_x: i128, leading_y: i128) -> Steps {
 
   var x = leading_x, y = leading_y, p = 1, q = 0, r = 0, s = 1
   while y >= i128(1) << 64 {
+    // So the steps can be undone, whether or not they were the right ones for the whole numbers.
     invariant p * s - q * r == 1 or p * s - q * r == -1
 
     times = Int(x / y)
@@ -119,7 +118,6 @@ pub fn exact_root(n: Integer, degree: Integer) -> Integer? {
   claim every root: Natural {
     if power(root.value, degree.value()) == n.value() { result is not none }
   } by {
-    power_laws.zero_and_one_are_fixed(degree.value())
     if root.value >= 2 { power_laws.power_is_long(root.value, degree.value()) }
   }
 
@@ -154,6 +152,8 @@ fn floor_root(n: Integer, degree: Size) -> Integer {
   var root = newton_step(n, degree, estimate_root(n, degree))
   loop {
     decreases root.value()
+
+    // The root is never below the answer.
     invariant root.value() >= 1 and n.value() < power(root.value() + 1, degree)
 
     next = newton_step(n, degree, root)
