@@ -11,7 +11,7 @@ import ./src/divisors { absolute, are_coprime, common_divisor }
 import ./src/float { Float }
 import ./src/power_laws { Parts }
 import ./src/problem
-import ./src/ratio { Ratio, fraction_bits }
+import ./src/ratio { Ratio, fraction_bits, reduced_bits }
 import ./src/scientific { Scientific }
 import ./src/wide { Operand }
 
@@ -139,6 +139,16 @@ pub fn Number.compare(self, other: Number) -> Int {
 // Takes an approximate number to be exactly the decimal that it prints as, so ~0.1 gives 1/10. This
 // is the only way back to exactness. Returns none if the result would be past the size limit.
 pub fn Number.assume_exact(self, max_bits: MaxBits = default_max_bits) -> Number? {
+  claim if @is_exact() {
+    (result is not none) == (fraction_bits(@top(), @bottom()) <= max_bits)
+      and if result is some(same) { same.is_exactly(@top(), @bottom()) }
+  }
+
+  claim if @form is :approximate(value, _) and scientific.shown(value) returns decimal {
+    (result is not none) == (reduced_bits(decimal.top(), decimal.bottom()) <= max_bits)
+      and if result is some(exact) { exact.has_value(decimal.top(), decimal.bottom()) }
+  }
+
   simplest(try @shown_value(max_bits))
 }
 
@@ -181,6 +191,8 @@ fn Number.exact_value(self) -> Ratio? {
 
 // The value that this prints as, unless it's longer than `max_bits`.
 fn Number.shown_value(self, max_bits: Size) -> Ratio? {
+  proved require max_bits >= 1
+
   if @form is :approximate(value, _) { return scientific.shown(value).to_ratio(max_bits) }
   value = try @exact_value()
   if value.bits() <= max_bits { value } else { none }

@@ -20,6 +20,12 @@ pub spec fn Ratio.has_value(self, n: Int, d: Int) -> Bool { @top() * d == n * @b
 
 pub spec fn fraction_bits(n: Int, d: Int) -> Int { max(bit_size(absolute(n)), bit_size(d)) }
 
+// The same, once n / d is in lowest terms. d is positive.
+pub spec fn reduced_bits(n: Int, d: Int) -> Int {
+  divisor = common_divisor(n, d)
+  if divisor > 0 { fraction_bits(n / divisor, d / divisor) } else { 0 }
+}
+
 pub fn Ratio.from_integer(take n: Integer) -> Ratio {
   claim result.top() == (old n).value() and result.bottom() == 1
 

@@ -21,6 +21,11 @@ pub spec fn Number.is_exactly(self, top: Int, bottom: Int) -> Bool {
   @is_exact() and @top() == top and @bottom() == bottom
 }
 
+// Whether this is exact, with the value n / d.
+pub spec fn Number.has_value(self, n: Int, d: Int) -> Bool {
+  @is_exact() and @top() * d == n * @bottom()
+}
+
 pub spec fn Number.has_reason(self, reason: Reason) -> Bool {
   @form is :approximate(_, losses) and match reason {
     :float_operand => losses.float_operand

@@ -1,15 +1,22 @@
 // Decimal numbers with an exponent of any size, and the ways between them, fractions and floats.
 
-import big { Integer }
+import big { Integer, power }
 import system
+import ./decimal_laws
+import ./divisors { absolute }
 import ./float { Float }
 import ./problem { Problem }
-import ./ratio { Ratio }
+import ./ratio { Ratio, reduced_bits }
 import ./whole { bit_length, quotient, rounded_quotient }
 import ./wide { Operand }
 
 // The number digits * 10^exponent.
 pub data Scientific { digits: Integer, exponent: Integer }
+
+// The value is top() / bottom(), which may not be in lowest terms.
+pub spec fn Scientific.top(self) -> Int { @digits.value() * power(10, @exponent.value()) }
+
+pub spec fn Scientific.bottom(self) -> Int { power(10, -@exponent.value()) }
 
 // No F64, and no point halfway between two, needs this many decimal places or digits.
 const f64_digits = 1100
@@ -21,11 +28,20 @@ pub fn power_of_ten(exponent: Size) -> Integer { Integer.from_int(10).pow(expone
 
 // Returns the value, unless it has more than `max_bits` bits in lowest terms.
 pub fn Scientific.to_ratio(self, max_bits: Size) -> Ratio? {
-  if @digits.is_zero() { return Ratio.from_int(0) }
+  proved require max_bits >= 1
+  claim (result is not none) == (reduced_bits(@top(), @bottom()) <= max_bits)
+  claim if result is some(value) { value.has_value(@top(), @bottom()) }
+
+  if @digits.is_zero() {
+    proof divisors.lowest_terms_are_unique(0, @bottom(), 0, 1)
+    return Ratio.from_int(0)
+  }
 
   // Each power of ten adds more than three bits, and no more can cancel than the digits have.
+  proof decimal_laws.far_exponent_is_long(@digits.value(), @exponent.value())
   (top, bottom) = try @as_fraction((max_bits + bit_length(@digits)) / 3)
   value = ratio.reduced(top, bottom)
+  proof divisors.lowest_terms_are_unique(@top(), @bottom(), value.top(), value.bottom())
   if value.bits() <= max_bits { value } else { none }
 }
 
@@ -42,7 +58,10 @@ pub fn Scientific.to_float(self) -> Float fails Problem {
 }
 
 // Returns a numerator and a denominator, unless the exponent is further from zero than `reach`.
-fn Scientific.as_fraction(self, reach: Int) -> (Integer, Integer)? {
+fn Scientific.as_fraction(self, reach: Size) -> (Integer, Integer)? {
+  claim (result is not none) == (absolute(@exponent.value()) <= reach)
+  claim if result is some((top, bottom)) { top.value() == @top() and bottom.value() == @bottom() }
+
   count = try @exponent.abs().to_int()
   if count > reach { return none }
   scale = power_of_ten(count)

@@ -50,3 +50,12 @@ test "assume_exact keeps a float's value" (x: F64) {
   exact = float(x).assume_exact() else panic("an F64 is well within the limit")
   expect exact.is_exact() and exact.to_float() == x and exact.compare(float(x)) == 0
 }
+
+test "assume_exact works right up to the size limit" {
+  // 2^64 is about 1.8e19.
+  expect float(1e19).assume_exact(64) == long_power(10, 19) and float(2e19).assume_exact(64) is none
+  expect float(8e-20).assume_exact(64) == int(8).div(long_power(10, 20))
+  expect float(5e-20).assume_exact(64) is none
+  expect long_power(2, 63).assume_exact(64) is not none
+    and long_power(2, 64).assume_exact(64) is none
+}
