@@ -7,6 +7,7 @@ part src/arithmetic, src/powers, src/rounding, src/rules, src/text
 
 import big { Integer, power }
 import system
+import ./src/decimal_laws { rounded }
 import ./src/divisors { absolute, are_coprime, common_divisor }
 import ./src/float { Float }
 import ./src/power_laws { Parts }

@@ -3,8 +3,8 @@
 // `power` is 1 for a negative exponent, so digits * 10^e is always the fraction
 // digits * power(10, e) / power(10, -e).
 
-import big { bit_size, power }
-import ./divisors { absolute, common_divisor }
+import big { bit_size, is_rounded_quotient, power }
+import ./divisors { absolute, are_coprime, common_divisor }
 import ./power_laws
 import ./ratio { fraction_bits, reduced_bits }
 
@@ -39,4 +39,122 @@ pub proof fn far_exponent_is_long(digits: Int, exponent: Int) {
     prove absolute(top) * d == absolute(digits) * bottom and top != 0
     tens_need_bits(-exponent, absolute(digits), bottom)
   }
+}
+
+// n / d, rounded to a whole number. d is positive.
+pub spec fn rounded(n: Int, d: Int, rounding: Round) -> Int {
+  opaque
+
+  require d > 0
+  claim is_rounded_quotient(result, n, d, rounding)
+
+  below = n.floor_div(d)
+  if is_rounded_quotient(below, n, d, rounding) { below } else { below + 1 }
+}
+
+pub proof fn rounding_is_unique(quotient: Int, n: Int, d: Int, rounding: Round) {
+  require d > 0, is_rounded_quotient(quotient, n, d, rounding)
+  claim quotient == rounded(n, d, rounding)
+
+  other = rounded(n, d, rounding)
+  prove -2 * d < (quotient - other) * d < 2 * d
+  prove quotient == other or quotient == other + 1 or quotient == other - 1
+}
+
+// Once a quotient is under a half, a smaller one rounds the same way.
+pub proof fn small_quotients_round_alike(
+  quotient: Int,
+  n: Int,
+  d: Int,
+  larger: Int,
+  rounding: Round,
+) {
+  require 2 * absolute(n) < d <= larger, is_rounded_quotient(quotient, n, d, rounding)
+  claim is_rounded_quotient(quotient, n, larger, rounding)
+
+  prove quotient == 0 or quotient == 1 or quotient == -1
+}
+
+// A value that can be written with that many places is its own rounding.
+pub proof fn rounding_keeps_short_decimal(n: Int, d: Int, scale: Int, rounding: Round) {
+  require d > 0, scale > 0, scale % d == 0
+  claim rounded(n * scale, d, rounding) * d == n * scale
+
+  prove scale == (scale / d) * d
+  prove n * (scale / d) * d == n * scale
+
+  rounding_is_unique(n * (scale / d), n * scale, d, rounding)
+}
+
+// Otherwise the rounded value is within 10^-places of n / d without being equal to it, so the
+// product of their denominators is at least 10^places.
+pub proof fn rounding_far_is_long(n: Int, d: Int, places: Int, rounding: Round) {
+  require d > 0, places >= 0, are_coprime(n, d), power(10, places) % d != 0
+
+  spec scale = power(10, places)
+  claim reduced_bits(rounded(n * scale, d, rounding), scale) > 3 * places - bit_size(d)
+
+  units = rounded(n * scale, d, rounding)
+  error = units * d - n * scale
+  if error == 0 { divisors.coprime_factor_cancels(d, n, scale, units) }
+  prove 0 < absolute(error) < d
+  divisors.parts_are_coprime(units, scale)
+  common = common_divisor(units, scale)
+  (top, bottom) = (units / common, scale / common)
+  prove error == common * (top * d - n * bottom)
+  prove absolute(top * d - n * bottom) >= 1
+  prove common <= absolute(error)
+  prove scale <= d * bottom
+  tens_need_bits(places, d, bottom)
+}
+
+// A denominator has fewer factors of two, or of five, than it has bits.
+pub proof fn few_places_are_enough(d: Int, places: Int) {
+  require d > 0, places >= bit_size(d)
+  claim (power(10, places) % d == 0) == (power(10, bit_size(d)) % d == 0)
+
+  big.exponents_add(10, bit_size(d), places - bit_size(d))
+  if power(10, places) % d == 0 {
+    divides_short_power(d, places, power(10, places) / d)
+  } else if power(10, bit_size(d)) % d == 0 {
+    part = power(10, bit_size(d)) / d
+    divisors.divides_exactly(d, part * power(10, places - bit_size(d)))
+  }
+}
+
+proof fn divides_short_power(d: Int, places: Int, part: Int) {
+  require d > 0, places >= 0, power(10, places) == d * part
+  decreases d
+  claim power(10, bit_size(d)) % d == 0
+
+  // Take a factor of two or five out of d, which saves at least a bit, or else d is one.
+  if d % 2 == 0 or d % 5 == 0 {
+    factor = if d % 2 == 0 { 2 } else { 5 }
+    rest = d / factor
+    prove d == factor * rest and 0 < rest <= d / 2
+    divides_short_power(rest, places, part * factor)
+    big.bit_size_is_monotonic(rest, d / 2)
+    spare = bit_size(d) - 1 - bit_size(rest)
+    big.exponents_add(10, bit_size(rest), spare)
+    times = power(10, bit_size(rest)) / rest
+    prove power(10, bit_size(rest)) == rest * times
+    prove power(10, bit_size(d)) == 10 * (rest * times * power(10, spare))
+    prove power(10, bit_size(d)) == d * ((10 / factor) * times * power(10, spare))
+    divisors.divides_exactly(d, (10 / factor) * times * power(10, spare))
+  } else {
+    coprime_to_prime(d, 2)
+    coprime_to_prime(d, 5)
+    divisors.product_is_coprime(2, 5, d)
+    power_laws.power_is_coprime(10, d, places)
+    divisors.coprime_means_no_common_factor(power(10, places), d, d, part, 1)
+  }
+}
+
+proof fn coprime_to_prime(n: Int, prime: Int) {
+  require n >= 0, prime == 2 or prime == 5, n % prime != 0
+  claim are_coprime(prime, n) and are_coprime(n, prime)
+
+  inverse = if prime == 5 and (n % 5 == 2 or n % 5 == 3) { 5 - n % 5 } else { n % prime }
+  prove (n * inverse) % prime == 1 by { cases n % prime }
+  divisors.coprime_by_weights(n, prime, inverse, -(n * inverse / prime))
 }

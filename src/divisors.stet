@@ -134,9 +134,20 @@ pub proof fn parts_are_coprime(a: Int, b: Int) {
   coprime_by_weights(found.a_part, found.b_part, found.a_weight, found.b_weight)
 }
 
-proof fn divides_exactly(divisor: Int, part: Int) {
+pub proof fn divides_exactly(divisor: Int, part: Int) {
   require divisor > 0
-  claim divisor * part / divisor == part
+  claim divisor * part / divisor == part and divisor * part % divisor == 0
+}
+
+// If d divides a * b and has no factor in common with a, then it divides b.
+pub proof fn coprime_factor_cancels(d: Int, a: Int, b: Int, part: Int) {
+  require d > 0, are_coprime(a, d), a * b == d * part
+  claim b % d == 0
+
+  (x, y) = (euclid(a, d).a_weight, euclid(a, d).b_weight)
+  prove a * x + d * y == 1
+  prove b == d * (part * x + b * y)
+  divides_exactly(d, part * x + b * y)
 }
 
 pub proof fn product_is_coprime(a: Int, b: Int, other: Int) {

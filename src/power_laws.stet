@@ -76,7 +76,7 @@ pub proof fn power_is_long(a: Int, n: Int) {
   }
 }
 
-proof fn power_is_coprime(a: Int, b: Int, n: Int) {
+pub proof fn power_is_coprime(a: Int, b: Int, n: Int) {
   require are_coprime(a, b)
   decreases n
   claim are_coprime(power(a, n), b) and are_coprime(b, power(a, n))

@@ -54,17 +54,34 @@ pub fn Number.round_to(
   rounding: Round = :half_up,
   max_bits: MaxBits = default_max_bits,
 ) -> Number fails Problem {
-  claim if succeeds and @is_exact() { result.is_exact() or result.has_only(:size_limit) }
+  // The true result is a whole number of steps, each of which is step_top / step_bottom.
+  spec step_top = power(10, -places)
+  spec step_bottom = power(10, places)
+  spec steps = rounded(@top() * step_bottom, @bottom() * step_top, rounding)
+  claim if @is_exact() {
+    if succeeds {
+      result.is_reduced_outcome(steps * step_top, step_bottom, max_bits)
+    } else {
+      reduced_bits(steps * step_top, step_bottom) > max_bits
+    }
+  }
+
   claim if succeeds and not @is_exact() { result.inherits(self, self) }
 
   value = @exact_value()
     else return approximate(round_float(@nearest_float(), places, rounding), @losses())
 
-  if scientific.ends_within(value, places) { return limited(value, max_bits) }
+  if scientific.ends_within(value, places) {
+    proof decimal_laws.rounding_keeps_short_decimal(@top(), @bottom(), step_bottom, rounding)
+    proof divisors.lowest_terms_are_unique(steps, step_bottom, value.top(), value.bottom())
+    return limited(value, max_bits)
+  }
 
   // The result is within 10^-places of the value without being equal to it, so the product of their
   // denominators is at least 10^places. Here that's too long, and no float could tell them apart.
   if places > (max_bits + value.bits()) / 3 {
+    proof decimal_laws.rounding_far_is_long(value.top(), value.bottom(), places, rounding)
+    proof divisors.parts_are_coprime(steps, step_bottom)
     return approximate(@nearest_float(), Losses { size_limit: true })
   }
 
@@ -73,5 +90,5 @@ pub fn Number.round_to(
 
 fn round_float(x: Float, places: Int, rounding: Round) -> Float fails Problem {
   decimal = scientific.shown(x)
-  if decimal.round(places, rounding) is some(rounded) { rounded.to_float() } else { x }
+  if decimal.round(places, rounding) is some(shorter) { shorter.to_float() } else { x }
 }

@@ -2,9 +2,10 @@
 
 import big { Integer, power }
 import system
-import ./decimal_laws
+import ./decimal_laws { rounded }
 import ./divisors { absolute }
 import ./float { Float }
+import ./power_laws
 import ./problem { Problem }
 import ./ratio { Ratio, reduced_bits }
 import ./whole { bit_length, quotient, rounded_quotient }
@@ -85,6 +86,11 @@ pub fn Scientific.round(self, places: Int, rounding: Round) -> Scientific? {
 
 // Rounds to a number of decimal places. If that's positive, the work grows with it.
 pub fn round_ratio(value: Ratio, places: Int, rounding: Round) -> Scientific {
+  require places <= Size.largest()
+  claim result.exponent.value() == -places
+  claim result.digits.value()
+    == rounded(value.top() * power(10, places), value.bottom() * power(10, -places), rounding)
+
   exponent = Integer.from_int(places).neg()
   digits = if places < 0 {
     drop_digits(value, exponent, rounding)
@@ -92,24 +98,59 @@ pub fn round_ratio(value: Ratio, places: Int, rounding: Round) -> Scientific {
     rounded_quotient(value.numerator.mul(power_of_ten(places)), value.denominator, rounding)
   }
 
+  proof decimal_laws.rounding_is_unique(
+    digits.value(),
+    value.top() * power(10, places),
+    value.bottom() * power(10, -places),
+    rounding,
+  )
   Scientific { digits, exponent }
 }
 
 // Rounds value / 10^count to a whole number.
 fn drop_digits(value: Ratio, count: Integer, rounding: Round) -> Integer {
+  proved require count.value() >= 0
+  claim big.is_rounded_quotient(
+    result.value(),
+    value.top(),
+    value.bottom() * power(10, count.value()),
+    rounding,
+  )
+
   // Once the quotient is under a tenth, a smaller one rounds the same way.
   enough = bit_length(value.numerator) + 1
   dropped = if count.to_int() is some(n) and n < enough { n } else { enough }
-  rounded_quotient(value.numerator, value.denominator.mul(power_of_ten(dropped)), rounding)
+  digits = rounded_quotient(value.numerator, value.denominator.mul(power_of_ten(dropped)), rounding)
+  proof if dropped != count.value() {
+    big.bit_size_upper_bound(absolute(value.top()))
+    power_laws.power_grows(2, 10, enough)
+    big.exponents_add(10, enough, count.value() - enough)
+    prove 2 * absolute(value.top()) < power(10, enough) <= power(10, count.value())
+    decimal_laws.small_quotients_round_alike(
+      digits.value(),
+      value.top(),
+      value.bottom() * power(10, enough),
+      value.bottom() * power(10, count.value()),
+      rounding,
+    )
+  }
+
+  digits
 }
 
 // Whether the value can be written with this many digits after the point.
 pub fn ends_within(value: Ratio, places: Int) -> Bool {
+  claim result == (places >= 0 and power(10, places) % value.bottom() == 0)
+
   if places < 0 { return false }
 
   // A denominator has fewer factors of two, or of five, than it has bits.
+  proof if places >= big.bit_size(value.bottom()) {
+    decimal_laws.few_places_are_enough(value.bottom(), places)
+  }
+
   scale = power_of_ten(min(places, bit_length(value.denominator)))
-  quotient(scale, value.denominator).mul(value.denominator) == scale
+  quotient(scale, value.denominator).mul(value.denominator).compare(scale) == 0
 }
 
 // The decimal that x prints as: a short one whose nearest float is x.

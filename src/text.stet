@@ -46,8 +46,22 @@ fn parse_decimal(text: Str, is_float: Bool, max_bits: MaxBits) -> Number fails P
 }
 
 fn from_scientific(decimal: Scientific, max_bits: MaxBits) -> Number fails Problem {
-  claim if succeeds { result.is_exact() or result.has_only(:size_limit) }
+  claim if succeeds {
+    result.is_reduced_outcome(decimal.top(), decimal.bottom(), max_bits)
+  } else {
+    reduced_bits(decimal.top(), decimal.bottom()) > max_bits
+  }
 
-  if decimal.to_ratio(max_bits) is some(value) { return simplest(value) }
+  proof divisors.parts_are_coprime(decimal.top(), decimal.bottom())
+  if decimal.to_ratio(max_bits) is some(value) {
+    proof divisors.lowest_terms_are_unique(
+      decimal.top(),
+      decimal.bottom(),
+      value.top(),
+      value.bottom(),
+    )
+    return simplest(value)
+  }
+
   approximate(decimal.to_float(), Losses { size_limit: true })
 }
