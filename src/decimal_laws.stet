@@ -158,3 +158,77 @@ proof fn coprime_to_prime(n: Int, prime: Int) {
   prove (n * inverse) % prime == 1 by { cases n % prime }
   divisors.coprime_by_weights(n, prime, inverse, -(n * inverse / prime))
 }
+
+// Moving zeros from the digits to the exponent doesn't change the value.
+pub proof fn zeros_move_to_exponent(digits: Int, zeros: Int, exponent: Int) {
+  require zeros >= 0
+  claim digits * power(10, exponent + zeros) * power(10, -exponent)
+    == digits * power(10, zeros) * power(10, exponent) * power(10, -exponent - zeros)
+
+  if exponent >= 0 {
+    big.exponents_add(10, exponent, zeros)
+  } else if exponent + zeros >= 0 {
+    big.exponents_add(10, exponent + zeros, -exponent)
+  } else {
+    big.exponents_add(10, -exponent - zeros, zeros)
+  }
+}
+
+// Digits that don't end in a zero can cancel the twos of a power of ten, or its fives, but not
+// both. So whatever the exponent, more than `count` of them need more than `count` bits.
+pub proof fn many_digits_are_long(digits: Int, exponent: Int, count: Int) {
+  require count >= 0, absolute(digits) >= power(10, count), digits % 10 != 0
+  claim reduced_bits(digits * power(10, exponent), power(10, -exponent)) > count
+
+  (n, d) = (digits * power(10, exponent), power(10, -exponent))
+  divisors.parts_are_coprime(n, d)
+  (top, bottom) = (absolute(n / common_divisor(n, d)), d / common_divisor(n, d))
+  prove (n / common_divisor(n, d)) * d == n * bottom
+  prove top * d == absolute(digits) * power(10, exponent) * bottom
+  if reduced_bits(n, d) <= count {
+    power_laws.short_is_small(top, count)
+    power_laws.short_is_small(bottom, count)
+    power_laws.power_grows(2, 10, count)
+    if exponent >= 0 {
+      prove top >= absolute(digits)
+    } else {
+      // The denominator keeps all of one prime, so there are fewer than `count` places.
+      places = -exponent
+      (kept, other) = if digits % 2 != 0 { (2, 5) } else { (5, 2) }
+      power_laws.bases_multiply(kept, other, places)
+      coprime_to_prime(absolute(digits), kept)
+      power_laws.power_is_coprime(kept, absolute(digits), places)
+      divisors.coprime_factor_cancels(
+        power(kept, places),
+        absolute(digits),
+        bottom,
+        top * power(other, places),
+      )
+      rest = bottom / power(kept, places)
+      prove bottom == rest * power(kept, places) and rest >= 1
+      power_laws.power_grows(2, kept, places)
+      prove power(2, places) <= bottom
+      if places >= count { big.power_of_two_is_monotonic(count, places) }
+      divisors.cancel(power(kept, places), top * power(other, places), absolute(digits) * rest)
+      power_laws.power_grows(other, 5, places)
+      big.exponents_add(5, places, count - places)
+      prove power(other, places) <= power(5, count)
+      prove absolute(digits) <= top * power(5, count)
+      power_laws.bases_multiply(2, 5, count)
+    }
+  }
+}
+
+// Fractions with the same value have the same lowest terms.
+pub proof fn equal_fractions_reduce_alike(n: Int, d: Int, other_n: Int, other_d: Int) {
+  require d > 0, other_d > 0, n * other_d == other_n * d
+  claim common_divisor(n, d) > 0 and common_divisor(other_n, other_d) > 0
+  claim n / common_divisor(n, d) == other_n / common_divisor(other_n, other_d)
+  claim d / common_divisor(n, d) == other_d / common_divisor(other_n, other_d)
+
+  divisors.parts_are_coprime(n, d)
+  divisors.parts_are_coprime(other_n, other_d)
+  (top, bottom) = (n / common_divisor(n, d), d / common_divisor(n, d))
+  divisors.cancel(common_divisor(n, d), top * other_d, other_n * bottom)
+  divisors.lowest_terms_are_unique(other_n, other_d, top, bottom)
+}

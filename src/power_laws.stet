@@ -62,6 +62,21 @@ proof fn exponents_multiply(a: Int, m: Int, n: Int) {
   }
 }
 
+pub proof fn bases_multiply(a: Int, b: Int, n: Int) {
+  decreases n
+  claim power(a, n) * power(b, n) == power(a * b, n)
+
+  if n >= 1 { bases_multiply(a, b, n - 1) }
+}
+
+pub proof fn short_is_small(n: Int, bits: Int) {
+  require n >= 0, bit_size(n) <= bits
+  claim n < power(2, bits)
+
+  big.bit_size_upper_bound(n)
+  big.power_of_two_is_monotonic(bit_size(n), bits)
+}
+
 // A bound on a power's length that doesn't need the power.
 pub proof fn power_is_long(a: Int, n: Int) {
   require a >= 1, n >= 0

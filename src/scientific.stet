@@ -5,6 +5,7 @@ import system
 import ./decimal_laws { rounded }
 import ./divisors { absolute }
 import ./float { Float }
+import ./notation { Written, are_digits, unsigned, written_decimal, written_integer }
 import ./power_laws
 import ./problem { Problem }
 import ./ratio { Ratio, reduced_bits }
@@ -48,6 +49,8 @@ pub fn Scientific.to_ratio(self, max_bits: Size) -> Ratio? {
 
 // Returns the nearest float.
 pub fn Scientific.to_float(self) -> Float fails Problem {
+  claim never fails :not_a_number
+
   if @digits.is_zero() { return float.zero }
 
   // Past this exponent, the value can't be halfway between two floats.
@@ -204,31 +207,117 @@ fn with_point(digits: Integer, places: Size) -> Text {
 }
 
 fn without_last_zeros(digits: Str) -> Str {
+  claim result.size <= digits.size and result == digits.bytes[..result.size]
+  claim result.size == 0 or result[result.size - 1] != '0'
+  claim every i in result.size..digits.size { digits[i] == '0' }
+
   last = digits.bytes.find_last_where(digit => digit != '0') else return ""
   digits[..last + 1]
 }
 
+// Whether this has the written value, or else both are past the size limit.
+pub spec fn Scientific.stands_for(self, written: Written, max_bits: Int) -> Bool {
+  @top() * written.bottom() == written.top() * @bottom()
+    or (reduced_bits(@top(), @bottom()) > max_bits and written.bits() > max_bits)
+}
+
 // Reads text such as "12", "-.5" or "6.02e23".
-//
-// If there are too many digits for the value to fit in `max_bits`, the last ones are replaced by a
-// single 1. That's still too long to be exact, and it keeps the time in proportion to the text.
 pub fn parse(text: Str, max_bits: Size) -> Scientific? {
+  claim (result is none) == (written_decimal(text) is none)
+  claim if result is some(decimal) and written_decimal(text) is some(written) {
+    decimal.stands_for(written, max_bits)
+  }
+
   lower = text.lower_ascii()
   (mantissa, exponent_text) = lower.cut('e')
-  exponent = try Integer.parse_decimal(exponent_text else "0", system.no_limit)
-
-  is_negative = mantissa.starts_with("-")
-  (whole_part, fraction) = (mantissa.strip_prefix("-") else mantissa.trim_prefix("+")).cut('.')
-  written = "{whole_part}{fraction else ""}"
-  if written.is_empty() or not written.bytes.all(byte => byte.is_digit()) { return none }
-
-  leading_zeros = written.skip(0, "0")
-  significant = without_last_zeros(written[leading_zeros..])
-  max_digits = max(max_bits, f64_digits)
-  kept = if significant.size > max_digits { "{significant[..max_digits]}1" } else { significant }
-  magnitude = big.Nat.parse_decimal("0{kept}", system.no_limit) else panic("they're all digits")
-  Scientific {
-    digits: Integer.from_sign_and_magnitude(is_negative, magnitude),
-    exponent: exponent.add_int(whole_part.size - leading_zeros - kept.size),
+  exponent = if exponent_text is some(after_e) {
+    try parse_integer(after_e)
+  } else {
+    Integer.from_int(0)
   }
+
+  (is_negative, unsigned_mantissa) = split_sign(mantissa)
+  (whole_part, after_point) = unsigned_mantissa.cut('.')
+  fraction = after_point else ""
+  digits = "{whole_part}{fraction}"
+  if digits.is_empty() or not digits.bytes.all(byte => byte.is_digit()) { return none }
+  from_digits(is_negative, digits, exponent.sub_int(fraction.size), max_bits)
+}
+
+// `big` has one of these, but only claims to read text that it would write.
+fn parse_integer(text: Str) -> Integer? {
+  claim (result is none) == (written_integer(text) is none)
+  claim if result is some(n) { written_integer(text) == some(n.value()) }
+
+  (is_negative, digits) = split_sign(text)
+  Integer.from_sign_and_magnitude(is_negative, try big.Nat.parse_decimal(digits, system.no_limit))
+}
+
+// Returns whether the text starts with a minus, and what follows its sign if it has one.
+fn split_sign(text: Str) -> (Bool, Str) {
+  claim result.0 == (text.size > 0 and text[0] == '-') and result.1 == unsigned(text)
+
+  if text.strip_prefix("-") is some(rest) { (true, rest) } else { (false, text.trim_prefix("+")) }
+}
+
+// If there are too many digits for the value to fit in `max_bits`, the last ones are replaced by a
+// single 1. That's still too long to be exact, and it keeps the time in proportion to the text.
+fn from_digits(is_negative: Bool, digits: Str, exponent: Integer, max_bits: Size) -> Scientific {
+  proved require are_digits(digits)
+
+  spec sign = if is_negative { -1 } else { 1 }
+  spec written = Written { digits: sign * value_of_digits(digits, 10), exponent: exponent.value() }
+  claim result.stands_for(written, max_bits)
+
+  leading_zeros = digits.skip(0, "0")
+  significant = without_last_zeros(digits[leading_zeros..])
+  if significant.is_empty() {
+    proof notation.leading_zeros_add_nothing(digits, digits.size)
+    return Scientific { digits: Integer.from_int(0), exponent }
+  }
+
+  max_digits = max(max_bits, f64_digits)
+  is_cut = significant.size > max_digits
+  kept = if is_cut { "{significant[..max_digits]}1" } else { significant }
+  prove are_digits(significant) and significant[0] != '0'
+  prove are_digits(kept) and kept[0] != '0'
+  magnitude = big.Nat.parse_decimal(kept, system.no_limit) else never
+  decimal = Scientific {
+    digits: Integer.from_sign_and_magnitude(is_negative, magnitude),
+    exponent: exponent.add_int(digits.size - leading_zeros - kept.size),
+  }
+
+  // The significant digits have the written value. If they were cut, both are too many.
+  proof {
+    zeros = digits.size - leading_zeros - significant.size
+    all = Written {
+      digits: sign * value_of_digits(significant, 10),
+      exponent: exponent.value() + zeros,
+    }
+
+    notation.leading_zeros_add_nothing(digits, leading_zeros)
+    notation.last_zeros_scale(digits.bytes[leading_zeros..], significant.size)
+    prove written.digits == all.digits * power(10, zeros)
+    decimal_laws.zeros_move_to_exponent(all.digits, zeros, written.exponent)
+    prove all.top() * written.bottom() == written.top() * all.bottom()
+    if is_cut {
+      notation.first_digit_counts(significant)
+      notation.first_digit_counts(kept)
+      prove value_of_digits(significant, 10) % 10 != 0 and value_of_digits(kept, 10) % 10 != 0
+      decimal_laws.many_digits_are_long(all.digits, all.exponent, significant.size - 1)
+      decimal_laws.many_digits_are_long(
+        decimal.digits.value(),
+        decimal.exponent.value(),
+        max_digits,
+      )
+      decimal_laws.equal_fractions_reduce_alike(
+        all.top(),
+        all.bottom(),
+        written.top(),
+        written.bottom(),
+      )
+    }
+  }
+
+  decimal
 }

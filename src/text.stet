@@ -25,21 +25,71 @@ pub fn Number.decimal_text(self) -> Text {
 // "-1/3". They're all exact, within the size limit. After a ~, the number is a float.
 pub fn Number.parse(text: Str, max_bits: MaxBits = default_max_bits) -> Number fails Problem {
   claim if succeeds and text.trim().starts_with("~") { result.has_only(:float_operand) }
+  claim if written_number(text) is none { fails } else { never fails :not_a_number }
+  claim if written_number(text) is some(written) and not written.is_float {
+    if max(written.above.bits(), written.below.bits()) > max_bits {
+      fails or result.has_only(:size_limit)
+    } else if written.below.digits == 0 {
+      fails :division_by_zero
+    } else {
+      succeeds and result.is_reduced_outcome(written.top(), written.bottom(), max_bits)
+    }
+  }
 
   trimmed = text.trim()
   is_float = trimmed.starts_with("~")
   (top, bottom) = trimmed.trim_prefix("~").cut('/')
   numerator = parse_decimal(top, is_float, max_bits)
-  divisor = bottom else return numerator
-  numerator.div(parse_decimal(divisor, is_float, max_bits), max_bits)
+  proof divisors.lowest_terms_are_unique(1, 1, 1, 1)
+  divisor_text = bottom else return numerator
+  divisor = parse_decimal(divisor_text, is_float, max_bits)
+  proof if written_number(text) is some(written) and numerator.is_exact() and divisor.is_exact() {
+    (above, below) = (written.above, written.below)
+    divisors.parts_are_coprime(above.top(), above.bottom())
+    divisors.parts_are_coprime(below.top(), below.bottom())
+    (g, h) =
+      (common_divisor(above.top(), above.bottom()), common_divisor(below.top(), below.bottom()))
+    prove above.top() == g * numerator.top() and above.bottom() == g * numerator.bottom()
+    prove below.top() == h * divisor.top() and below.bottom() == h * divisor.bottom()
+    prove (below.digits < 0) == (divisor.top() < 0) and (below.digits == 0) == (divisor.top() == 0)
+    if divisor.top() != 0 {
+      n = numerator.top() * divisor.bottom() * (if divisor.top() < 0 { -1 } else { 1 })
+      d = numerator.bottom() * absolute(divisor.top())
+      prove written.top() == g * h * n and written.bottom() == g * h * d
+      decimal_laws.equal_fractions_reduce_alike(n, d, written.top(), written.bottom())
+    }
+  }
+
+  numerator.div(divisor, max_bits)
 }
 
 fn parse_decimal(text: Str, is_float: Bool, max_bits: MaxBits) -> Number fails Problem {
   claim if succeeds and is_float { result.has_only(:float_operand) }
+  claim (fails :not_a_number) == (written_decimal(text.bytes.trim()) is none)
+  claim if not is_float and written_decimal(text.bytes.trim()) is some(written) {
+    if succeeds {
+      result.is_reduced_outcome(written.top(), written.bottom(), max_bits)
+    } else {
+      written.bits() > max_bits
+    }
+  }
 
   decimal = scientific.parse(text.trim(), max_bits) else fail :not_a_number
   if is_float {
     return approximate(decimal.to_float(), Losses { float_operand: true })
+  }
+
+  proof if written_decimal(text.bytes.trim()) is some(written) {
+    divisors.parts_are_coprime(written.top(), written.bottom())
+    divisors.parts_are_coprime(decimal.top(), decimal.bottom())
+    if decimal.top() * written.bottom() == written.top() * decimal.bottom() {
+      decimal_laws.equal_fractions_reduce_alike(
+        decimal.top(),
+        decimal.bottom(),
+        written.top(),
+        written.bottom(),
+      )
+    }
   }
 
   from_scientific(decimal, max_bits)

@@ -13,6 +13,8 @@ test reread {
   "-0.0"                       => "0"
   "1200E-3"                    => "6/5"
   "6.02e23"                    => "602000000000000000000000"
+  "5e+002"                     => "500"
+  "5e-0"                       => "5"
   "~2"                         => "~2"
   "~1/3"                       => "~0.3333333333333333"
   "~1e21"                      => "~1e+21"
@@ -32,6 +34,9 @@ test "other text is refused" {
     "e5",
     "1e",
     "1e1.5",
+    "1e+",
+    "1e+-2",
+    "1e2e3",
     "--1",
     "-+1",
     "1 2",

@@ -1,0 +1,101 @@
+// What a decimal's text means, for the claims on `parse`. None of this is compiled.
+//
+// It's written apart from the code that reads text, so that one slip can't change both.
+
+import big { power }
+import ./divisors { absolute }
+import ./ratio { reduced_bits }
+
+// The number digits * 10^exponent, which is top() / bottom().
+pub spec data Written { digits: Int, exponent: Int }
+
+pub spec fn Written.top(self) -> Int { @digits * power(10, @exponent) }
+
+pub spec fn Written.bottom(self) -> Int { power(10, -@exponent) }
+
+// The bits that the value needs, in lowest terms.
+pub spec fn Written.bits(self) -> Int { reduced_bits(@top(), @bottom()) }
+
+// One decimal over another, which is 1 if the text has no "/".
+pub spec data WrittenNumber { is_float: Bool, above: Written, below: Written }
+
+// The value is top() / bottom(), where bottom() isn't negative.
+pub spec fn WrittenNumber.top(self) -> Int {
+  @above.top() * @below.bottom() * (if @below.digits < 0 { -1 } else { 1 })
+}
+
+pub spec fn WrittenNumber.bottom(self) -> Int { @above.bottom() * absolute(@below.top()) }
+
+// A decimal, or two with a "/" between them, and perhaps a ~ in front. Each may have spaces around
+// it. Returns none for any other text.
+pub spec fn written_number(text: [u8]) -> WrittenNumber? {
+  trimmed = text.trim()
+  is_float = trimmed.starts_with("~")
+  (before, after) = trimmed[if is_float { 1 } else { 0 }..].cut('/')
+  above = try written_decimal(before.trim())
+  below = if after is some(divisor) {
+    try written_decimal(divisor.trim())
+  } else {
+    Written { digits: 1, exponent: 0 }
+  }
+
+  WrittenNumber { is_float, above, below }
+}
+
+// A sign, digits with at most one point among them, and an exponent after an e or an E. Only the
+// digits have to be there. Returns none for any other text.
+pub spec fn written_decimal(text: [u8]) -> Written? {
+  (mantissa, exponent_text) = text.map(byte => byte.lower_ascii()).cut('e')
+  exponent = if exponent_text is some(after_e) { try written_integer(after_e) } else { 0 }
+  (whole_part, after_point) = unsigned(mantissa).cut('.')
+  fraction = after_point else []
+  if not are_digits(whole_part + fraction) { return none }
+  Written {
+    digits: with_sign_of(mantissa, value_of_digits(whole_part + fraction, 10)),
+    exponent: exponent - fraction.size,
+  }
+}
+
+pub spec fn written_integer(text: [u8]) -> Int? {
+  if not are_digits(unsigned(text)) { return none }
+  with_sign_of(text, value_of_digits(unsigned(text), 10))
+}
+
+pub spec fn are_digits(text: [u8]) -> Bool {
+  text.size > 0 and every byte in text { '0' <= byte <= '9' }
+}
+
+pub spec fn unsigned(text: [u8]) -> [u8] {
+  if text.size > 0 and (text[0] == '+' or text[0] == '-') { text[1..] } else { text }
+}
+
+spec fn with_sign_of(text: [u8], n: Int) -> Int {
+  if text.size > 0 and text[0] == '-' { -n } else { n }
+}
+
+pub proof fn leading_zeros_add_nothing(digits: [u8], count: Int) {
+  require 0 <= count <= digits.size, every i in 0..count { digits[i] == '0' }
+  decreases digits.size
+  claim value_of_digits(digits[count..], 10) == value_of_digits(digits, 10)
+
+  if digits.size > 0 {
+    leading_zeros_add_nothing(digits[..digits.size - 1], min(count, digits.size - 1))
+  }
+}
+
+pub proof fn last_zeros_scale(digits: [u8], end: Int) {
+  require 0 <= end <= digits.size, every i in end..digits.size { digits[i] == '0' }
+  decreases digits.size
+  claim value_of_digits(digits, 10)
+    == value_of_digits(digits[..end], 10) * power(10, digits.size - end)
+
+  if digits.size > end { last_zeros_scale(digits[..digits.size - 1], end) }
+}
+
+pub proof fn first_digit_counts(digits: [u8]) {
+  require are_digits(digits), digits[0] != '0'
+  decreases digits.size
+  claim value_of_digits(digits, 10) >= power(10, digits.size - 1)
+
+  if digits.size > 1 { first_digit_counts(digits[..digits.size - 1]) }
+}
