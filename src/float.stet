@@ -1,9 +1,12 @@
 // Floats with an F64's precision and a far wider range. An integer past the size limit is too large
 // for an F64, and would otherwise become an infinity.
 
-import big { Integer }
+import big { Integer, power }
+import ./decimal_laws
+import ./divisors { absolute }
+import ./float_laws { is_scale, nearest_place }
 import ./problem { Problem }
-import ./whole { bit_length }
+import ./whole { bit_length, rounded_quotient }
 
 pub const precision = 53
 pub const max_exponent = 1 << 60
@@ -20,35 +23,108 @@ Float is Equal
 
 pub const zero = Float { significand: 0, exponent: 0 }
 
+// Numbers the floats in order, with zero at 0.
+pub spec fn Float.rank(self) -> Int {
+  size = (@exponent + max_exponent) * (1 << 52) + absolute(@significand)
+  if @significand < 0 { -size } else if @significand == 0 { 0 } else { size }
+}
+
+// The rank of the float that's nearest to n / d.
+pub spec fn nearest_rank(n: Int, d: Int) -> Int {
+  if n == 0 or d <= 0 { return 0 }
+  size = max(max_exponent * (1 << 52) + nearest_place(absolute(n), d), 0)
+  if n < 0 { -size } else { size }
+}
+
 // Returns x * 2^shift, or zero if that's too close to zero to hold.
 pub fn scaled(x: F64, shift: Int) -> Float fails Problem {
   if not x.is_finite() { fail :not_finite }
-  if x == 0.0 { return zero }
 
-  (fraction, own_exponent) = x.frexp()
-  exponent = i128(shift) + own_exponent - precision
-  if exponent > max_exponent { fail :too_large }
-  if exponent < -max_exponent { return zero }
-
-  bits = fraction.ldexp(precision).to_int() else panic("frexp returns a fraction below one")
-  significand = Significand.of(bits) else panic("frexp returns a fraction of at least a half")
-  Float { significand, exponent: Int(exponent) }
+  // A subnormal has no hidden bit, and the same exponent as the lowest normal numbers.
+  stored_exponent = Int((x.bits() >> 52) & 0x7ff)
+  size = Int(x.bits() & ((1 << 52) - 1)) + if stored_exponent == 0 { 0 } else { 1 << 52 }
+  from_short(if x < 0.0 { -size } else { size })
+    .shifted(i128(shift) + max(stored_exponent, 1) - 1075)
 }
 
+// Returns the nearest float.
 pub fn from_int(n: Int) -> Float {
-  scaled(F64(n), 0) catch _ { panic("every Int is in range") }
+  claim result.rank() == nearest_rank(n, 1)
+
+  if -(1 << 53) < n < 1 << 53 { return from_short(n) }
+  nearest(Integer.from_int(n), Integer.from_int(1))
+}
+
+// For an integer that needs no rounding.
+fn from_short(n: Int) -> Float {
+  require -(1 << 53) < n < 1 << 53
+  claim result.rank() == nearest_rank(n, 1) and -precision < result.exponent <= 0
+
+  if n == 0 { return zero }
+  spare_bits = precision - n.abs().bit_width()
+  size = n.abs() << spare_bits
+  proof {
+    big.power_of_two_is_shift(spare_bits)
+    prove size == absolute(n) * power(2, spare_bits)
+    float_laws.scale_is_unique(-spare_bits, absolute(n), 1)
+    decimal_laws.rounding_is_unique(size, size, 1, :half_even)
+  }
+
+  Float { significand: if n < 0 { -size } else { size }, exponent: -spare_bits }
 }
 
 // Returns the float nearest to numerator / denominator. A tie goes to the even one.
 pub fn nearest(numerator: Integer, denominator: Integer) -> Float {
   require not denominator.is_zero()
-
-  // With both at the same length, the quotient is well inside an F64's range.
-  shift = bit_length(numerator) - bit_length(denominator)
-  quotient = numerator.shl(max(-shift, 0)).divide_to_float(denominator.shl(max(shift, 0)))
-  scaled(quotient else panic("the quotient is below two"), shift) catch _ {
-    panic("no integer in memory is long enough to be out of range")
+  claim if denominator.value() > 0 {
+    result.rank() == nearest_rank(numerator.value(), denominator.value())
   }
+
+  claim absolute(result.exponent) <= (1 << 54) + precision
+
+  if numerator.is_zero() { return zero }
+
+  // Scale the fraction to have 53 bits before the point. The parts' lengths can be one off.
+  spec n = absolute(numerator.value())
+  spec d = absolute(denominator.value())
+  proof float_laws.lengths_give_scale(n, d)
+  var exponent = bit_length(numerator) - bit_length(denominator) - (precision - 1)
+  var top = numerator.magnitude.shl(max(-exponent, 0)).to_integer()
+  bottom = denominator.magnitude.shl(max(exponent, 0)).to_integer()
+  if top.compare(bottom.shl(precision - 1)) < 0 {
+    top = top.shl(1)
+    exponent -= 1
+  }
+
+  prove is_scale(exponent, n, d)
+  whole = rounded_quotient(top, bottom, :half_even)
+  proof {
+    float_laws.scale_is_unique(exponent, n, d)
+    float_laws.significand_is_in_range(exponent, n, d)
+    decimal_laws.rounding_is_unique(
+      whole.value(),
+      n * power(2, -exponent),
+      d * power(2, exponent),
+      :half_even,
+    )
+  }
+
+  var size = whole.to_int() else never
+  if size == 1 << precision { (size, exponent) = (size / 2, exponent + 1) }
+  Float {
+    significand: if numerator.negative != denominator.negative { -size } else { size },
+    exponent,
+  }
+}
+
+// Returns this times 2^shift, or zero if that's too close to zero to hold.
+pub fn Float.shifted(self, shift: i128) -> Float fails Problem {
+  require -(i128(1) << 64) <= shift <= i128(1) << 64
+
+  exponent = shift + @exponent
+  if @is_zero() or exponent < -max_exponent { return zero }
+  if exponent > max_exponent { fail :too_large }
+  Float { significand: @significand, exponent: Int(exponent) }
 }
 
 // Returns the nearest F64, or none if that would be infinite.
@@ -95,6 +171,9 @@ pub fn Float.div(self, divisor: Float) -> Float fails Problem {
 
 // Returns -1, 0 or 1, as this is less than, equal to or greater than the other.
 pub fn Float.compare(self, other: Float) -> Int {
+  claim result == if @rank() < other.rank() { -1 } else if @rank() == other.rank() { 0 } else { 1 }
+  claim (result == 0) == (self == other)
+
   if @sign() != other.sign() { return (@sign() - other.sign()).sign() }
   if @exponent != other.exponent { return (@exponent - other.exponent).sign() * @sign() }
   (@significand - other.significand).sign()

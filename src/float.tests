@@ -43,3 +43,16 @@ test "past its own range, it fails or becomes zero" {
   expect smallest.sign() == 1 and smallest.to_f64() == 0.0
   expect smallest.div(scaled(2.0, 0)) == zero
 }
+
+test "an Int is rounded as an F64 is" (n: Int) { expect from_int(n).to_f64() == F64(n) }
+
+test "a tie goes to the even neighbor, even if that has the next exponent" {
+  n = each((1 << 53) - 1, (1 << 53) + 1, (1 << 53) + 3, (1 << 54) - 1, Int.max_value())
+    * each(1, -1)
+  expect from_int(n).to_f64() == F64(n)
+}
+
+test "a subnormal F64 keeps its value" {
+  x = F64.from_bits(each(1, 3, (1 << 52) - 1, 1 << 52)) * each(1.0, -1.0)
+  expect scaled(x, 0).to_f64() == x and scaled(x, 1074).to_f64() == x.ldexp(1074)
+}

@@ -48,7 +48,7 @@ pub fn Wide.whole_part(self) -> Integer {
 }
 
 pub fn Wide.to_float(self) -> Float fails Problem {
-  float.scaled(@units.to_float() else panic("a Wide has only a few hundred bits"), @shift)
+  float.nearest(@units, Integer.from_int(1)).shifted(@shift)
 }
 
 // The size of the base, without its sign, to the power of the exponent.
