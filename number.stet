@@ -8,7 +8,7 @@ part src/arithmetic, src/powers, src/rounding, src/rules, src/text
 import big { Integer, power }
 import system
 import ./src/decimal_laws { rounded }
-import ./src/divisors { absolute, are_coprime, common_divisor }
+import ./src/divisors { absolute, are_coprime, common_divisor, sign_of }
 import ./src/float { Float }
 import ./src/notation { written_decimal, written_number }
 import ./src/power_laws { Parts }
@@ -123,6 +123,22 @@ pub fn Number.compare(self, other: Number) -> Int {
     result == if difference < 0 { -1 } else if difference == 0 { 0 } else { 1 }
   }
 
+  // Every number goes by its nearest float first, and then by the value that it prints as.
+  claim if @rank() != other.rank() {
+    result == if @rank() < other.rank() { -1 } else { 1 }
+  } else if @is_exact() != other.is_exact() {
+    @shown_value(system.no_limit) is some(a)
+      and other.shown_value(system.no_limit) is some(b)
+      and result == sign_of(a.top() * b.bottom() - b.top() * a.bottom())
+  } else if not @is_exact() {
+    result == 0
+  }
+
+  proof if @is_exact() and other.is_exact() {
+    float.ranks_keep_order(@top(), @bottom(), other.top(), other.bottom())
+    float.ranks_keep_order(other.top(), other.bottom(), @top(), @bottom())
+  }
+
   if @form is :small(a) and other.form is :small(b) {
     return if a < b { -1 } else if a == b { 0 } else { 1 }
   }
@@ -194,6 +210,7 @@ fn Number.exact_value(self) -> Ratio? {
 // The value that this prints as, unless it's longer than `max_bits`.
 fn Number.shown_value(self, max_bits: Size) -> Ratio? {
   proved require max_bits >= 1
+  claim if @is_exact() and result is some(value) { @is_exactly(value.top(), value.bottom()) }
 
   if @form is :approximate(value, _) { return scientific.shown(value).to_ratio(max_bits) }
   value = try @exact_value()
@@ -201,6 +218,8 @@ fn Number.shown_value(self, max_bits: Size) -> Ratio? {
 }
 
 fn Number.nearest_float(self) -> Float {
+  claim result.rank() == @rank()
+
   match @form {
     :small(n) => float.from_int(n)
     :long(n) => float.nearest(n, Integer.from_int(1))

@@ -8,6 +8,10 @@ pub spec fn absolute(n: Int) -> Int {
   if n < 0 { -n } else { n }
 }
 
+pub spec fn sign_of(n: Int) -> Int {
+  if n < 0 { -1 } else if n == 0 { 0 } else { 1 }
+}
+
 pub spec fn euclid(a: Int, b: Int) -> Euclid {
   opaque
 

@@ -36,6 +36,16 @@ pub spec fn nearest_rank(n: Int, d: Int) -> Int {
   if n < 0 { -size } else { size }
 }
 
+pub proof fn ranks_keep_order(n: Int, d: Int, other_n: Int, other_d: Int) {
+  require d > 0, other_d > 0
+  claim if n * other_d <= other_n * d { nearest_rank(n, d) <= nearest_rank(other_n, other_d) }
+
+  if n * other_d <= other_n * d {
+    if n > 0 { float_laws.nearest_keeps_order(n, d, other_n, other_d) }
+    if other_n < 0 { float_laws.nearest_keeps_order(-other_n, other_d, -n, d) }
+  }
+}
+
 // Returns x * 2^shift, or zero if that's too close to zero to hold.
 pub fn scaled(x: F64, shift: Int) -> Float fails Problem {
   if not x.is_finite() { fail :not_finite }

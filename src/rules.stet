@@ -16,6 +16,11 @@ pub spec fn Number.bottom(self) -> Int {
   if @form is :fraction(value) { value.bottom() } else { 1 }
 }
 
+// Where this number's nearest float comes among all the floats.
+pub spec fn Number.rank(self) -> Int {
+  if @form is :approximate(value, _) { value.rank() } else { float.nearest_rank(@top(), @bottom()) }
+}
+
 // Whether this is exact, with that numerator and denominator.
 pub spec fn Number.is_exactly(self, top: Int, bottom: Int) -> Bool {
   @is_exact() and @top() == top and @bottom() == bottom
@@ -95,6 +100,39 @@ pub proof fn equal_values_are_equal(a: Number, b: Number) {
     m.numerator.equals_by_value(n.numerator)
     m.denominator.equals_by_value(n.denominator)
   }
+}
+
+// `compare` is a total order, over exact and approximate numbers together.
+pub proof fn compare_is_total_order(a: Number, b: Number, c: Number) {
+  claim if a.compare(a) returns order { order == 0 }
+  claim if a.compare(b) returns forward and b.compare(a) returns backward {
+    -1 <= forward <= 1 and backward == -forward
+  }
+
+  claim if a.compare(b) returns first
+      and b.compare(c) returns second
+      and a.compare(c) returns across {
+    if first <= 0 and second <= 0 { across == min(first, second) }
+  }
+
+  if a.shown_value(system.no_limit) returns some(x)
+      and b.shown_value(system.no_limit) returns some(y)
+      and c.shown_value(system.no_limit) returns some(z) {
+    fractions_are_ordered(x.top(), x.bottom(), y.top(), y.bottom(), z.top(), z.bottom())
+  }
+
+  if a.is_exact() and b.is_exact() and c.is_exact() {
+    fractions_are_ordered(a.top(), a.bottom(), b.top(), b.bottom(), c.top(), c.bottom())
+  }
+}
+
+proof fn fractions_are_ordered(a: Int, b: Int, c: Int, d: Int, e: Int, f: Int) {
+  require b > 0, d > 0, f > 0
+  claim if a * d <= c * b and c * f <= e * d {
+    a * f <= e * b and (a * f == e * b) == (a * d == c * b and c * f == e * d)
+  }
+
+  prove (e * b - a * f) * d == (c * b - a * d) * f + (e * d - c * f) * b
 }
 
 // A root that is itself a fraction comes out exact, within the size limit.

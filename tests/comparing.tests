@@ -33,6 +33,56 @@ test "numbers of every kind are in one order" {
   }
 }
 
+// The exact number that x's text spells.
+fn as_printed(x: Number) -> Number { Number.parse("{x}".trim_prefix("~")) }
+
+// A float and its neighbors, each with the exact numbers that are hardest to tell from it.
+fn close_numbers(significand: Int, exponent: Int) -> List<Number> {
+  unit = int(2).pow(int(exponent))
+  hair = unit.div(long_power(10, 30))
+  var numbers = List<Number>()
+  for step in -1..=1 {
+    bits = int(significand + step).mul(unit)
+    nearest = bits.mul(float(1.0))
+    printed = as_printed(nearest)
+    halfway = bits.add(unit.div(int(2)))
+    numbers.extend([nearest, bits, halfway, printed, printed.add(hair), printed.sub(hair)])
+  }
+
+  numbers
+}
+
+fn compare_as_printed(numbers: [Number]) -> Bool {
+  printed = numbers.map(x => as_printed(x))
+  for i, left in numbers {
+    for j, right in numbers {
+      if left.compare(right) != printed[i].compare(printed[j]) { return false }
+    }
+  }
+
+  true
+}
+
+type Significand = Int where 1 << 52 <= it < 1 << 53
+type Exponent = Int where -1500 <= it <= 1500
+
+test "close numbers compare as their texts do" (
+  significand: Significand,
+  exponent: Exponent,
+  is_negative: Bool,
+) {
+  set_time_limit(120s)
+  expect compare_as_printed(
+    close_numbers(if is_negative { -significand } else { significand }, exponent)
+  )
+}
+
+test "so do those where the floats' spacing or the way that they print changes" {
+  significand = each(1 << 52, (1 << 53) - 1)
+  exponent = each(-1127, -1126, -1075, -1074, -53, -52, 0, 1, 10, 11, 971, 972)
+  expect compare_as_printed(close_numbers(significand, exponent))
+}
+
 test "exact numbers compare as their difference's sign" (a: Int, b: Int, c: Int, d: Int) {
   if b == 0 or d == 0 { return }
   expect over(a, b).compare(over(c, d)) == over(a, b).sub(over(c, d)).sign()
@@ -49,6 +99,7 @@ test "assume_exact keeps a float's value" (x: F64) {
   if not x.is_finite() { return }
   exact = float(x).assume_exact() else panic("an F64 is well within the limit")
   expect exact.is_exact() and exact.to_float() == x and exact.compare(float(x)) == 0
+  expect exact == as_printed(float(x))
 }
 
 test "assume_exact works right up to the size limit" {
