@@ -12,7 +12,7 @@ pub const precision = 53
 pub const max_exponent = 1 << 60
 
 type Significand = Int where it == 0 or (1 << 52) <= it < (1 << 53) or -(1 << 53) < it <= -(1 << 52)
-type Exponent = Int where -max_exponent <= it <= max_exponent
+pub type Exponent = Int where -max_exponent <= it <= max_exponent
 
 // The number significand * 2^exponent. Each has one form, so == compares values. There's no NaN,
 // infinity or negative zero.
@@ -91,6 +91,7 @@ pub fn nearest(numerator: Integer, denominator: Integer) -> Float {
   }
 
   claim absolute(result.exponent) <= (1 << 54) + precision
+  claim result.exponent <= big.bit_size(absolute(numerator.value()))
 
   if numerator.is_zero() { return zero }
 

@@ -1,7 +1,7 @@
 // The facts about powers that the proofs rely on. None of this is compiled.
 
 import big { bit_size, power }
-import ./divisors { are_coprime }
+import ./divisors { absolute, are_coprime }
 
 // A whole number with no limit, for a claim about every one.
 pub spec data Natural { value: Int } where value >= 0
@@ -15,8 +15,8 @@ pub spec fn Parts.is_root_of(self, n: Int, d: Int, degree: Int) -> Bool {
 }
 
 pub spec fn Parts.pow(self, n: Int) -> Parts {
-  proof big.power_is_nonnegative(@top, divisors.absolute(n))
-  proof big.power_is_nonnegative(@bottom, divisors.absolute(n))
+  proof big.power_is_nonnegative(@top, absolute(n))
+  proof big.power_is_nonnegative(@bottom, absolute(n))
 
   if n < 0 {
     Parts { top: power(@bottom, -n), bottom: power(@top, -n) }
@@ -75,6 +75,36 @@ pub proof fn short_is_small(n: Int, bits: Int) {
 
   big.bit_size_upper_bound(n)
   big.power_of_two_is_monotonic(bit_size(n), bits)
+}
+
+pub proof fn product_is_short(a: Int, b: Int) {
+  claim bit_size(absolute(a * b)) <= bit_size(absolute(a)) + bit_size(absolute(b))
+
+  (m, n) = (bit_size(absolute(a)), bit_size(absolute(b)))
+  big.bit_size_upper_bound(absolute(a))
+  big.bit_size_upper_bound(absolute(b))
+  big.exponents_add(2, m, n)
+  prove absolute(a * b) == absolute(a) * absolute(b) < power(2, m) * power(2, n)
+  big.bit_size_at_most(absolute(a * b), m + n)
+}
+
+// Shifted to the same length, two numbers are within a factor of two of each other.
+pub proof fn same_length_is_close(n: Int, d: Int) {
+  require n > 0, d > 0
+
+  spec top = n * power(2, bit_size(d) - bit_size(n))
+  spec bottom = d * power(2, bit_size(n) - bit_size(d))
+  claim top < 2 * bottom and bottom < 2 * top
+
+  big.bit_size_lower_bound(n)
+  big.bit_size_upper_bound(n)
+  big.bit_size_lower_bound(d)
+  big.bit_size_upper_bound(d)
+  big.exponents_add(2, bit_size(n) - 1, max(bit_size(d) - bit_size(n), 0))
+  big.exponents_add(2, bit_size(d) - 1, max(bit_size(n) - bit_size(d), 0))
+  low = power(2, max(bit_size(n), bit_size(d)) - 1)
+  prove low <= top < 2 * low
+  prove low <= bottom < 2 * low
 }
 
 // A bound on a power's length that doesn't need the power.

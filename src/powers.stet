@@ -17,6 +17,15 @@ pub fn Number.pow(self, exponent: Number, max_bits: MaxBits = default_max_bits) 
   claim if succeeds and not is_from_exact { result.inherits(self, exponent) }
   claim if is_from_exact and not is_defined { fails }
 
+  // There are just three ways to fail.
+  claim if @sign() == 0 and exponent.sign() < 0 {
+    fails :division_by_zero
+  } else if @sign() < 0 and not exponent.suits_negative_base() {
+    fails :not_real
+  } else if fails {
+    (fails :too_large) and not wide.is_moderate_power(@magnitude(), exponent.magnitude())
+  }
+
   // If the base has a q-th root, the result is its p-th power. If not, it's irrational.
   claim every root: Parts {
     if is_from_exact and is_defined and root.is_root_of(absolute(@top()), @bottom(), q) {
@@ -91,7 +100,7 @@ pub fn Number.sqrt(self, max_bits: MaxBits = default_max_bits) -> Number fails P
 
 // Whether a negative number to this power is negative. Fails if that isn't a real number.
 fn Number.keeps_negative(self) -> Bool fails Problem {
-  claim if @is_exact() { fails == (@bottom() % 2 == 0) }
+  claim if @suits_negative_base() { succeeds } else { fails :not_real }
   claim if @is_exact() and succeeds { result == (@top() % 2 != 0) }
 
   if @form is :approximate(value, _) {
@@ -110,6 +119,14 @@ fn exact_power(base: Ratio, exponent: Ratio, max_bits: MaxBits) -> Number fails 
 
   spec p = exponent.top()
   spec q = exponent.bottom()
+  claim if fails {
+    (fails :too_large)
+      and not wide.is_moderate_power(
+        fraction_magnitude(base.top(), base.bottom()),
+        fraction_magnitude(p, q),
+      )
+  }
+
   claim every root: Parts {
     if root.is_root_of(base.top(), base.bottom(), q) {
       if succeeds {
@@ -153,12 +170,22 @@ fn exact_power(base: Ratio, exponent: Ratio, max_bits: MaxBits) -> Number fails 
 
 // Ignores the base's sign.
 fn float_power(base: Operand, exponent: Operand) -> Float fails Problem {
+  claim if fails {
+    (fails :too_large) and not wide.is_moderate_power(base.magnitude(), exponent.magnitude())
+  }
+
   if exponent.numerator.is_zero() { return float.from_int(1) }
   if base.numerator.is_zero() { return float.zero }
   wide.power(base, exponent).to_float()
 }
 
 fn Number.operand(self) -> Operand {
+  claim result.magnitude() == @magnitude()
+
+  proof if @form is :approximate(value, _) and not value.is_zero() {
+    big.bit_size_from_bounds(absolute(value.significand), float.precision)
+  }
+
   match @form {
     :small(n) => Operand.from_integer(Integer.from_int(n))
     :long(n) => Operand.from_integer(n)

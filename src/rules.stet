@@ -21,6 +21,24 @@ pub spec fn Number.rank(self) -> Int {
   if @form is :approximate(value, _) { value.rank() } else { float.nearest_rank(@top(), @bottom()) }
 }
 
+// The number's size is below 2^magnitude(), and unless it's zero, above a quarter of that.
+pub spec fn Number.magnitude(self) -> Int {
+  if @form is :approximate(value, _) {
+    if value.is_zero() { 0 } else { value.exponent + float.precision }
+  } else {
+    fraction_magnitude(@top(), @bottom())
+  }
+}
+
+spec fn fraction_magnitude(n: Int, d: Int) -> Int {
+  big.bit_size(absolute(n)) - big.bit_size(d) + 1
+}
+
+// Whether a negative number to this power is real.
+pub spec fn Number.suits_negative_base(self) -> Bool {
+  if @form is :approximate(value, _) { value.is_whole() } else { @bottom() % 2 == 1 }
+}
+
 // Whether this is exact, with that numerator and denominator.
 pub spec fn Number.is_exactly(self, top: Int, bottom: Int) -> Bool {
   @is_exact() and @top() == top and @bottom() == bottom

@@ -49,7 +49,9 @@ pub fn Scientific.to_ratio(self, max_bits: Size) -> Ratio? {
 
 // Returns the nearest float.
 pub fn Scientific.to_float(self) -> Float fails Problem {
-  claim never fails :not_a_number
+  claim if fails {
+    (fails :too_large) and absolute(@exponent.value()) >= 1 << 46
+  }
 
   if @digits.is_zero() { return float.zero }
 
@@ -73,6 +75,15 @@ fn Scientific.as_fraction(self, reach: Size) -> (Integer, Integer)? {
 }
 
 fn times_power_of_ten(x: Operand, exponent: Integer) -> wide.Wide fails Problem {
+  claim if fails { fails :too_large }
+  claim if absolute(exponent.value()) < 1 << 46 {
+    succeeds and result.magnitude() <= x.magnitude() + (1 << 59) + 200
+  }
+
+  proof if absolute(exponent.value()) < 1 << 46 {
+    big.bit_size_at_most(absolute(exponent.value()), 46)
+  }
+
   x.rounded()
     .mul(wide.power(Operand.from_integer(Integer.from_int(10)), Operand.from_integer(exponent)))
 }

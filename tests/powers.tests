@@ -86,3 +86,11 @@ test "a power with no real value fails" {
     .pow(each(int(-1), over(-1, 2), float(-1.0))) fails :division_by_zero
   expect int(2).root(0) fails :division_by_zero
 }
+
+test "a power fails only at the end of a float's range" {
+  last = (1 << 60) + 52
+  (base, exponent) = each((int(2), last), (over(1, 2), -last), (float(2.0), last), (int(-2), last))
+  expect base.pow(int(exponent)).sign() == 1
+  expect base.pow(int(exponent + exponent.sign())) fails :too_large
+  expect base.pow(int(-4 * exponent)).sign() == 0
+}
