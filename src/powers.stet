@@ -58,27 +58,38 @@ pub fn Number.pow(self, exponent: Number, max_bits: MaxBits = default_max_bits) 
 pub fn Number.root(self, degree: Int, max_bits: MaxBits = default_max_bits) -> Number
     fails Problem {
   claim if succeeds and not @is_exact() { result.inherits(self, self) }
-  claim every root: Parts {
-    if @is_exact()
-        and degree >= 1
-        and (@top() >= 0 or degree % 2 == 1)
-        and root.is_root_of(absolute(@top()), @bottom(), degree)
-        and fraction_bits(root.top, root.bottom) <= max_bits {
-      succeeds and result.is_exactly(if @top() < 0 { -root.top } else { root.top }, root.bottom)
-    }
-  } by {
-    prove root.pow(1) == root
+  claim if succeeds and @is_exact() { result.is_root_outcome(self, degree, max_bits) }
+  claim if degree == 0 or (@sign() == 0 and degree < 0) {
+    fails :division_by_zero
+  } else if @sign() < 0 and degree % 2 == 0 {
+    fails :not_real
+  } else if fails {
+    (fails :too_large) and absolute(@magnitude()) > 1 << 55
   }
 
+  claim if @is_exact() { never fails :too_large }
+
   exponent = Number.fraction(1, degree)
-  proof if degree >= 1 {
-    divisors.coprime_means_no_common_factor(
+  proof {
+    divisors.coprime_by_weights(sign_of(degree), absolute(degree), sign_of(degree), 0)
+    divisors.lowest_terms_are_unique(
+      sign_of(degree),
+      absolute(degree),
+      sign_of(degree),
+      absolute(degree),
+    )
+    divisors.lowest_terms_are_unique(
+      sign_of(degree),
+      absolute(degree),
       exponent.top(),
       exponent.bottom(),
-      exponent.top(),
-      1,
-      degree,
     )
+    prove exponent.is_exactly(sign_of(degree), absolute(degree))
+    prove exponent.magnitude() <= 1
+    if absolute(@magnitude()) <= 1 << 55 { big.bit_size_at_most(absolute(@magnitude()) + 1026, 56) }
+    prove every root: Parts {
+      root.pow(1) == root and root.pow(-1) == Parts { top: root.bottom, bottom: root.top }
+    }
   }
 
   @pow(exponent, max_bits)
@@ -86,14 +97,14 @@ pub fn Number.root(self, degree: Int, max_bits: MaxBits = default_max_bits) -> N
 
 pub fn Number.sqrt(self, max_bits: MaxBits = default_max_bits) -> Number fails Problem {
   claim if succeeds and not @is_exact() { result.inherits(self, self) }
-  claim every root: Parts {
-    if @is_exact()
-        and @top() >= 0
-        and root.is_root_of(@top(), @bottom(), 2)
-        and fraction_bits(root.top, root.bottom) <= max_bits {
-      succeeds and result.is_exactly(root.top, root.bottom)
-    }
+  claim if succeeds and @is_exact() { result.is_root_outcome(self, 2, max_bits) }
+  claim if @sign() < 0 {
+    fails :not_real
+  } else if fails {
+    (fails :too_large) and absolute(@magnitude()) > 1 << 55
   }
+
+  claim if @is_exact() and @top() >= 0 { succeeds }
 
   @root(2, max_bits)
 }

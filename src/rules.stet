@@ -85,6 +85,25 @@ pub spec fn Number.is_reduced_outcome(self, n: Int, d: Int, max_bits: Int) -> Bo
   divisor > 0 and @is_outcome(n / divisor, d / divisor, max_bits)
 }
 
+// Whether this is right for a real root of the exact number x. If both of x's parts have whole
+// roots, it's the outcome for those, upside down if the degree is negative. If not, it's
+// irrational.
+pub spec fn Number.is_root_outcome(self, x: Number, degree: Int, max_bits: Int) -> Bool {
+  sign = if x.top() < 0 { -1 } else { 1 }
+  (every root: Parts {
+    if root.is_root_of(absolute(x.top()), x.bottom(), absolute(degree)) {
+      if degree > 0 {
+        @is_outcome(sign * root.top, root.bottom, max_bits)
+      } else {
+        @is_outcome(sign * root.bottom, root.top, max_bits)
+      }
+    }
+  })
+    and (@has_only(:irrational) or any root: Parts {
+      root.is_root_of(absolute(x.top()), x.bottom(), absolute(degree))
+    })
+}
+
 // An exact number's kind is the simplest that holds its value, and its parts have no common factor.
 pub proof fn form_is_simplest(x: Number) {
   require x.is_exact()
@@ -153,28 +172,79 @@ proof fn fractions_are_ordered(a: Int, b: Int, c: Int, d: Int, e: Int, f: Int) {
   prove (e * b - a * f) * d == (c * b - a * d) * f + (e * d - c * f) * b
 }
 
-// A root that is itself a fraction comes out exact, within the size limit.
+// Whether this to the power `degree` is x. Both are exact.
+pub spec fn Number.is_root_of(self, x: Number, degree: Int) -> Bool {
+  (top, bottom) = (power(@top(), absolute(degree)), power(@bottom(), absolute(degree)))
+  if degree > 0 {
+    top * x.bottom() == x.top() * bottom
+  } else {
+    bottom * x.bottom() == x.top() * top
+  }
+}
+
+// A root that says it's exact gives back the number, so there's no exact square root of 2.
+pub proof fn exact_root_is_true(x: Number, degree: Int, max_bits: MaxBits) {
+  require Int.min_value() <= degree <= Int.max_value()
+  claim if x.root(degree, max_bits) returns found and found.is_exact() {
+    x.is_exact() and found.is_root_of(x, degree) and sign_of(found.top()) == sign_of(x.top())
+  }
+
+  if x.root(degree, max_bits) returns found and found.is_exact() {
+    power_laws.zero_and_one_are_fixed(absolute(degree))
+    power_laws.sign_of_power(found.top(), absolute(degree))
+  }
+}
+
+// A root that is itself a fraction comes out exact within the size limit, and is never called
+// irrational.
 pub proof fn fraction_root_is_exact(x: Number, root: Number, degree: Int, max_bits: MaxBits) {
-  require x.is_exact(), root.is_exact(), 1 <= degree <= Int.max_value()
-  require power(root.top(), degree) * x.bottom() == x.top() * power(root.bottom(), degree)
-  require root.top() >= 0 or degree % 2 == 1
-  require fraction_bits(root.top(), root.bottom()) <= max_bits
-  claim if x.root(degree, max_bits) returns found { found.is_exactly(root.top(), root.bottom()) }
+  require x.is_exact(), root.is_exact(), Int.min_value() <= degree <= Int.max_value(), degree != 0
+  require root.is_root_of(x, degree), root.top() >= 0 or degree % 2 != 0
+  claim if x.root(degree, max_bits) returns found {
+    found.is_outcome(root.top(), root.bottom(), max_bits)
+  }
+
+  if x.root(degree, max_bits) returns found {
+    outcome_has_the_root(found, x, root, degree, max_bits)
+  }
+}
+
+proof fn outcome_has_the_root(found: Number, x: Number, root: Number, degree: Int, max_bits: Int) {
+  require x.is_exact(), root.is_exact(), degree != 0, found.is_root_outcome(x, degree, max_bits)
+  require root.is_root_of(x, degree), root.top() >= 0 or degree % 2 != 0
+  claim found.is_outcome(root.top(), root.bottom(), max_bits)
 
   form_is_simplest(x)
   form_is_simplest(root)
-  power_laws.powers_keep_lowest_terms(root.top(), root.bottom(), degree)
-  divisors.lowest_terms_are_unique(x.top(), x.bottom(), x.top(), x.bottom())
+
+  // For a negative degree, it's the reciprocal that has x as its power.
+  count = absolute(degree)
+  power_laws.zero_and_one_are_fixed(count)
+  size = absolute(root.top())
+  parts = if degree > 0 {
+    Parts { top: size, bottom: root.bottom() }
+  } else {
+    Parts { top: root.bottom(), bottom: size }
+  }
+
+  power_laws.sign_of_power(root.top(), count)
+  big.power_is_nonnegative(size, count)
+  prove parts.bottom > 0
+  prove power(parts.top, count) * x.bottom() == absolute(x.top()) * power(parts.bottom, count)
+  prove (root.top() < 0) == (x.top() < 0)
+  divisors.signs_and_order_are_ignored(root.top(), root.bottom())
+  divisors.signs_and_order_are_ignored(size, root.bottom())
+  divisors.signs_and_order_are_ignored(x.top(), x.bottom())
+  power_laws.powers_keep_lowest_terms(parts.top, parts.bottom, count)
+  divisors.lowest_terms_are_unique(absolute(x.top()), x.bottom(), absolute(x.top()), x.bottom())
   divisors.lowest_terms_are_unique(
-    x.top(),
+    absolute(x.top()),
     x.bottom(),
-    power(root.top(), degree),
-    power(root.bottom(), degree),
+    power(parts.top, count),
+    power(parts.bottom, count),
   )
-  power_laws.sign_of_power(root.top(), degree)
-  big.power_is_nonnegative(absolute(root.top()), degree)
-  parts = Parts { top: absolute(root.top()), bottom: root.bottom() }
-  prove parts.is_root_of(absolute(x.top()), x.bottom(), degree)
+  prove parts.is_root_of(absolute(x.top()), x.bottom(), count)
+  prove root.top() == (if x.top() < 0 { -1 } else { 1 }) * size
 }
 
 // No size limit is too low for an Int, or for a fraction of two.

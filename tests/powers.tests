@@ -94,3 +94,14 @@ test "a power fails only at the end of a float's range" {
   expect base.pow(int(exponent + exponent.sign())) fails :too_large
   expect base.pow(int(-4 * exponent)).sign() == 0
 }
+
+test "a negative degree gives the reciprocal's root" (n: i16, d: i16, degree: Degree) {
+  if n == 0 or d == 0 { return }
+  x = over(n, d)
+  if x.sign() < 0 and degree % 2 == 0 {
+    expect x.root(-degree) fails :not_real
+  } else {
+    expect x.root(-degree) == int(1).div(x).root(degree)
+      and x.pow(int(degree)).root(-degree) == over(d, n)
+  }
+}
