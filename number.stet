@@ -3,6 +3,8 @@
 
 pub module
 
+must terminate
+
 part src/arithmetic, src/powers, src/rounding, src/rules, src/text
 
 import big { Integer, power }

@@ -19,7 +19,10 @@ pub fn gcd(a: Integer, b: Integer) -> Integer {
   proof divisors.signs_and_order_are_ignored(a.value(), b.value())
   var x = a.abs(), y = b.abs()
   while not y.is_zero() {
+    decreases y.value()
+
     // The pair shrinks, and keeps its common divisors.
+    invariant x.value() >= 0 and y.value() >= 0
     invariant common_divisor(x.value(), y.value()) == common_divisor(a.value(), b.value())
 
     if x.to_int() is some(short_x) and y.to_int() is some(short_y) {
@@ -50,18 +53,21 @@ fn short_gcd(a: Int, b: Int) -> Int {
 // Returns a smaller pair with the same common divisors, by Lehmer's method: run Euclid's algorithm
 // on just the leading bits, and then apply all of those steps to the whole numbers at once.
 fn shorten(x: Integer, take y: Integer) -> (Integer, Integer) {
-  claim result.0.value() >= 0 and result.1.value() >= 0
+  proved require x.value() >= 0 and y.value() > 0
+  claim result.0.value() >= 0 and 0 <= result.1.value() < (old y).value()
   claim common_divisor(result.0.value(), result.1.value())
     == common_divisor(x.value(), (old y).value())
 
   dropped = max(max(bit_length(x), bit_length(y)) - 126, 0)
-  Steps { p, q, r, s } = leading_steps(leading_bits(x, dropped), leading_bits(y, dropped))
+  (leading_x, leading_y) = (leading_bits(x, dropped), leading_bits(y, dropped))
+  Steps { p, q, r, s } = leading_steps(leading_x, leading_y)
   (first, second) = if q != 0 {
     proof divisors.reversible_step(x.value(), y.value(), p, q, r, s)
+    proof steps_make_progress(x.value(), y.value(), leading_x, leading_y, power(2, dropped), r, s)
     (x.mul_int(p).add(y.mul_int(q)), x.mul_int(r).add(y.mul_int(s)))
   } else {
     // The leading bits didn't settle even one step, so it takes a full division.
-    division = x.div_rem_floor(y) else panic("y isn't zero")
+    division = x.div_rem_floor(y) else never
     proof divisors.reversible_step(x.value(), y.value(), 0, 1, 1, -division.quotient.value())
     (y, division.remainder)
   }
@@ -71,7 +77,20 @@ fn shorten(x: Integer, take y: Integer) -> (Integer, Integer) {
 }
 
 fn leading_bits(n: Integer, dropped: Size) -> i128 {
-  n.shr(dropped).to_i128() else panic("no more than 126 bits are left")
+  proved require n.value() >= 0 and bit_size(n.value()) <= dropped + 126
+  claim 0 <= result < 1 << 126
+  claim result * power(2, dropped) <= n.value() < (result + 1) * power(2, dropped)
+
+  leading = n.shr(dropped)
+  proof {
+    power_laws.short_is_small(n.value(), dropped + 126)
+    big.exponents_add(2, 126, dropped)
+    big.exponents_add(2, 63, 63)
+    big.power_of_two_is_shift(63)
+    prove 0 <= leading.value() < 1 << 126
+  }
+
+  leading.to_i128() else never
 }
 
 // Some steps of Euclid's algorithm, which take x and y to p * x + q * y and r * x + s * y.
@@ -80,19 +99,70 @@ data Steps { p: Int, q: Int, r: Int, s: Int }
 // Stops while the factors still fit in an Int. Any further, and the bits that were dropped would
 // outweigh what's left.
 fn leading_steps(leading_x: i128, leading_y: i128) -> Steps {
+  proved require 0 <= leading_x < 1 << 126 and 0 <= leading_y < 1 << 126
   claim absolute(result.p * result.s - result.q * result.r) == 1
+  claim result.q == 0 or leaves_room(leading_x, leading_y, result.r, result.s)
 
   var x = leading_x, y = leading_y, p = 1, q = 0, r = 0, s = 1
+  spec var sign = 1
   while y >= i128(1) << 64 {
+    decreases y
+
     // So the steps can be undone, whether or not they were the right ones for the whole numbers.
-    invariant p * s - q * r == 1 or p * s - q * r == -1
+    invariant (sign == 1 or sign == -1) and p * s - q * r == sign
+
+    // The factors' signs alternate, so their sizes only grow as x and y shrink.
+    invariant if sign == 1 {
+      p >= 1 and q <= 0 and r <= 0 and s >= 1
+    } else {
+      p <= 0 and q >= 0 and r >= 1 and s <= 0
+    }
+
+    invariant x >= 0 and y >= 0 and y == r * leading_x + s * leading_y
+    invariant x == p * leading_x + q * leading_y
+    invariant leading_x == absolute(s) * x + absolute(q) * y
+    invariant leading_y == absolute(r) * x + absolute(p) * y
+    invariant if r == 0 { p == 1 and q == 0 and s == 1 } else { x >= 1 << 64 and y < x }
 
     times = Int(x / y)
+    prove times >= 0 and (r == 0 or times >= 1)
+    prove leading_x == (absolute(q) + times * absolute(s)) * y + absolute(s) * (x - y * times)
+    prove leading_y == (absolute(p) + times * absolute(r)) * y + absolute(r) * (x - y * times)
+    prove absolute(q) + times * absolute(s) < 1 << 62
+      and absolute(p) + times * absolute(r) < 1 << 62
     (x, y) = (y, x - y * times)
     (p, q, r, s) = (r, s, p - times * r, q - times * s)
+    spec sign = -sign
   }
 
+  prove r == 0 or (absolute(r) < 1 << 62 and absolute(s) < 1 << 62 and leading_y >= x)
   Steps { p, q, r, s }
+}
+
+// Whether r * x + s * y would still be between -y and y if x and y were each up to one larger.
+spec fn leaves_room(x: Int, y: Int, r: Int, s: Int) -> Bool {
+  min(r, s) <= 0 < max(r, s) and 0 <= r * x + s * y <= y - max(r, s) and -min(r, s) <= y
+}
+
+// So the bits that were dropped can't stop y from shrinking.
+proof fn steps_make_progress(
+  x: Int,
+  y: Int,
+  leading_x: Int,
+  leading_y: Int,
+  unit: Int,
+  r: Int,
+  s: Int,
+) {
+  require y > 0, unit > 0, leaves_room(leading_x, leading_y, r, s)
+  require leading_x * unit <= x < (leading_x + 1) * unit,
+    leading_y * unit <= y < (leading_y + 1) * unit
+  claim absolute(r * x + s * y) < y
+
+  error = r * (x - leading_x * unit) + s * (y - leading_y * unit)
+  prove min(r, s) * (unit - 1) <= error <= max(r, s) * (unit - 1)
+  prove 0 <= (r * leading_x + s * leading_y) * unit <= (leading_y - max(r, s)) * unit
+  prove -min(r, s) * unit <= leading_y * unit
 }
 
 // Divides, and rounds toward zero.
