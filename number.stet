@@ -3,6 +3,7 @@
 
 pub module
 
+must only panic explicitly
 must terminate
 
 part src/arithmetic, src/powers, src/rounding, src/rules, src/text
@@ -151,8 +152,9 @@ pub fn Number.compare(self, other: Number) -> Int {
   order = @nearest_float().compare(other.nearest_float())
   if order != 0 or not (@is_exact() or other.is_exact()) { return order }
 
-  a = @shown_value(system.no_limit) else panic("it's about as long as the exact one")
-  b = other.shown_value(system.no_limit) else panic("it's about as long as the exact one")
+  // The float is about as long as the exact number.
+  a = @shown_value(system.no_limit) else never
+  b = other.shown_value(system.no_limit) else never
   a.compare(b)
 }
 
@@ -212,15 +214,25 @@ fn Number.exact_value(self) -> Ratio? {
 // The value that this prints as, unless it's longer than `max_bits`.
 fn Number.shown_value(self, max_bits: Size) -> Ratio? {
   proved require max_bits >= 1
+  claim if max_bits == system.no_limit and (@is_exact() or absolute(@magnitude()) <= 1 << 55) {
+    result is not none
+  }
+
   claim if @is_exact() and result is some(value) { @is_exactly(value.top(), value.bottom()) }
 
-  if @form is :approximate(value, _) { return scientific.shown(value).to_ratio(max_bits) }
+  if @form is :approximate(value, _) {
+    decimal = scientific.shown(value)
+    proof decimal_laws.near_exponent_is_short(decimal.digits.value(), decimal.exponent.value(), 80)
+    return decimal.to_ratio(max_bits)
+  }
+
   value = try @exact_value()
   if value.bits() <= max_bits { value } else { none }
 }
 
 fn Number.nearest_float(self) -> Float {
   claim result.rank() == @rank()
+  claim if @is_exact() { absolute(result.exponent) <= (1 << 54) + float.precision }
 
   match @form {
     :small(n) => float.from_int(n)

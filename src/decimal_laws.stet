@@ -41,6 +41,25 @@ pub proof fn far_exponent_is_long(digits: Int, exponent: Int) {
   }
 }
 
+// Each power of ten adds at most four bits.
+pub proof fn near_exponent_is_short(digits: Int, exponent: Int, bits: Int) {
+  require bits >= 0, absolute(digits) <= power(2, bits)
+  claim reduced_bits(digits * power(10, exponent), power(10, -exponent))
+    <= bits + 4 * absolute(exponent) + 1
+
+  (n, d) = (digits * power(10, exponent), power(10, -exponent))
+  count = absolute(exponent)
+  power_laws.power_grows(10, 16, count)
+  power_laws.exponents_multiply(2, 4, count)
+  big.exponents_add(2, bits, 4 * count)
+  prove absolute(n) <= power(2, bits) * power(2, 4 * count)
+    and d <= power(2, bits) * power(2, 4 * count)
+  divisors.parts_are_coprime(n, d)
+  prove absolute(n / common_divisor(n, d)) <= absolute(n) and d / common_divisor(n, d) <= d
+  big.bit_size_at_most(absolute(n / common_divisor(n, d)), bits + 4 * count + 1)
+  big.bit_size_at_most(d / common_divisor(n, d), bits + 4 * count + 1)
+}
+
 // n / d, rounded to a whole number. d is positive.
 pub spec fn rounded(n: Int, d: Int, rounding: Round) -> Int {
   opaque

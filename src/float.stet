@@ -59,7 +59,7 @@ pub fn scaled(x: F64, shift: Int) -> Float fails Problem {
 
 // Returns the nearest float.
 pub fn from_int(n: Int) -> Float {
-  claim result.rank() == nearest_rank(n, 1)
+  claim result.rank() == nearest_rank(n, 1) and absolute(result.exponent) <= (1 << 54) + precision
 
   if -(1 << 53) < n < 1 << 53 { return from_short(n) }
   nearest(Integer.from_int(n), Integer.from_int(1))

@@ -51,7 +51,7 @@ pub proof fn sign_of_power(a: Int, n: Int) {
   claim power(-a, n) == if n % 2 == 0 { power(a, n) } else { -power(a, n) }
 }
 
-proof fn exponents_multiply(a: Int, m: Int, n: Int) {
+pub proof fn exponents_multiply(a: Int, m: Int, n: Int) {
   require m >= 0, n >= 0
   decreases n
   claim power(power(a, m), n) == power(a, m * n)

@@ -119,7 +119,7 @@ fn Number.keeps_negative(self) -> Bool fails Problem {
     return value.is_odd()
   }
 
-  value = @exact_value() else panic("a number that isn't approximate is exact")
+  value = @exact_value() else never
   if not value.denominator.magnitude.is_odd() { fail :not_real }
   value.numerator.magnitude.is_odd()
 }
@@ -160,6 +160,7 @@ fn exact_power(base: Ratio, exponent: Ratio, max_bits: MaxBits) -> Number fails 
   }
 
   proof power_laws.zero_and_one_are_fixed(q)
+  proof base.numerator.magnitude.equals_by_value(big.Nat.zero())
   losses = if base.root(exponent.denominator) is some(root) {
     factor = if exponent.numerator.negative {
       root.reciprocal() else fail :division_by_zero

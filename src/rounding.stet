@@ -17,7 +17,7 @@ pub fn Number.round(self, rounding: Round = :half_up) -> Number {
     :small(_) | :long(_) => self
     :fraction(value) => simplest(value.round(rounding))
     :approximate(value, losses) => {
-      whole = round_float(value, 0, rounding) catch _ { panic("a float near its limit is whole") }
+      whole = round_float(value, 0, rounding) catch _ { never }
       approximate(whole, losses)
     }
   }
@@ -67,6 +67,7 @@ pub fn Number.round_to(
   }
 
   claim if succeeds and not @is_exact() { result.inherits(self, self) }
+  claim if fails { (fails :too_large) and absolute(places) >= 1 << 46 }
 
   value = @exact_value()
     else return approximate(round_float(@nearest_float(), places, rounding), @losses())
@@ -89,6 +90,8 @@ pub fn Number.round_to(
 }
 
 fn round_float(x: Float, places: Int, rounding: Round) -> Float fails Problem {
+  claim if fails { (fails :too_large) and absolute(places) >= 1 << 46 }
+
   decimal = scientific.shown(x)
   if decimal.round(places, rounding) is some(shorter) { shorter.to_float() } else { x }
 }

@@ -75,7 +75,7 @@ fn Scientific.as_fraction(self, reach: Size) -> (Integer, Integer)? {
 }
 
 fn times_power_of_ten(x: Operand, exponent: Integer) -> wide.Wide fails Problem {
-  claim if fails { fails :too_large }
+  claim if succeeds { absolute(result.shift) <= 3 << 61 } else { fails :too_large }
   claim if absolute(exponent.value()) < 1 << 46 {
     succeeds and result.magnitude() <= x.magnitude() + (1 << 59) + 200
   }
@@ -169,6 +169,12 @@ pub fn ends_within(value: Ratio, places: Int) -> Bool {
 
 // The decimal that x prints as: a short one whose nearest float is x.
 pub fn shown(x: Float) -> Scientific {
+  claim absolute(result.digits.value()) <= power(2, 80)
+  claim absolute(result.exponent.value()) <= absolute(x.exponent) / 3 + 400
+
+  proof big.exponents_add(2, 60, 20)
+  proof big.power_of_two_is_shift(60)
+  proof big.power_of_two_is_shift(64)
   if x.to_normal_f64() is some(plain) {
     (digits, exponent) = plain.decimal_digits() else panic("it's finite")
     return Scientific { digits: Integer.from_int(digits), exponent: Integer.from_int(exponent) }
@@ -180,8 +186,9 @@ pub fn shown(x: Float) -> Scientific {
     panic("the power is about the size of 1 / x")
   }
 
+  all_digits = scaled.whole_part(80) else panic("it has about 20 digits")
   for dropped in reverse 0..22 {
-    digits = rounded_quotient(scaled.whole_part(), power_of_ten(dropped), :half_even)
+    digits = rounded_quotient(all_digits, power_of_ten(dropped), :half_even)
     candidate = Scientific { digits, exponent: exponent.add_int(dropped) }
 
     // Rounding up can take the largest floats out of range.

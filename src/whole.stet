@@ -167,14 +167,17 @@ proof fn steps_make_progress(
 
 // Divides, and rounds toward zero.
 pub fn quotient(dividend: Integer, divisor: Integer) -> Integer {
-  claim if divisor.value() > 0 { result.value() == dividend.value() / divisor.value() }
+  proved require divisor.value() > 0
+  claim result.value() == dividend.value() / divisor.value()
 
-  division = dividend.div_rem_truncated(divisor) else panic("the divisor is never zero")
+  division = dividend.div_rem_truncated(divisor) else never
   division.quotient
 }
 
 pub fn rounded_quotient(dividend: Integer, divisor: Integer, rounding: Round) -> Integer {
-  dividend.div_rounded(divisor, rounding) else panic("the divisor is never zero")
+  proved require divisor.value() > 0
+
+  dividend.div_rounded(divisor, rounding) else never
 }
 
 // Returns the whole number whose power `degree` is n, if there is one.
@@ -196,7 +199,7 @@ pub fn exact_root(n: Integer, degree: Integer) -> Integer? {
 
   // Any other root is at least 2, so its power has more bits than the degree.
   if degree.compare(Integer.from_int(bit_length(n))) >= 0 { return none }
-  short_degree = degree.to_int() else panic("the degree is less than a length")
+  short_degree = degree.to_int() else never
   root = floor_root(n, short_degree)
   prove every other: Natural {
     if power(other.value, short_degree) == n.value() { other.value == root.value() }
@@ -255,12 +258,13 @@ fn newton_step(n: Integer, degree: Size, guess: Integer) -> Integer {
 
 // A guess that's close and rounded up. From a rough one, the steps would be as many as the degree.
 fn estimate_root(n: Integer, degree: Size) -> Integer {
+  proved require n.value() >= 1
   claim result.value() >= 1
 
   dropped = max(bit_length(n) - 64, 0)
-  leading = n.shr(dropped).to_float() else panic("64 bits fit in a float")
+  leading = F64(leading_bits(n, dropped))
   root_log = (leading.log2() + F64(dropped)) / F64(degree)
-  shift = max((root_log.to_int() else panic("n is positive")) - 52, 0)
+  shift = max((root_log.to_int(0, 1 << 55) else panic("it's at most n's length")) - 52, 0)
   top = Integer.from_float((root_log - F64(shift)).exp2()) else panic("the top has 53 bits")
   top.abs().add_int(1).shl(shift)
 }

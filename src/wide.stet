@@ -54,7 +54,7 @@ pub fn Operand.from_float(x: Float) -> Operand {
 
 pub fn Operand.rounded(self) -> Wide {
   claim result.magnitude() <= @magnitude() + 1
-  claim absolute(result.shift - @shift) <= 1 << 55
+  claim absolute(result.shift - @shift) <= (1 << 54) + places
 
   extra = places + bit_length(@denominator) - bit_length(@numerator)
   dividend = shifted(@numerator, extra)
@@ -80,7 +80,13 @@ pub fn Wide.mul(self, other: Wide) -> Wide {
   Wide { units: @units.mul(other.units), shift: @shift + other.shift }
 }
 
-pub fn Wide.whole_part(self) -> Integer {
+// Returns none if that would have more than `max_bits` bits.
+pub fn Wide.whole_part(self, max_bits: Size) -> Integer? {
+  proved require absolute(@shift) <= 3 << 61
+  claim if result is some(whole) { absolute(whole.value()) <= big.power(2, max_bits) }
+
+  if bit_length(@units) + @shift > max_bits { return none }
+  proof big.power_of_two_is_monotonic(@magnitude(), max_bits)
   Integer.from_sign_and_magnitude(@units.negative, shifted(@units.abs(), @shift).magnitude)
 }
 
@@ -103,6 +109,7 @@ pub fn power(base: Operand, exponent: Operand) -> Wide fails Problem {
 
 // The number as a count of 2^-places.
 fn Wide.fixed(self) -> Integer {
+  proved require -(1 << 62) <= @shift <= Size.largest() - places
   claim absolute(result.value()) <= big.power(2, @magnitude() + places)
   claim if @units.value() >= 0 { result.value() >= 0 }
 
@@ -153,7 +160,7 @@ fn ln(x: Operand) -> Wide {
 
 // 2z * (1 + z^2/3 + z^4/5 + ...), for a z between -1/3 and 1/3.
 fn twice_atanh(z: Wide) -> Wide {
-  proved require absolute(z.shift) <= 1 << 55
+  proved require absolute(z.shift) <= (1 << 54) + places
   claim if z.magnitude() <= 0 { result.magnitude() <= 10 }
   claim result.shift == z.shift + 1 - places
 
@@ -180,6 +187,7 @@ fn twice_atanh(z: Wide) -> Wide {
 }
 
 fn exp(x: Wide) -> Wide fails Problem {
+  proved require absolute(x.shift) <= 1 << 62
   claim if succeeds { absolute(result.shift) <= (1 << 62) + places } else { fails :too_large }
   claim if x.magnitude() <= 58 { succeeds and result.magnitude() <= (1 << 59) + places }
 
@@ -234,6 +242,7 @@ fn divided(n: Integer, divisor: Int) -> Integer {
 
 // n * 2^shift, rounded down.
 fn shifted(n: Integer, shift: Int) -> Integer {
+  proved require Int.min_value() < shift <= Size.largest()
   claim absolute(result.value()) <= big.power(2, bit_size(absolute(n.value())) + shift)
   claim if n.value() >= 0 { result.value() >= 0 }
 
