@@ -18,6 +18,7 @@ import ./src/power_laws { Parts }
 import ./src/problem
 import ./src/ratio { Ratio, fraction_bits, reduced_bits }
 import ./src/scientific { Scientific }
+import ./src/whole
 import ./src/wide { Operand }
 
 pub type Problem = problem.Problem
@@ -59,6 +60,7 @@ pub fn Number.from_int(n: Int) -> Number {
 }
 
 pub fn Number.from_integer(take n: Integer, max_bits: MaxBits = default_max_bits) -> Number {
+  claim never panics except ["deep recursion"]
   claim result.is_outcome((old n).value(), 1, max_bits)
 
   limited(Ratio.from_integer(n), max_bits)
@@ -66,6 +68,7 @@ pub fn Number.from_integer(take n: Integer, max_bits: MaxBits = default_max_bits
 
 // For a fraction of long integers, divide one by the other.
 pub fn Number.fraction(numerator: Int, denominator: Int) -> Number fails Problem {
+  claim never panics except ["deep recursion"]
   claim fails == (denominator == 0)
   claim if succeeds {
     result.is_exact() and result.top() * denominator == numerator * result.bottom()
@@ -78,6 +81,7 @@ pub fn Number.fraction(numerator: Int, denominator: Int) -> Number fails Problem
 
 // The result is approximate even if x is whole, since nothing says that x wasn't rounded.
 pub fn Number.from_float(x: F64) -> Number fails Problem {
+  claim never panics
   claim if succeeds { result.has_only(:float_operand) }
 
   approximate(float.scaled(x, 0), Losses { float_operand: true })
@@ -97,6 +101,7 @@ pub fn Number.kind(self) -> Kind {
 // Each reason that applied to this number or to any that went into it, in Reason's order. An exact
 // number has none.
 pub fn Number.reasons(self) -> List<Reason> {
+  claim never panics
   claim every reason: Reason { result.has(reason) == @has_reason(reason) }
   claim result.is_empty() == @is_exact()
 
@@ -106,6 +111,7 @@ pub fn Number.reasons(self) -> List<Reason> {
 
 // Returns -1, 0 or 1.
 pub fn Number.sign(self) -> Int {
+  claim never panics
   claim if @is_exact() {
     result == if @top() < 0 { -1 } else if @top() == 0 { 0 } else { 1 }
   }
@@ -121,6 +127,7 @@ pub fn Number.sign(self) -> Int {
 // Returns -1, 0 or 1, as this is less than, equal to or greater than the other. A float counts as
 // the decimal that it prints as, so ~0.1 is level with 1/10. This is a total order.
 pub fn Number.compare(self, other: Number) -> Int {
+  claim never panics except ["deep recursion", scientific.shown]
   spec difference = @top() * other.bottom() - other.top() * @bottom()
   claim if @is_exact() and other.is_exact() {
     result == if difference < 0 { -1 } else if difference == 0 { 0 } else { 1 }
@@ -161,6 +168,7 @@ pub fn Number.compare(self, other: Number) -> Int {
 // Takes an approximate number to be exactly the decimal that it prints as, so ~0.1 gives 1/10. This
 // is the only way back to exactness. Returns none if the result would be past the size limit.
 pub fn Number.assume_exact(self, max_bits: MaxBits = default_max_bits) -> Number? {
+  claim never panics except ["deep recursion", scientific.shown]
   claim if @is_exact() {
     (result is not none) == (fraction_bits(@top(), @bottom()) <= max_bits)
       and if result is some(same) { same.is_exactly(@top(), @bottom()) }
@@ -176,6 +184,7 @@ pub fn Number.assume_exact(self, max_bits: MaxBits = default_max_bits) -> Number
 
 // Returns none unless this is an exact integer that fits.
 pub fn Number.to_int(self) -> Int? {
+  claim never panics
   claim (result is not none) == (@kind() == :small_integer)
   claim if result is some(n) { @is_exactly(n, 1) }
 
@@ -185,6 +194,7 @@ pub fn Number.to_int(self) -> Int? {
 // Returns the numerator and the positive denominator, in lowest terms, or none if this is
 // approximate.
 pub fn Number.to_fraction(self) -> (Integer, Integer)? {
+  claim never panics
   claim (result is not none) == @is_exact()
   claim if result is some((top, bottom)) { @is_exactly(top.value(), bottom.value()) }
 
@@ -194,6 +204,8 @@ pub fn Number.to_fraction(self) -> (Integer, Integer)? {
 
 // Returns the nearest F64, or none if that would be infinite.
 pub fn Number.to_float(self) -> F64? {
+  claim never panics except ["deep recursion"]
+
   if @form is :approximate(value, _) { return value.to_f64() }
   value = try @exact_value()
   value.numerator.divide_to_float(value.denominator)

@@ -4,6 +4,7 @@
 part of number
 
 pub fn Number.neg(self) -> Number {
+  claim never panics
   claim if @is_exact() {
     result.is_exactly(-@top(), @bottom())
   } else {
@@ -20,6 +21,7 @@ pub fn Number.neg(self) -> Number {
 }
 
 pub fn Number.abs(self) -> Number {
+  claim never panics
   claim if @is_exact() {
     result.is_exactly(absolute(@top()), @bottom())
   } else {
@@ -31,6 +33,7 @@ pub fn Number.abs(self) -> Number {
 
 pub fn Number.add(self, other: Number, max_bits: MaxBits = default_max_bits) -> Number
     fails Problem {
+  claim never panics except ["deep recursion"]
   spec n = @top() * other.bottom() + other.top() * @bottom()
   spec d = @bottom() * other.bottom()
   claim if @is_exact() and other.is_exact() {
@@ -55,6 +58,7 @@ pub fn Number.add(self, other: Number, max_bits: MaxBits = default_max_bits) -> 
 
 pub fn Number.sub(self, other: Number, max_bits: MaxBits = default_max_bits) -> Number
     fails Problem {
+  claim never panics except ["deep recursion"]
   spec n = @top() * other.bottom() - other.top() * @bottom()
   spec d = @bottom() * other.bottom()
   claim if @is_exact() and other.is_exact() {
@@ -68,6 +72,7 @@ pub fn Number.sub(self, other: Number, max_bits: MaxBits = default_max_bits) -> 
 
 pub fn Number.mul(self, other: Number, max_bits: MaxBits = default_max_bits) -> Number
     fails Problem {
+  claim never panics except ["deep recursion"]
   spec n = @top() * other.top()
   spec d = @bottom() * other.bottom()
   claim if @is_exact() and other.is_exact() {
@@ -93,6 +98,7 @@ pub fn Number.mul(self, other: Number, max_bits: MaxBits = default_max_bits) -> 
 // Fails if the divisor is zero, whether exact or approximate.
 pub fn Number.div(self, divisor: Number, max_bits: MaxBits = default_max_bits) -> Number
     fails Problem {
+  claim never panics except ["deep recursion"]
   spec n = @top() * divisor.bottom() * (if divisor.top() < 0 { -1 } else { 1 })
   spec d = @bottom() * absolute(divisor.top())
   claim if @is_exact() and divisor.is_exact() {

@@ -9,6 +9,7 @@ part of number
 // -8 to the power 1/3 is -2. Anything else fails with `not_real`.
 pub fn Number.pow(self, exponent: Number, max_bits: MaxBits = default_max_bits) -> Number
     fails Problem {
+  claim never panics except ["deep recursion", whole.estimate_root]
   spec p = exponent.top()
   spec q = exponent.bottom()
   spec is_from_exact = @is_exact() and exponent.is_exact()
@@ -57,6 +58,7 @@ pub fn Number.pow(self, exponent: Number, max_bits: MaxBits = default_max_bits) 
 // The same as the power 1/degree.
 pub fn Number.root(self, degree: Int, max_bits: MaxBits = default_max_bits) -> Number
     fails Problem {
+  claim never panics except ["deep recursion", whole.estimate_root]
   claim if succeeds and not @is_exact() { result.inherits(self, self) }
   claim if succeeds and @is_exact() { result.is_root_outcome(self, degree, max_bits) }
   claim if degree == 0 or (@sign() == 0 and degree < 0) {
@@ -96,6 +98,7 @@ pub fn Number.root(self, degree: Int, max_bits: MaxBits = default_max_bits) -> N
 }
 
 pub fn Number.sqrt(self, max_bits: MaxBits = default_max_bits) -> Number fails Problem {
+  claim never panics except ["deep recursion", whole.estimate_root]
   claim if succeeds and not @is_exact() { result.inherits(self, self) }
   claim if succeeds and @is_exact() { result.is_root_outcome(self, 2, max_bits) }
   claim if @sign() < 0 {

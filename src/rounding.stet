@@ -5,6 +5,7 @@ part of number
 
 // Rounds to a whole number. By default, that's the nearest, and a half goes away from zero.
 pub fn Number.round(self, rounding: Round = :half_up) -> Number {
+  claim never panics except ["deep recursion", scientific.shown]
   claim if @is_exact() {
     result.is_exact()
       and result.bottom() == 1
@@ -24,6 +25,7 @@ pub fn Number.round(self, rounding: Round = :half_up) -> Number {
 }
 
 pub fn Number.floor(self) -> Number {
+  claim never panics except ["deep recursion", scientific.shown]
   claim if @is_exact() {
     result.is_exact()
       and result.bottom() == 1
@@ -36,6 +38,7 @@ pub fn Number.floor(self) -> Number {
 }
 
 pub fn Number.ceil(self) -> Number {
+  claim never panics except ["deep recursion", scientific.shown]
   claim if @is_exact() {
     result.is_exact()
       and result.bottom() == 1
@@ -54,6 +57,8 @@ pub fn Number.round_to(
   rounding: Round = :half_up,
   max_bits: MaxBits = default_max_bits,
 ) -> Number fails Problem {
+  claim never panics except ["deep recursion", scientific.shown]
+
   // The true result is a whole number of steps, each of which is step_top / step_bottom.
   spec step_top = power(10, -places)
   spec step_bottom = power(10, places)

@@ -5,6 +5,8 @@ part of number
 // Such as "12", "-1/3", "~1.4142135623730951" or "~1e+100000".
 Number is Shown {
   fn text(self) -> Text {
+    claim never panics except ["deep recursion", scientific.shown]
+
     match @form {
       :small(n) => "{n}"
       :long(n) => "{n}"
@@ -17,6 +19,8 @@ Number is Shown {
 // The number's text, except that a fraction whose decimal digits end is written with them, so 5/4
 // is "1.25". Nothing is rounded, so a third is still "1/3".
 pub fn Number.decimal_text(self) -> Text {
+  claim never panics except ["deep recursion", scientific.shown]
+
   if @form is :fraction(value) and scientific.decimal_text(value) is some(text) { return text }
   "{self}"
 }
@@ -24,6 +28,7 @@ pub fn Number.decimal_text(self) -> Text {
 // Reads an integer, a decimal such as "0.1" or "6.02e23", or one of those over another, as in
 // "-1/3". They're all exact, within the size limit. After a ~, the number is a float.
 pub fn Number.parse(text: Str, max_bits: MaxBits = default_max_bits) -> Number fails Problem {
+  claim never panics except ["deep recursion"]
   claim if succeeds and text.trim().starts_with("~") { result.has_only(:float_operand) }
   claim if written_number(text) is none { fails } else { never fails :not_a_number }
   claim if written_number(text) is some(written) and not written.is_float {
