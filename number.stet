@@ -69,7 +69,7 @@ pub fn Number.from_integer(take n: Integer, max_bits: MaxBits = default_max_bits
 // For a fraction of long integers, divide one by the other.
 pub fn Number.fraction(numerator: Int, denominator: Int) -> Number fails Problem {
   claim never panics except ["deep recursion"]
-  claim fails == (denominator == 0)
+  claim if denominator == 0 { fails :division_by_zero } else { succeeds }
   claim if succeeds {
     result.is_exact() and result.top() * denominator == numerator * result.bottom()
   }
@@ -82,7 +82,7 @@ pub fn Number.fraction(numerator: Int, denominator: Int) -> Number fails Problem
 // The result is approximate even if x is whole, since nothing says that x wasn't rounded.
 pub fn Number.from_float(x: F64) -> Number fails Problem {
   claim never panics
-  claim if succeeds { result.has_only(:float_operand) }
+  claim if x.is_finite() { succeeds and result.has_only(:float_operand) } else { fails :not_finite }
 
   approximate(float.scaled(x, 0), Losses { float_operand: true })
 }
@@ -114,6 +114,8 @@ pub fn Number.sign(self) -> Int {
   claim never panics
   claim if @is_exact() {
     result == if @top() < 0 { -1 } else if @top() == 0 { 0 } else { 1 }
+  } else {
+    result == sign_of(@rank())
   }
 
   match @form {
@@ -226,9 +228,7 @@ fn Number.exact_value(self) -> Ratio? {
 // The value that this prints as, unless it's longer than `max_bits`.
 fn Number.shown_value(self, max_bits: Size) -> Ratio? {
   proved require max_bits >= 1
-  claim if max_bits == system.no_limit and (@is_exact() or absolute(@magnitude()) <= 1 << 55) {
-    result is not none
-  }
+  claim if max_bits == system.no_limit and (@is_exact() or not @is_extreme()) { result is not none }
 
   claim if @is_exact() and result is some(value) { @is_exactly(value.top(), value.bottom()) }
 
@@ -243,7 +243,7 @@ fn Number.shown_value(self, max_bits: Size) -> Ratio? {
 }
 
 fn Number.nearest_float(self) -> Float {
-  claim result.rank() == @rank()
+  claim result.rank() == @rank() and result.is_zero() == (@sign() == 0)
   claim if @is_exact() { absolute(result.exponent) <= (1 << 54) + float.precision }
 
   match @form {

@@ -40,6 +40,8 @@ pub fn Number.add(self, other: Number, max_bits: MaxBits = default_max_bits) -> 
     succeeds and result.is_reduced_outcome(n, d, max_bits)
   } else if succeeds {
     result.inherits(self, other)
+  } else {
+    (fails :too_large) and (@is_extreme() or other.is_extreme())
   }
 
   if @form is :small(a) and other.form is :small(b) and a.checked_add(b) is some(sum) {
@@ -65,6 +67,8 @@ pub fn Number.sub(self, other: Number, max_bits: MaxBits = default_max_bits) -> 
     succeeds and result.is_reduced_outcome(n, d, max_bits)
   } else if succeeds {
     result.inherits(self, other)
+  } else {
+    (fails :too_large) and (@is_extreme() or other.is_extreme())
   }
 
   @add(other.neg(), max_bits)
@@ -79,6 +83,8 @@ pub fn Number.mul(self, other: Number, max_bits: MaxBits = default_max_bits) -> 
     succeeds and result.is_reduced_outcome(n, d, max_bits)
   } else if succeeds {
     result.inherits(self, other)
+  } else {
+    (fails :too_large) and (@is_extreme() or other.is_extreme())
   }
 
   if @form is :small(a) and other.form is :small(b) and a.checked_mul(b) is some(product) {
@@ -107,8 +113,12 @@ pub fn Number.div(self, divisor: Number, max_bits: MaxBits = default_max_bits) -
     } else {
       succeeds and result.is_reduced_outcome(n, d, max_bits)
     }
+  } else if divisor.sign() == 0 {
+    fails :division_by_zero
   } else if succeeds {
     result.inherits(self, divisor)
+  } else {
+    (fails :too_large) and (@is_extreme() or divisor.is_extreme())
   }
 
   if @exact_value() is some(a) and divisor.exact_value() is some(b) {

@@ -48,6 +48,12 @@ pub proof fn ranks_keep_order(n: Int, d: Int, other_n: Int, other_d: Int) {
 
 // Returns x * 2^shift, or zero if that's too close to zero to hold.
 pub fn scaled(x: F64, shift: Int) -> Float fails Problem {
+  claim if not x.is_finite() {
+    fails :not_finite
+  } else if fails {
+    (fails :too_large) and shift > max_exponent - 1000
+  }
+
   if not x.is_finite() { fail :not_finite }
 
   // A subnormal has no hidden bit, and the same exponent as the lowest normal numbers.
@@ -91,6 +97,7 @@ pub fn nearest(numerator: Integer, denominator: Integer) -> Float {
   }
 
   claim absolute(result.exponent) <= (1 << 54) + precision
+  claim result.is_zero() == numerator.is_zero()
   claim result.exponent <= big.bit_size(absolute(numerator.value()))
 
   if numerator.is_zero() { return zero }
@@ -162,20 +169,36 @@ pub fn Float.is_odd(self) -> Bool {
 pub fn Float.neg(self) -> Float { Float { significand: -@significand, exponent: @exponent } }
 
 pub fn Float.add(self, other: Float) -> Float fails Problem {
+  claim if fails {
+    (fails :too_large) and max(@exponent, other.exponent) > max_exponent - 1000
+  }
+
   if @is_zero() { return other }
   if other.is_zero() { return self }
 
-  // If ldexp drops any of the smaller one, that was far too little to change the sum.
-  shift = max(@exponent, other.exponent)
-  own = F64(@significand).ldexp(@exponent - shift)
-  scaled(own + F64(other.significand).ldexp(other.exponent - shift), shift)
+  (larger, smaller) = if @exponent >= other.exponent { (self, other) } else { (other, self) }
+  gap = larger.exponent - smaller.exponent
+
+  // That far down, the smaller one is too little to change the sum.
+  if gap > 60 { return larger }
+  scaled(F64(larger.significand) + F64(smaller.significand) / F64(1 << gap), larger.exponent)
 }
 
 pub fn Float.mul(self, other: Float) -> Float fails Problem {
+  claim if fails {
+    (fails :too_large) and @exponent + other.exponent > max_exponent - 1000
+  }
+
   scaled(F64(@significand) * F64(other.significand), @exponent + other.exponent)
 }
 
 pub fn Float.div(self, divisor: Float) -> Float fails Problem {
+  claim if divisor.significand == 0 {
+    fails :division_by_zero
+  } else if fails {
+    (fails :too_large) and @exponent - divisor.exponent > max_exponent - 1000
+  }
+
   if divisor.is_zero() { fail :division_by_zero }
   scaled(F64(@significand) / F64(divisor.significand), @exponent - divisor.exponent)
 }

@@ -56,3 +56,15 @@ test "a subnormal F64 keeps its value" {
   x = F64.from_bits(each(1, 3, (1 << 52) - 1, 1 << 52)) * each(1.0, -1.0)
   expect scaled(x, 0).to_f64() == x and scaled(x, 1074).to_f64() == x.ldexp(1074)
 }
+
+test "a sum is an F64's at every gap between the exponents" {
+  x = F64(each(1 << 52, (1 << 52) + 1, (1 << 53) - 1))
+  for gap in 0..=70 {
+    for size in [1 << 52, (1 << 52) + 1, (1 << 53) - 1] {
+      for y in [F64(size).ldexp(-gap), -F64(size).ldexp(-gap)] {
+        expect scaled(x, 0).add(scaled(y, 0)) == scaled(x + y, 0)
+        expect scaled(y, 0).add(scaled(x, 0)) == scaled(x + y, 0)
+      }
+    }
+  }
+}

@@ -66,7 +66,7 @@ pub fn Number.root(self, degree: Int, max_bits: MaxBits = default_max_bits) -> N
   } else if @sign() < 0 and degree % 2 == 0 {
     fails :not_real
   } else if fails {
-    (fails :too_large) and absolute(@magnitude()) > 1 << 55
+    (fails :too_large) and @is_extreme()
   }
 
   claim if @is_exact() { never fails :too_large }
@@ -88,7 +88,7 @@ pub fn Number.root(self, degree: Int, max_bits: MaxBits = default_max_bits) -> N
     )
     prove exponent.is_exactly(sign_of(degree), absolute(degree))
     prove exponent.magnitude() <= 1
-    if absolute(@magnitude()) <= 1 << 55 { big.bit_size_at_most(absolute(@magnitude()) + 1026, 56) }
+    if not @is_extreme() { big.bit_size_at_most(absolute(@magnitude()) + 1026, 56) }
     prove every root: Parts {
       root.pow(1) == root and root.pow(-1) == Parts { top: root.bottom, bottom: root.top }
     }
@@ -101,11 +101,7 @@ pub fn Number.sqrt(self, max_bits: MaxBits = default_max_bits) -> Number fails P
   claim never panics except ["deep recursion", whole.estimate_root]
   claim if succeeds and not @is_exact() { result.inherits(self, self) }
   claim if succeeds and @is_exact() { result.is_root_outcome(self, 2, max_bits) }
-  claim if @sign() < 0 {
-    fails :not_real
-  } else if fails {
-    (fails :too_large) and absolute(@magnitude()) > 1 << 55
-  }
+  claim if @sign() < 0 { fails :not_real } else if fails { (fails :too_large) and @is_extreme() }
 
   claim if @is_exact() and @top() >= 0 { succeeds }
 

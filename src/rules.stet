@@ -30,6 +30,9 @@ pub spec fn Number.magnitude(self) -> Int {
   }
 }
 
+// Whether the size is beyond about 10^(10^16), or that close to zero. No exact number in memory is.
+pub spec fn Number.is_extreme(self) -> Bool { absolute(@magnitude()) > 1 << 55 }
+
 spec fn fraction_magnitude(n: Int, d: Int) -> Int {
   big.bit_size(absolute(n)) - big.bit_size(d) + 1
 }

@@ -30,7 +30,12 @@ pub fn Number.decimal_text(self) -> Text {
 pub fn Number.parse(text: Str, max_bits: MaxBits = default_max_bits) -> Number fails Problem {
   claim never panics except ["deep recursion"]
   claim if succeeds and text.trim().starts_with("~") { result.has_only(:float_operand) }
-  claim if written_number(text) is none { fails } else { never fails :not_a_number }
+  claim if written_number(text) is none {
+    fails
+  } else if fails {
+    (fails :too_large) or fails :division_by_zero
+  }
+
   claim if written_number(text) is some(written) and not written.is_float {
     if max(written.above.bits(), written.below.bits()) > max_bits {
       fails or result.has_only(:size_limit)
@@ -70,7 +75,12 @@ pub fn Number.parse(text: Str, max_bits: MaxBits = default_max_bits) -> Number f
 
 fn parse_decimal(text: Str, is_float: Bool, max_bits: MaxBits) -> Number fails Problem {
   claim if succeeds and is_float { result.has_only(:float_operand) }
-  claim (fails :not_a_number) == (written_decimal(text.bytes.trim()) is none)
+  claim if written_decimal(text.bytes.trim()) is none {
+    fails :not_a_number
+  } else if fails {
+    fails :too_large
+  }
+
   claim if not is_float and written_decimal(text.bytes.trim()) is some(written) {
     if succeeds {
       result.is_reduced_outcome(written.top(), written.bottom(), max_bits)
@@ -104,7 +114,7 @@ fn from_scientific(decimal: Scientific, max_bits: MaxBits) -> Number fails Probl
   claim if succeeds {
     result.is_reduced_outcome(decimal.top(), decimal.bottom(), max_bits)
   } else {
-    reduced_bits(decimal.top(), decimal.bottom()) > max_bits
+    (fails :too_large) and reduced_bits(decimal.top(), decimal.bottom()) > max_bits
   }
 
   proof divisors.parts_are_coprime(decimal.top(), decimal.bottom())
