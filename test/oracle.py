@@ -4,11 +4,11 @@
 import decimal
 import math
 import random
-import subprocess
 import sys
-import tempfile
 from decimal import Decimal
 from fractions import Fraction
+
+import driver
 
 if hasattr(sys, "set_int_max_str_digits"):
     sys.set_int_max_str_digits(0)
@@ -127,16 +127,4 @@ for _ in range(8):
 
 cases.append((f"{LIMIT} parse 0.{'3' * 10_000_000}", near(Decimal(1) / 3, "size_limit")))
 
-with tempfile.TemporaryDirectory() as folder:
-    driver = f"{folder}/driver"
-    subprocess.run(["stet", "build", "tests/driver/main.stet", "-o", driver], check=True)
-    questions = "".join(f"{line}\n" for line, _ in cases)
-    output = subprocess.run([driver], input=questions, text=True, stdout=subprocess.PIPE, check=True, timeout=120)
-
-answers = output.stdout.splitlines()
-assert len(answers) == len(cases)
-wrong = [(line, answer) for (line, check), answer in zip(cases, answers) if not check(answer.split())]
-for line, answer in wrong[:10]:
-    print(f"{line[:200]}\n  gave {answer[:200]}")
-print(f"{len(cases) - len(wrong)} of {len(cases)} agree")
-sys.exit(1 if wrong else 0)
+driver.check(cases)

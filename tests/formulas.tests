@@ -24,6 +24,50 @@ fn apply(operation: Operation, x: Number, y: Number, count: Int, rounding: Round
   }
 }
 
+// Why the operation has no answer at any size, if it hasn't.
+fn undefined(operation: Operation, x: Number, y: Number, count: Int) -> Problem? {
+  match operation {
+    :div if y.sign() == 0 => :division_by_zero
+    :pow if x.sign() == 0 and y.sign() < 0 => :division_by_zero
+    :pow if x.sign() < 0 and not has_odd_denominator(y) => :not_real
+    :root if count == 0 or (x.sign() == 0 and count < 0) => :division_by_zero
+    :root if x.sign() < 0 and count % 2 == 0 => :not_real
+    else => none
+  }
+}
+
+// A float only counts if it's whole.
+fn has_odd_denominator(x: Number) -> Bool {
+  if x.to_fraction() is some((_, bottom)) { bottom.magnitude.is_odd() } else { x.floor() == x }
+}
+
+// Whether the result's size would be above both one and x's. test/edges.py works out just which of
+// these are too large.
+fn grows(operation: Operation, x: Number, y: Number) -> Bool {
+  one = Number.from_int(1)
+  match operation {
+    :add => x.sign() * y.sign() > 0
+    :sub => x.sign() * y.sign() < 0
+    :mul => x.abs().compare(one) > 0 and y.abs().compare(one) > 0
+    :div => x.abs().compare(y.abs()) > 0 and y.abs().compare(one) < 0
+    :pow => x.abs().compare(one) * y.sign() > 0 and y.abs().compare(one) > 0
+    :root | :round_to => false
+  }
+}
+
+// Returns none if the operation fails as it should.
+fn checked(operation: Operation, x: Number, y: Number, count: Int, rounding: Round) -> Number? {
+  expected = undefined(operation, x, y, count)
+  result = apply(operation, x, y, count, rounding) catch problem {
+    expect problem == expected
+      or (expected is none and problem == :too_large and grows(operation, x, y))
+    return none
+  }
+
+  expect expected is none and is_consistent(result)
+  result
+}
+
 // Everything that reads a number works on this one, and tells the same story.
 fn is_consistent(x: Number) -> Bool {
   reread = Number.parse("{x}")
@@ -42,8 +86,7 @@ test "every operation copes with every pair of edge values" {
   values = edges.map(text => Number.parse(text))
   for x in values {
     for y in values {
-      result = apply(operation, x, y, 0, :half_up) catch _ { continue }
-      expect is_consistent(result)
+      result = checked(operation, x, y, 0, :half_up) else continue
       expect result.reasons().size >= max(x.reasons().size, y.reasons().size)
     }
   }
@@ -54,11 +97,12 @@ test "roots and rounding cope with every edge value" {
   operation = each(Operation.root, :round_to)
   for text in edges {
     for count in [Int.min_value(), -20_000, -1, 0, 3, 20_000, Int.max_value()] {
-      result = apply(operation, Number.parse(text), Number.from_int(0), count, :up) catch _ {
-        continue
+      x = Number.parse(text)
+      if operation == :round_to and count == Int.min_value() and x.sign() != 0 {
+        expect x.round_to(count, :up) fails :too_large
+      } else {
+        _ = checked(operation, x, Number.from_int(0), count, :up)
       }
-
-      expect is_consistent(result)
     }
   }
 }
@@ -68,8 +112,8 @@ test "no formula loses a reason" (start: i8, steps: List<(Operation, i8, u8, Boo
   var x = Number.from_int(start)
   for (operation, top, bottom, is_float, rounding) in steps {
     y = Number.parse("{if is_float { "~" } else { "" }}{top}/{Int(bottom) + 1}")
-    result = apply(operation, x, y, top, rounding) catch _ { continue }
-    expect x.reasons().all(reason => result.reasons().has(reason)) and is_consistent(result)
+    result = checked(operation, x, y, top, rounding) else continue
+    expect x.reasons().all(reason => result.reasons().has(reason))
     x = result
   }
 }

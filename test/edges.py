@@ -1,0 +1,135 @@
+#!/usr/bin/env python3
+"""Works out the answer or the Problem for every pair of edge values, out to the ends of a float's range."""
+
+import decimal
+import operator
+import sys
+from decimal import Decimal
+from fractions import Fraction
+
+import driver
+
+if hasattr(sys, "set_int_max_str_digits"):
+    sys.set_int_max_str_digits(0)
+decimal.setcontext(decimal.Context(prec=120, Emax=decimal.MAX_EMAX, Emin=decimal.MIN_EMIN))
+LIMIT = 65536
+TWO = Decimal(2)
+TOO_LARGE, SMALLEST = TWO ** (2**60 + 53), TWO ** (-(2**60) + 52)
+ARITHMETIC = {"add": operator.add, "sub": operator.sub, "mul": operator.mul, "div": operator.truediv}
+
+EDGES = """
+    0 1 -1 2 -2 1/2 -1/3 3/2 9223372036854775807 -9223372036854775808 1e19728 -1e-19728
+    1.0000000000000000000000001 0.9999999999999999999999999 1152921504606847028 -1152921504606846925
+    1e19729 ~0 ~1 ~-1 ~0.5 ~-3 ~5e-324 ~1.7976931348623157e308 ~9007199254740991 ~9007199254740994
+    ~5e347063955532709836 ~-5e347063955532709836 ~-1e-347063955532709805 ~3e173531977766354918
+""".split()
+
+
+def nearest_float(x):
+    if x == 0:
+        return x
+    unit = TWO ** (int((abs(x).ln() / TWO.ln()).to_integral_value(decimal.ROUND_FLOOR)) - 52)
+    return (x / unit).to_integral_value() * unit
+
+
+class Operand:
+    def __init__(self, text):
+        self.reasons = {"float_operand"} if text[0] == "~" else {"size_limit"} if text == "1e19729" else set()
+        self.exact = None if self.reasons else Fraction(text)
+        top, _, bottom = text.lstrip("~").partition("/")
+        written = Decimal(top) / Decimal(bottom or 1)
+
+        # Below 2^64, 60 digits hold any of these floats that's whole, and drop the division's error.
+        self.rounded = decimal.Context(prec=60, Emax=decimal.MAX_EMAX, Emin=decimal.MIN_EMIN).plus(nearest_float(written))
+        self.value = self.rounded if self.reasons else written
+
+
+def fails(problem):
+    return lambda words: words == [problem]
+
+
+def approximately(value, reasons):
+    if abs(value) >= TOO_LARGE * (1 - TWO**-54):
+        return fails("too_large")
+    if abs(value) < SMALLEST * (1 - TWO**-54):
+        value = 0
+    return lambda words: (
+        words[1:] == ["float", ",".join(sorted(reasons))]
+        and abs(Decimal(words[0].removeprefix("~")) - value) <= abs(value) * TWO**-52
+    )
+
+
+def exactly(x, estimate):
+    if max(x.numerator.bit_length(), x.denominator.bit_length()) > LIMIT:
+        return approximately(estimate, {"size_limit"})
+    return lambda words: words[0] == str(x) and len(words) == 2
+
+
+def arithmetic(name, x, y):
+    if name == "div" and y.value == 0:
+        return fails("division_by_zero")
+    if x.reasons or y.reasons:
+        return approximately(ARITHMETIC[name](x.rounded, y.rounded), x.reasons | y.reasons)
+    return exactly(ARITHMETIC[name](x.exact, y.exact), ARITHMETIC[name](x.value, y.value))
+
+
+def whole_root(n, degree):
+    if n <= 1 or degree == 1:
+        return n
+    if degree > n.bit_length():
+        return None
+    root = 1 << -(-n.bit_length() // degree)
+    while (lower := ((degree - 1) * root + n // root ** (degree - 1)) // degree) < root:
+        root = lower
+    return root if root**degree == n else None
+
+
+def power(x, y):
+    if x.value == 0 and y.value < 0:
+        return fails("division_by_zero")
+    if y.reasons:
+        is_real = y.value == y.value.to_integral_value()
+        is_odd = abs(y.value) < 2**53 and y.value % 2 != 0
+    else:
+        is_real, is_odd = y.exact.denominator % 2 == 1, y.exact.numerator % 2 == 1
+    if x.value < 0 and not is_real:
+        return fails("not_real")
+
+    sign = -1 if x.value < 0 and is_odd else 1
+    if x.value == 0:
+        estimate = Decimal(y.value == 0)
+    else:
+        # Past 2^60, either way, the result is far outside a float's range.
+        estimate = sign * max(-(TWO**60), min(abs(x.value).ln() * y.value, TWO**60)).exp()
+    if x.reasons or y.reasons:
+        return approximately(estimate, x.reasons | y.reasons)
+
+    top, bottom = (whole_root(part, y.exact.denominator) for part in abs(x.exact).as_integer_ratio())
+    if top is None or bottom is None:
+        return approximately(estimate, {"irrational"})
+    if (max(top, bottom).bit_length() - 1) * abs(y.exact.numerator) > LIMIT:
+        return approximately(estimate, {"size_limit"})
+    return exactly(sign * Fraction(top, bottom) ** y.exact.numerator, estimate)
+
+
+cases = []
+operands = {text: Operand(text) for text in EDGES}
+for left, x in operands.items():
+    for right, y in operands.items():
+        cases += [(f"{LIMIT} {name} {left} {right}", arithmetic(name, x, y)) for name in ARITHMETIC]
+        cases.append((f"{LIMIT} pow {left} {right}", power(x, y)))
+
+# Each part of a number's text, at a length where quadratic work would take far too long.
+LONG = 5_000_000
+for text, is_right in [
+    ("1e" + "7" * LONG, fails("too_large")),
+    ("1e-" + "7" * LONG, approximately(0, {"size_limit"})),
+    ("1e" + "0" * LONG + "2", exactly(Fraction(100), None)),
+    ("0" * LONG + "1" + "0" * LONG + f"e-{LONG}", exactly(Fraction(1), None)),
+    ("7" * LONG + "/" + "1" * LONG, approximately(Decimal(7), {"size_limit"})),
+    ("~" + "9" * LONG, approximately(Decimal(10) ** LONG, {"float_operand"})),
+    ("7" * LONG + "x", fails("not_a_number")),
+]:
+    cases.append((f"{LIMIT} parse {text}", is_right))
+
+driver.check(cases)
