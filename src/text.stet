@@ -6,6 +6,13 @@ part of number
 Number is Shown {
   fn text(self) -> Text {
     claim never panics except ["deep recursion", scientific.shown]
+    claim if not @is_exact() {
+      result.starts_with("~")
+    } else if @bottom() == 1 {
+      result == signed_decimal(@top())
+    } else {
+      result == signed_decimal(@top()) + "/" + signed_decimal(@bottom())
+    }
 
     match @form {
       :small(n) => "{n}"

@@ -1,5 +1,5 @@
 import number { Number }
-import ./samples { float, int, long_power, over }
+import ./samples { as_printed, float, int, long_power, over }
 
 test "numbers of every kind are in one order" {
   huge = int(10).pow(int(1_000_000_000))
@@ -32,9 +32,6 @@ test "numbers of every kind are in one order" {
     }
   }
 }
-
-// The exact number that x's text spells.
-fn as_printed(x: Number) -> Number { Number.parse("{x}".trim_prefix("~")) }
 
 // A float and its neighbors, each with the exact numbers that are hardest to tell from it.
 fn close_numbers(significand: Int, exponent: Int) -> List<Number> {

@@ -1,5 +1,5 @@
 import number { Number }
-import ./samples { float, int, long_power, over }
+import ./samples { as_printed, float, int, long_power, over }
 
 fn rounded(text: Str, places: Int, rounding: Round) -> Text {
   Number.parse(text).round_to(places, rounding).decimal_text()
@@ -42,6 +42,20 @@ test "a float rounds to a whole number as an F64 does, and stays approximate" (x
   expect float(x).floor() == float(x.floor()) and float(x).ceil() == float(x.ceil())
   expect float(x).round() == float(x.round())
   expect float(x).round(:half_even) == float(x.round_half_even())
+}
+
+type FloatExponent = Int where -400 <= it <= 400
+type NearbyPlaces = Int where -20 <= it <= 3
+
+test "a float rounds as the exact number that it prints as" (
+  digits: Int,
+  exponent: FloatExponent,
+  nearby: NearbyPlaces,
+  rounding: Round,
+) {
+  x = Number.parse("~{digits}e{exponent}")
+  places = nearby - exponent
+  expect x.round_to(places, rounding) == as_printed(x).round_to(places, rounding).mul(float(1.0))
 }
 
 test "rounding keeps the reasons" {

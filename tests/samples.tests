@@ -12,3 +12,6 @@ pub fn float(x: F64) -> Number { Number.from_float(x) }
 pub fn long_power(base: Int, exponent: Size) -> Number {
   Number.from_integer(Integer.from_int(base).pow(exponent))
 }
+
+// The exact number that x's text spells.
+pub fn as_printed(x: Number) -> Number { Number.parse("{x}".trim_prefix("~")) }

@@ -69,6 +69,13 @@ test "an approximate number reads back as a float" (x: F64) {
   expect Number.parse("{int(2).sqrt()}") == float(2.0.sqrt())
 }
 
+type FloatExponent = Int where -280 <= it <= 280
+
+test "a float's text is read as an F64's is" (whole: Int, fraction: u64, exponent: FloatExponent) {
+  text = "{whole}.{fraction}e{exponent}"
+  expect Number.parse("~{text}") == float(text.to_float() else panic("it's a decimal"))
+}
+
 test "decimal text is only for digits that end" {
   expect over(-5, 4).decimal_text() == "-1.25" and over(1, 200).decimal_text() == "0.005"
   expect over(1, 3).decimal_text() == "1/3" and int(100).decimal_text() == "100"
