@@ -14,11 +14,8 @@ pub proof fn tens_need_bits(count: Int, a: Int, b: Int) {
   claim 3 * count < bit_size(a) + bit_size(b)
 
   big.bit_size_upper_bound(a)
-  big.bit_size_upper_bound(b)
   big.exponents_add(2, bit_size(a), bit_size(b))
-  prove a * b < power(2, bit_size(a)) * power(2, bit_size(b))
   power_laws.power_is_long(10, count)
-  prove bit_size(10) == 4
   big.bit_size_at_most(power(10, count), bit_size(a) + bit_size(b))
 }
 
@@ -31,9 +28,7 @@ pub proof fn far_exponent_is_long(digits: Int, exponent: Int) {
   (n, d) = (digits * power(10, exponent), power(10, -exponent))
   divisors.parts_are_coprime(n, d)
   (top, bottom) = (n / common_divisor(n, d), d / common_divisor(n, d))
-  prove top * d == n * bottom
   if exponent >= 0 {
-    prove absolute(top) == absolute(digits) * power(10, exponent) * bottom
     tens_need_bits(exponent, absolute(digits), absolute(top))
   } else {
     prove absolute(top) * d == absolute(digits) * bottom and top != 0
@@ -52,10 +47,6 @@ pub proof fn near_exponent_is_short(digits: Int, exponent: Int, bits: Int) {
   power_laws.power_grows(10, 16, count)
   power_laws.exponents_multiply(2, 4, count)
   big.exponents_add(2, bits, 4 * count)
-  prove absolute(n) <= power(2, bits) * power(2, 4 * count)
-    and d <= power(2, bits) * power(2, 4 * count)
-  divisors.parts_are_coprime(n, d)
-  prove absolute(n / common_divisor(n, d)) <= absolute(n) and d / common_divisor(n, d) <= d
   big.bit_size_at_most(absolute(n / common_divisor(n, d)), bits + 4 * count + 1)
   big.bit_size_at_most(d / common_divisor(n, d), bits + 4 * count + 1)
 }
@@ -74,10 +65,6 @@ pub spec fn rounded(n: Int, d: Int, rounding: Round) -> Int {
 pub proof fn rounding_is_unique(quotient: Int, n: Int, d: Int, rounding: Round) {
   require d > 0, is_rounded_quotient(quotient, n, d, rounding)
   claim quotient == rounded(n, d, rounding)
-
-  other = rounded(n, d, rounding)
-  prove -2 * d < (quotient - other) * d < 2 * d
-  prove quotient == other or quotient == other + 1 or quotient == other - 1
 }
 
 // Once a quotient is under a half, a smaller one rounds the same way.
@@ -90,8 +77,6 @@ pub proof fn small_quotients_round_alike(
 ) {
   require 2 * absolute(n) < d <= larger, is_rounded_quotient(quotient, n, d, rounding)
   claim is_rounded_quotient(quotient, n, larger, rounding)
-
-  prove quotient == 0 or quotient == 1 or quotient == -1
 }
 
 // A value that can be written with that many places is its own rounding.
@@ -100,9 +85,6 @@ pub proof fn rounding_keeps_short_decimal(n: Int, d: Int, scale: Int, rounding: 
   claim rounded(n * scale, d, rounding) * d == n * scale
 
   prove scale == (scale / d) * d
-  prove n * (scale / d) * d == n * scale
-
-  rounding_is_unique(n * (scale / d), n * scale, d, rounding)
 }
 
 // Otherwise the rounded value is within 10^-places of n / d without being equal to it, so the
@@ -122,8 +104,6 @@ pub proof fn rounding_far_is_long(n: Int, d: Int, places: Int, rounding: Round) 
   (top, bottom) = (units / common, scale / common)
   prove error == common * (top * d - n * bottom)
   prove absolute(top * d - n * bottom) >= 1
-  prove common <= absolute(error)
-  prove scale <= d * bottom
   tens_need_bits(places, d, bottom)
 }
 
@@ -132,13 +112,7 @@ pub proof fn few_places_are_enough(d: Int, places: Int) {
   require d > 0, places >= bit_size(d)
   claim (power(10, places) % d == 0) == (power(10, bit_size(d)) % d == 0)
 
-  big.exponents_add(10, bit_size(d), places - bit_size(d))
-  if power(10, places) % d == 0 {
-    divides_short_power(d, places, power(10, places) / d)
-  } else if power(10, bit_size(d)) % d == 0 {
-    part = power(10, bit_size(d)) / d
-    divisors.divides_exactly(d, part * power(10, places - bit_size(d)))
-  }
+  if power(10, places) % d == 0 { divides_short_power(d, places, power(10, places) / d) }
 }
 
 proof fn divides_short_power(d: Int, places: Int, part: Int) {
@@ -174,7 +148,6 @@ proof fn coprime_to_prime(n: Int, prime: Int) {
   claim are_coprime(prime, n) and are_coprime(n, prime)
 
   inverse = if prime == 5 and (n % 5 == 2 or n % 5 == 3) { 5 - n % 5 } else { n % prime }
-  prove (n * inverse) % prime == 1 by { cases n % prime }
   divisors.coprime_by_weights(n, prime, inverse, -(n * inverse / prime))
 }
 
@@ -188,8 +161,6 @@ pub proof fn zeros_move_to_exponent(digits: Int, zeros: Int, exponent: Int) {
     big.exponents_add(10, exponent, zeros)
   } else if exponent + zeros >= 0 {
     big.exponents_add(10, exponent + zeros, -exponent)
-  } else {
-    big.exponents_add(10, -exponent - zeros, zeros)
   }
 }
 
@@ -208,9 +179,7 @@ pub proof fn many_digits_are_long(digits: Int, exponent: Int, count: Int) {
     power_laws.short_is_small(top, count)
     power_laws.short_is_small(bottom, count)
     power_laws.power_grows(2, 10, count)
-    if exponent >= 0 {
-      prove top >= absolute(digits)
-    } else {
+    if exponent < 0 {
       // The denominator keeps all of one prime, so there are fewer than `count` places.
       places = -exponent
       (kept, other) = if digits % 2 != 0 { (2, 5) } else { (5, 2) }
@@ -225,13 +194,10 @@ pub proof fn many_digits_are_long(digits: Int, exponent: Int, count: Int) {
       )
       rest = bottom / power(kept, places)
       prove bottom == rest * power(kept, places) and rest >= 1
-      power_laws.power_grows(2, kept, places)
-      prove power(2, places) <= bottom
       if places >= count { big.power_of_two_is_monotonic(count, places) }
       divisors.cancel(power(kept, places), top * power(other, places), absolute(digits) * rest)
       power_laws.power_grows(other, 5, places)
       big.exponents_add(5, places, count - places)
-      prove power(other, places) <= power(5, count)
       prove absolute(digits) <= top * power(5, count)
       power_laws.bases_multiply(2, 5, count)
     }
@@ -246,8 +212,6 @@ pub proof fn equal_fractions_reduce_alike(n: Int, d: Int, other_n: Int, other_d:
   claim d / common_divisor(n, d) == other_d / common_divisor(other_n, other_d)
 
   divisors.parts_are_coprime(n, d)
-  divisors.parts_are_coprime(other_n, other_d)
   (top, bottom) = (n / common_divisor(n, d), d / common_divisor(n, d))
-  divisors.cancel(common_divisor(n, d), top * other_d, other_n * bottom)
   divisors.lowest_terms_are_unique(other_n, other_d, top, bottom)
 }

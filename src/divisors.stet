@@ -148,10 +148,8 @@ pub proof fn coprime_factor_cancels(d: Int, a: Int, b: Int, part: Int) {
   require d > 0, are_coprime(a, d), a * b == d * part
   claim b % d == 0
 
-  (x, y) = (euclid(a, d).a_weight, euclid(a, d).b_weight)
-  prove a * x + d * y == 1
-  prove b == d * (part * x + b * y)
-  divides_exactly(d, part * x + b * y)
+  // Multiply a * x + d * y == 1 by b.
+  prove b == d * (part * euclid(a, d).a_weight + b * euclid(a, d).b_weight)
 }
 
 pub proof fn product_is_coprime(a: Int, b: Int, other: Int) {
@@ -185,7 +183,6 @@ pub proof fn lowest_terms_are_unique(n: Int, d: Int, top: Int, bottom: Int) {
   claim top == n / common_divisor(n, d) and bottom == d / common_divisor(n, d)
 
   (x, y) = (euclid(top, bottom).a_weight, euclid(top, bottom).b_weight)
-  prove top * x + bottom * y == 1
   divisor = n * x + d * y
   is_greatest(n, d, divisor, top, bottom, x, y)
 }

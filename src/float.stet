@@ -114,7 +114,6 @@ pub fn nearest(numerator: Integer, denominator: Integer) -> Float {
     exponent -= 1
   }
 
-  prove is_scale(exponent, n, d)
   whole = rounded_quotient(top, bottom, :half_even)
   proof {
     float_laws.scale_is_unique(exponent, n, d)

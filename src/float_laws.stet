@@ -40,10 +40,8 @@ pub proof fn lengths_give_scale(n: Int, d: Int) {
   claim is_scale(shift - 52, n, d) or is_scale(shift - 53, n, d)
 
   big.bit_size_lower_bound(n)
-  big.bit_size_upper_bound(n)
   big.bit_size_lower_bound(d)
   big.bit_size_upper_bound(d)
-  big.power_of_two_is_shift(52)
   exponent = shift - 52
   (up, down) = (power(2, -exponent), power(2, exponent))
   (low_n, low_d) = (power(2, bit_size(n) - 1), power(2, bit_size(d) - 1))
@@ -52,7 +50,6 @@ pub proof fn lengths_give_scale(n: Int, d: Int) {
   big.exponents_add(2, bit_size(d) - 1 + max(exponent, 0), 52)
   prove low_n * up == (1 << 52) * (low_d * down)
   prove low_n * up <= n * up < 2 * (low_n * up)
-  prove low_d * down <= d * down < 2 * (low_d * down)
 }
 
 // A larger fraction never has a lower exponent.
@@ -64,8 +61,6 @@ proof fn scale_grows(e: Int, n: Int, d: Int, other_e: Int, other_n: Int, other_d
   if e > other_e {
     (up, down) = (power(2, -e), power(2, e))
     (other_up, other_down) = (power(2, -other_e), power(2, other_e))
-    big.exponents_add(2, max(e, 0), max(-other_e, 0))
-    big.exponents_add(2, max(-e, 0), max(other_e, 0))
     big.power_of_two_is_monotonic(max(-e, 0) + max(other_e, 0) + 1, max(e, 0) + max(-other_e, 0))
     prove 2 * (up * other_down) <= down * other_up
     prove (1 << 52) * (d * down) * (other_d * other_up) <= (n * up) * (other_d * other_up)
@@ -96,10 +91,8 @@ pub proof fn nearest_keeps_order(n: Int, d: Int, other_n: Int, other_d: Int) {
   (e, other_e) = (scale(n, d), scale(other_n, other_d))
   scale_grows(e, n, d, other_e, other_n, other_d)
   significand_is_in_range(e, n, d)
-  significand_is_in_range(other_e, other_n, other_d)
   if e == other_e {
     (up, down) = (power(2, -e), power(2, e))
-    prove (n * other_d) * (up * down) <= (other_n * d) * (up * down)
     rounding_keeps_order(n * up, d * down, other_n * up, other_d * down)
   }
 }
@@ -110,11 +103,5 @@ proof fn rounding_keeps_order(n: Int, d: Int, other_n: Int, other_d: Int) {
 
   // Otherwise both would be the tie between two neighbors, and only one of those is even.
   (q, other_q) = (rounded(n, d, :half_even), rounded(other_n, other_d, :half_even))
-  if q > other_q {
-    prove (2 * q - 1) * d * other_d <= 2 * n * other_d
-    prove 2 * other_n * d <= (2 * other_q + 1) * other_d * d
-    prove q == other_q + 1
-    prove (2 * q - 1) * d == 2 * n
-    prove 2 * other_n == (2 * other_q + 1) * other_d
-  }
+  if q > other_q { prove (2 * q - 1) * d * other_d <= 2 * n * other_d }
 }

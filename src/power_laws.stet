@@ -72,9 +72,6 @@ pub proof fn bases_multiply(a: Int, b: Int, n: Int) {
 pub proof fn short_is_small(n: Int, bits: Int) {
   require n >= 0, bit_size(n) <= bits
   claim n < power(2, bits)
-
-  big.bit_size_upper_bound(n)
-  big.power_of_two_is_monotonic(bit_size(n), bits)
 }
 
 pub proof fn product_is_short(a: Int, b: Int) {
@@ -82,9 +79,7 @@ pub proof fn product_is_short(a: Int, b: Int) {
 
   (m, n) = (bit_size(absolute(a)), bit_size(absolute(b)))
   big.bit_size_upper_bound(absolute(a))
-  big.bit_size_upper_bound(absolute(b))
   big.exponents_add(2, m, n)
-  prove absolute(a * b) == absolute(a) * absolute(b) < power(2, m) * power(2, n)
   big.bit_size_at_most(absolute(a * b), m + n)
 }
 
@@ -98,13 +93,10 @@ pub proof fn same_length_is_close(n: Int, d: Int) {
 
   big.bit_size_lower_bound(n)
   big.bit_size_upper_bound(n)
-  big.bit_size_lower_bound(d)
-  big.bit_size_upper_bound(d)
   big.exponents_add(2, bit_size(n) - 1, max(bit_size(d) - bit_size(n), 0))
   big.exponents_add(2, bit_size(d) - 1, max(bit_size(n) - bit_size(d), 0))
   low = power(2, max(bit_size(n), bit_size(d)) - 1)
   prove low <= top < 2 * low
-  prove low <= bottom < 2 * low
 }
 
 // A bound on a power's length that doesn't need the power.

@@ -87,7 +87,6 @@ pub fn Number.round_to(
   // denominators is at least 10^places. Here that's too long, and no float could tell them apart.
   if places > (max_bits + value.bits()) / 3 {
     proof decimal_laws.rounding_far_is_long(value.top(), value.bottom(), places, rounding)
-    proof divisors.parts_are_coprime(steps, step_bottom)
     return approximate(@nearest_float(), Losses { size_limit: true })
   }
 

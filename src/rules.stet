@@ -114,16 +114,6 @@ pub proof fn form_is_simplest(x: Number) {
   claim (x.kind() == :fraction) == (x.top() % x.bottom() != 0)
   claim (x.kind() == :small_integer)
     == (x.bottom() == 1 and Int.min_value() <= x.top() <= Int.max_value())
-
-  if x.top() % x.bottom() == 0 {
-    divisors.coprime_means_no_common_factor(
-      x.top(),
-      x.bottom(),
-      x.bottom(),
-      x.top() / x.bottom(),
-      1,
-    )
-  }
 }
 
 // So it doesn't matter how an exact value was reached.
@@ -172,6 +162,7 @@ proof fn fractions_are_ordered(a: Int, b: Int, c: Int, d: Int, e: Int, f: Int) {
     a * f <= e * b and (a * f == e * b) == (a * d == c * b and c * f == e * d)
   }
 
+  // The whole gap is the sum of the two smaller ones.
   prove (e * b - a * f) * d == (c * b - a * d) * f + (e * d - c * f) * b
 }
 
@@ -235,7 +226,6 @@ proof fn outcome_has_the_root(found: Number, x: Number, root: Number, degree: In
   prove parts.bottom > 0
   prove power(parts.top, count) * x.bottom() == absolute(x.top()) * power(parts.bottom, count)
   prove (root.top() < 0) == (x.top() < 0)
-  divisors.signs_and_order_are_ignored(root.top(), root.bottom())
   divisors.signs_and_order_are_ignored(size, root.bottom())
   divisors.signs_and_order_are_ignored(x.top(), x.bottom())
   power_laws.powers_keep_lowest_terms(parts.top, parts.bottom, count)

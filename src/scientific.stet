@@ -34,10 +34,7 @@ pub fn Scientific.to_ratio(self, max_bits: Size) -> Ratio? {
   claim (result is not none) == (reduced_bits(@top(), @bottom()) <= max_bits)
   claim if result is some(value) { value.has_value(@top(), @bottom()) }
 
-  if @digits.is_zero() {
-    proof divisors.lowest_terms_are_unique(0, @bottom(), 0, 1)
-    return Ratio.from_int(0)
-  }
+  if @digits.is_zero() { return Ratio.from_int(0) }
 
   // Each power of ten adds more than three bits, and no more can cancel than the digits have.
   proof decimal_laws.far_exponent_is_long(@digits.value(), @exponent.value())
@@ -139,7 +136,6 @@ fn drop_digits(value: Ratio, count: Integer, rounding: Round) -> Integer {
     big.bit_size_upper_bound(absolute(value.top()))
     power_laws.power_grows(2, 10, enough)
     big.exponents_add(10, enough, count.value() - enough)
-    prove 2 * absolute(value.top()) < power(10, enough) <= power(10, count.value())
     decimal_laws.small_quotients_round_alike(
       digits.value(),
       value.top(),
@@ -172,6 +168,7 @@ pub fn shown(x: Float) -> Scientific {
   claim absolute(result.digits.value()) <= power(2, 80)
   claim absolute(result.exponent.value()) <= absolute(x.exponent) / 3 + 400
 
+  // Those bounds are loose. They only have to show that `compare` can afford the exact value.
   proof big.exponents_add(2, 60, 20)
   proof big.power_of_two_is_shift(60)
   proof big.power_of_two_is_shift(64)
@@ -297,8 +294,6 @@ fn from_digits(is_negative: Bool, digits: Str, exponent: Integer, max_bits: Size
   max_digits = max(max_bits, f64_digits)
   is_cut = significant.size > max_digits
   kept = if is_cut { "{significant[..max_digits]}1" } else { significant }
-  prove are_digits(significant) and significant[0] != '0'
-  prove are_digits(kept) and kept[0] != '0'
   magnitude = big.Nat.parse_decimal(kept, system.no_limit) else never
   decimal = Scientific {
     digits: Integer.from_sign_and_magnitude(is_negative, magnitude),

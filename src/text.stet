@@ -57,9 +57,13 @@ pub fn Number.parse(text: Str, max_bits: MaxBits = default_max_bits) -> Number f
   is_float = trimmed.starts_with("~")
   (top, bottom) = trimmed.trim_prefix("~").cut('/')
   numerator = parse_decimal(top, is_float, max_bits)
+
+  // With no "/", the divisor is 1.
   proof divisors.lowest_terms_are_unique(1, 1, 1, 1)
   divisor_text = bottom else return numerator
   divisor = parse_decimal(divisor_text, is_float, max_bits)
+
+  // Putting each side in lowest terms first doesn't change the quotient.
   proof if written_number(text) is some(written) and numerator.is_exact() and divisor.is_exact() {
     (above, below) = (written.above, written.below)
     divisors.parts_are_coprime(above.top(), above.bottom())
@@ -102,8 +106,6 @@ fn parse_decimal(text: Str, is_float: Bool, max_bits: MaxBits) -> Number fails P
   }
 
   proof if written_decimal(text.bytes.trim()) is some(written) {
-    divisors.parts_are_coprime(written.top(), written.bottom())
-    divisors.parts_are_coprime(decimal.top(), decimal.bottom())
     if decimal.top() * written.bottom() == written.top() * decimal.bottom() {
       decimal_laws.equal_fractions_reduce_alike(
         decimal.top(),
@@ -124,7 +126,6 @@ fn from_scientific(decimal: Scientific, max_bits: MaxBits) -> Number fails Probl
     (fails :too_large) and reduced_bits(decimal.top(), decimal.bottom()) > max_bits
   }
 
-  proof divisors.parts_are_coprime(decimal.top(), decimal.bottom())
   if decimal.to_ratio(max_bits) is some(value) {
     proof divisors.lowest_terms_are_unique(
       decimal.top(),

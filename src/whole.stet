@@ -42,6 +42,7 @@ fn short_gcd(a: Int, b: Int) -> Int {
 
   var x = a, y = b
   while y != 0 {
+    // Each step keeps the common divisors.
     invariant x >= 0 and y >= 0 and common_divisor(x, y) == common_divisor(a, b)
 
     (x, y) = (y, x % y)
@@ -85,9 +86,6 @@ fn leading_bits(n: Integer, dropped: Size) -> i128 {
   proof {
     power_laws.short_is_small(n.value(), dropped + 126)
     big.exponents_add(2, 126, dropped)
-    big.exponents_add(2, 63, 63)
-    big.power_of_two_is_shift(63)
-    prove 0 <= leading.value() < 1 << 126
   }
 
   leading.to_i128() else never
@@ -126,8 +124,8 @@ fn leading_steps(leading_x: i128, leading_y: i128) -> Steps {
 
     times = Int(x / y)
     prove times >= 0 and (r == 0 or times >= 1)
-    prove leading_x == (absolute(q) + times * absolute(s)) * y + absolute(s) * (x - y * times)
-    prove leading_y == (absolute(p) + times * absolute(r)) * y + absolute(r) * (x - y * times)
+
+    // The new factors times y are at most the leading bits, and y is at least 2^64, so they fit.
     prove absolute(q) + times * absolute(s) < 1 << 62
       and absolute(p) + times * absolute(r) < 1 << 62
     (x, y) = (y, x - y * times)
@@ -135,7 +133,6 @@ fn leading_steps(leading_x: i128, leading_y: i128) -> Steps {
     spec sign = -sign
   }
 
-  prove r == 0 or (absolute(r) < 1 << 62 and absolute(s) < 1 << 62 and leading_y >= x)
   Steps { p, q, r, s }
 }
 
@@ -161,8 +158,6 @@ proof fn steps_make_progress(
 
   error = r * (x - leading_x * unit) + s * (y - leading_y * unit)
   prove min(r, s) * (unit - 1) <= error <= max(r, s) * (unit - 1)
-  prove 0 <= (r * leading_x + s * leading_y) * unit <= (leading_y - max(r, s)) * unit
-  prove -min(r, s) * unit <= leading_y * unit
 }
 
 // Divides, and rounds toward zero.
@@ -244,10 +239,7 @@ fn newton_step(n: Integer, degree: Size, guess: Integer) -> Integer {
   proof {
     (x, lower) = (guess.value(), power(guess.value(), degree - 1))
     above = sum.value() / degree + 1
-    prove n.value() / lower >= 0
-      and (n.value() / lower) * lower <= n.value() < (n.value() / lower + 1) * lower
     prove degree * above - (degree - 1) * x >= n.value() / lower + 1
-    prove (degree * above - (degree - 1) * x) * lower >= (n.value() / lower + 1) * lower
     power_laws.curve_is_above_tangent(x, above, degree)
     power_laws.zero_and_one_are_fixed(degree)
     prove if above > x { n.value() / lower >= x }

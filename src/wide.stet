@@ -2,6 +2,9 @@
 //
 // Rounding x to a float first wouldn't do, as the exponent multiplies its error: (1 + 1/n)^n would
 // be 1 for a large n, and not e.
+//
+// The claims here only bound the size of each step's result, which shows that nothing overflows and
+// that a moderate power doesn't fail. Its accuracy is left to the tests.
 
 import big { Integer, bit_size }
 import ./divisors { absolute }
@@ -206,7 +209,6 @@ fn exp(x: Wide) -> Wide fails Problem {
     limit = if x.magnitude() <= 58 { 58 } else { 61 }
     big.power_of_two_is_monotonic(x.magnitude() + places, limit + places)
     big.exponents_add(2, limit, places)
-    big.power_of_two_is_shift(limit)
     prove absolute(split.quotient.value()) <= 2 << limit
   }
 
@@ -220,7 +222,6 @@ fn exp(x: Wide) -> Wide fails Problem {
     sum = sum.add(term)
   }
 
-  proof big.exponents_add(2, places, 8)
   proof big.bit_size_at_most(sum.value(), places + 8)
   Wide { units: sum, shift: twos - places }
 }
