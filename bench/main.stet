@@ -20,6 +20,9 @@ fn main() {
   time("small divide", 100_000, i => Number.from_int(i).div(int))
   time("fraction add", 100_000, i => Number.from_int(i).add(third))
   time("float multiply", 1_000_000, i => Number.from_int(i).mul(float))
+  time("large Int times float", 1_000_000, i => Number.from_int(i + (1 << 60)).mul(float))
+  time("fraction times float", 100_000, _ => third.mul(float))
+  time("float add", 1_000_000, i => Number.from_int(i).add(float))
   time("small square", 100_000, i => Number.from_int(i).pow(Number.from_int(2)))
   time("irrational square root", 10_000, i => Number.from_int(i).sqrt())
   time("float power", 10_000, i => Number.from_int(i).pow(float))

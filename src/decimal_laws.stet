@@ -186,6 +186,9 @@ pub proof fn many_digits_are_long(digits: Int, exponent: Int, count: Int) {
       power_laws.bases_multiply(kept, other, places)
       coprime_to_prime(absolute(digits), kept)
       power_laws.power_is_coprime(kept, absolute(digits), places)
+
+      // This restates top * d == digits * bottom, with the power of ten in its two parts.
+      prove absolute(digits) * bottom == power(kept, places) * (top * power(other, places))
       divisors.coprime_factor_cancels(
         power(kept, places),
         absolute(digits),

@@ -68,7 +68,20 @@ pub fn from_int(n: Int) -> Float {
   claim result.rank() == nearest_rank(n, 1) and absolute(result.exponent) <= (1 << 54) + precision
 
   if -(1 << 53) < n < 1 << 53 { return from_short(n) }
-  nearest(Integer.from_int(n), Integer.from_int(1))
+
+  // Halving first keeps the least Int from overflowing.
+  dropped = (n / 2).abs().bit_width() + 1 - precision
+  size = (n.mul_div(1, 1 << dropped, :half_even) else never).abs()
+  proof {
+    big.power_of_two_is_shift(dropped)
+    prove is_scale(dropped, absolute(n), 1) by { cases dropped }
+    float_laws.scale_is_unique(dropped, absolute(n), 1)
+    float_laws.significand_is_in_range(dropped, absolute(n), 1)
+    prove big.is_rounded_quotient(size, absolute(n), 1 << dropped, :half_even) by { cases dropped }
+    decimal_laws.rounding_is_unique(size, absolute(n), power(2, dropped), :half_even)
+  }
+
+  from_rounded(n < 0, size, dropped)
 }
 
 // For an integer that needs no rounding.
@@ -126,12 +139,16 @@ pub fn nearest(numerator: Integer, denominator: Integer) -> Float {
     )
   }
 
-  var size = whole.to_int() else never
-  if size == 1 << precision { (size, exponent) = (size / 2, exponent + 1) }
-  Float {
-    significand: if numerator.negative != denominator.negative { -size } else { size },
-    exponent,
-  }
+  from_rounded(numerator.negative != denominator.negative, whole.to_int() else never, exponent)
+}
+
+// Rounding up can carry into the next exponent.
+fn from_rounded(is_negative: Bool, size: Int, exponent: Int) -> Float {
+  proved require 1 << 52 <= size <= 1 << 53 and absolute(exponent) < max_exponent
+
+  carry = if size == 1 << precision { 1 } else { 0 }
+  kept = if carry == 1 { size / 2 } else { size }
+  Float { significand: if is_negative { -kept } else { kept }, exponent: exponent + carry }
 }
 
 // Returns this times 2^shift, or zero if that's too close to zero to hold.

@@ -50,6 +50,7 @@ test "a tie goes to the even neighbor, even if that has the next exponent" {
   n = each((1 << 53) - 1, (1 << 53) + 1, (1 << 53) + 3, (1 << 54) - 1, Int.max_value())
     * each(1, -1)
   expect from_int(n).to_f64() == F64(n)
+    and from_int(Int.min_value()).to_f64() == F64(Int.min_value())
 }
 
 test "a subnormal F64 keeps its value" {
