@@ -24,7 +24,9 @@ SPEC.md doesn't settle these. Each has the answer that the package gives today.
 - An exact zero times an approximate number is `~0`, and an approximate number to the power zero is `~1`.
 - A result that's both irrational and very long records only `irrational`.
 - A float that's too close to zero for its range becomes `~0`, and one that's too large fails. There's no negative zero.
+- A value that became `~0` counts as zero from then on, so dividing by it fails with `division_by_zero`.
 - Where an exact number meets a float in `add`, `sub`, `mul` or `div`, it's first rounded to the nearest float.
 - The size limit applies to what comes in by `parse` or `from_integer` too, and to each side of a "/" in text.
+- `parse` reports the first problem from the left, so text that isn't a number fails with `too_large` if the part before its "/" does.
 - An approximate number's text doesn't keep its reasons, so it reads back with `float_operand` alone.
 - `to_int` and `to_fraction` return none for an approximate number, even a whole one.

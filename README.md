@@ -39,15 +39,39 @@ A float has an F64's precision, and a range of about 10^±(3 × 10^17). There's 
 In bench/main.stet, adding small integers takes about 10 ns, small fractions 300 ns, and an irrational root 10 µs. The slowest call there, at the default size limit, takes about 40 ms.
 
 ## What's proved
-These hold for every call that returns or fails. The terms that the claims use are in src/rules.stet.
-- Every exact number is in lowest terms and has the simplest kind that holds it, so two with the same value are `==`.
-- `add`, `sub`, `mul` and `div` of exact numbers give exactly the true result if it's within the size limit, and otherwise record `size_limit` alone. They fail only to divide by zero. `neg`, `abs`, `round`, `floor`, `ceil` and `compare` are right for exact numbers too.
-- A root that is itself a fraction comes out exact within the size limit, for any positive degree. With exact numbers, a real power p/q is exactly the p-th power of the base's q-th root, if that root is a fraction and the result is within the limit. If the result is longer it records `size_limit`, and if there's no such root `irrational`, unless it fails.
-- Arithmetic, powers, roots and rounding with an approximate operand give an approximate result, with just the operands' reasons. `from_float`, and `parse` of text with a `~`, record `float_operand`. A number has reasons exactly when it isn't exact.
+The terms that the claims use are in src/rules.stet, and the meaning of a number's text is in src/notation.stet. The proofs rely on the claims of Stet's `big` and std.
+
+**Exact numbers**
+- Every exact number is in lowest terms and has the simplest kind that holds it, so two with the same value are `==`. `"{x}"` writes just that numerator and denominator.
+- `add`, `sub`, `mul`, `div` and `round_to` give exactly the true result if it's within the size limit, and otherwise record `size_limit` alone or fail as below. `neg`, `abs`, `round`, `floor`, `ceil` and `compare` are right too.
+- `parse` of text without a `~` gives exactly the value that the text spells, if that and each side of a "/" are within the limit. Otherwise it records `size_limit` alone, or fails.
+- A root that says it's exact is a true root, for any degree, positive or negative. One that's a fraction comes out exact within the limit, and records `size_limit` past it. Any other records `irrational`.
+- A real power p/q is exactly the p-th power of the base's q-th root, if that root is a fraction and the result is within the limit. If the result is longer it records `size_limit`, and if there's no such root `irrational`, unless it fails as below.
+- `assume_exact` leaves an exact number as it is, and turns an approximate one into exactly the decimal that was picked for it. It returns none just when that's past the limit. That this is the decimal that it prints as is only tested.
+
+**Approximate numbers**
+- Arithmetic, powers, roots and rounding with an approximate operand give an approximate result, with just the operands' reasons. `from_float`, and `parse` of text with a `~`, record `float_operand`. A number has reasons exactly when it isn't exact, and then `"{x}"` starts with `~`.
+- `compare` is a total order over exact and approximate numbers together. It goes by each number's nearest float, and breaks a tie by the exact value, or the decimal that was picked for a float.
+
+**Failures**
+- Arithmetic, powers and roots fail with `division_by_zero` just for a zero divisor or degree, or zero to a negative power or degree. They fail with `not_real` just for a negative number's even root, or its power by an even denominator or an approximate exponent that isn't whole. Telling whether an approximate exponent is whole is only tested.
+- Their only other failure is `too_large`. The four operations and roots give it only for an approximate operand whose size is outside about 10^±(10^16). With a base between 2^-65,535 and 2^65,535 in size, a power gives it only for an exponent larger than 2^39.
+- `round_to` fails only with `too_large`, and only for 2^46 places or more, either way.
+- `parse` fails for all text that isn't a number. For text that is, it can only fail with `too_large` or `division_by_zero`. `from_float` fails just for an infinity or NaN.
+
+**No crash, no endless loop**
+- Every call ends.
+- No call panics, overflows or indexes out of range, apart from running out of memory or stack (`big` recurses), and six checks that are made at run time:
+  - Two in `whole.estimate_root`, that an F64's `log2` and `exp2` gave a usable first guess. Powers and roots reach them.
+  - Four in `scientific.shown`, that a float has a short decimal. Printing, rounding, comparing and `assume_exact` reach them.
+
+`stet add` doesn't use the proofs, so it still reports a few guards and three loops. The `must` lines in number.stet make `stet prove` fail unless it rules those out.
 
 ## What's only tested
-- The value of every approximate number, and comparing one. Powers are checked to a relative error of 2^-52.
-- The values that `round_to`, `parse`, `assume_exact` and `to_float` give, that the first two blame the size limit only when they have to, and printing.
-- That no call panics or runs away, and that an approximate power fails only when it should.
+- The value of an approximate result, and of `to_float` and `decimal_text`. Powers are checked to a relative error of 2^-52.
+- That the decimal picked for a float is the one that it prints as, and reads back as that float. So it's only tested that `compare` and rounding treat a float as it prints.
+- Just where `too_large` begins, which is far beyond the bounds above, and that a result too close to zero becomes `~0`.
+- That those six checks never fail.
+- That a call is quick. No proof limits its time or memory, and both grow with the `max_bits` that you pass.
 
-test/oracle.py compares about 17,000 results with Python's fractions and decimals, up to the size limit.
+test/oracle.py compares about 17,000 results with Python's fractions and decimals, up to the size limit. test/edges.py does so for the answer or the Problem of every pair of 30 edge values, and for texts of millions of digits.
