@@ -40,7 +40,6 @@ pub proof fn lengths_give_scale(n: Int, d: Int) {
   claim is_scale(shift - 52, n, d) or is_scale(shift - 53, n, d)
 
   big.bit_size_lower_bound(n)
-  big.bit_size_lower_bound(d)
   big.bit_size_upper_bound(d)
   exponent = shift - 52
   (up, down) = (power(2, -exponent), power(2, exponent))
@@ -62,6 +61,8 @@ proof fn scale_grows(e: Int, n: Int, d: Int, other_e: Int, other_n: Int, other_d
     (up, down) = (power(2, -e), power(2, e))
     (other_up, other_down) = (power(2, -other_e), power(2, other_e))
     big.power_of_two_is_monotonic(max(-e, 0) + max(other_e, 0) + 1, max(e, 0) + max(-other_e, 0))
+
+    // The first unit would be at least twice the second, which makes the first fraction the larger.
     prove 2 * (up * other_down) <= down * other_up
     prove (1 << 52) * (d * down) * (other_d * other_up) <= (n * up) * (other_d * other_up)
     prove (n * other_d) * (up * other_up) <= (other_n * d) * (up * other_up)

@@ -150,7 +150,6 @@ fn ln(x: Operand) -> Wide {
   proof {
     constants_are_in_range()
     big.power_of_two_is_monotonic(rest.magnitude() + places, places + 10)
-    big.exponents_add(2, places, 10)
     prove absolute(ln_2.value() * twos) <= big.power(2, places) * absolute(twos)
     prove absolute(units.value()) <= big.power(2, places) * bound
     big.bit_size_upper_bound(bound)
