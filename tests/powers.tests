@@ -105,3 +105,9 @@ test "a negative degree gives the reciprocal's root" (n: i16, d: i16, degree: De
       and x.pow(int(degree)).root(-degree) == over(d, n)
   }
 }
+
+test "a power that's halfway between two floats goes to the even one" {
+  expect float(10.0).pow(int(23)) == float(1e23)
+  expect float(7.0).pow(int(19)) == float(11_398_895_185_373_144.0)
+  expect "{int(10).pow(int(23), max_bits: 64)}" == "~1e+23"
+}
