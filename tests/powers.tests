@@ -111,3 +111,40 @@ test "a power that's halfway between two floats goes to the even one" {
   expect float(7.0).pow(int(19)) == float(11_398_895_185_373_144.0)
   expect "{int(10).pow(int(23), max_bits: 64)}" == "~1e+23"
 }
+
+// An odd number in this range is halfway between two floats.
+type PastPrecision = Int where 1 << 53 <= it < 1 << 54
+
+// 3^34 is the highest power that's in that range.
+type Count = Int where 1 <= it <= 34
+
+test "an approximate power is the float that its exact value rounds to" (
+  target: PastPrecision,
+  count: Count,
+  twos: i8,
+  degree: Degree,
+  is_flipped: Bool,
+) {
+  // The root is chosen so that its power is often a tie.
+  odd = (F64(target).pow(1.0 / F64(count)).to_int() else panic("it fits")) | 1
+  root = int(odd).mul(int(2).pow(int(twos)))
+  nearest = root.pow(int(count)).mul(float(1.0))
+
+  sign = if is_flipped { -1 } else { 1 }
+  expect root.pow(int(sign)).pow(float(F64(sign * count))) == nearest
+
+  limited = root.pow(int(sign * degree)).pow(over(count, sign * degree), max_bits: 64)
+  expect limited.mul(float(1.0)).compare(nearest) == 0
+}
+
+test "a root that's a hair from halfway goes to the nearer float" (
+  target: PastPrecision,
+  twos: i8,
+  degree: Degree,
+  is_below: Bool,
+) {
+  (tie, unit, side) = (target | 1, int(2).pow(int(twos)), if is_below { -1 } else { 1 })
+  hair = int(side).div(long_power(2, 150))
+  power = int(tie).mul(unit).pow(int(degree)).mul(int(1).add(hair))
+  expect power.root(degree, max_bits: 64).compare(float(F64(tie + side)).mul(unit)) == 0
+}
