@@ -11,11 +11,15 @@ import ./divisors { absolute }
 import ./float { Float, max_exponent }
 import ./power_laws
 import ./problem { Problem }
-import ./whole { bit_length, quotient }
+import ./whole { bit_length, quotient, rounded_quotient }
 
 // The binary places that are carried. A float's exponent can use up 61 of them, and its
 // significand 53 more.
 const places = 192
+
+// How many of those places the series' errors can reach, in a power that's near one. A logarithm
+// can be off by some hundreds in the last place.
+const noise_bits = 12
 
 const one = Integer.from_int(1).shl(places)
 
@@ -221,8 +225,12 @@ fn exp(x: Wide) -> Wide fails Problem {
     sum = sum.add(term)
   }
 
-  proof big.bit_size_at_most(sum.value(), places + 8)
-  Wide { units: sum, shift: twos - places }
+  // The last bits are noise, which grows with x. Left in, it would decide which way a result such
+  // as 10^23 goes, which is exactly halfway between two floats.
+  noise = noise_bits + twos.abs().bit_width()
+  units = rounded_quotient(sum, Integer.from_int(1).shl(noise), :half_even)
+  proof big.bit_size_at_most(units.value(), places + 8)
+  Wide { units, shift: twos - places + noise }
 }
 
 // The product of two counts of 2^-places.
