@@ -106,3 +106,7 @@ test "powers far past the limit print their leading digits" {
   expect "{int(10).pow(int(1_000_000))}" == "~1e+1000000"
   expect "{long_power(10, 1001).sqrt()}".starts_with("~3.16227766016837")
 }
+
+test "text that isn't a number is refused as that, however large its start" {
+  expect Number.parse("1e99999999999999999999/{each("x", "", "2/3")}") fails :not_a_number
+}
