@@ -38,7 +38,7 @@ pub fn Number.parse(text: Str, max_bits: MaxBits = default_max_bits) -> Number f
   claim never panics except ["deep recursion"]
   claim if succeeds and text.trim().starts_with("~") { result.has_only(:float_operand) }
   claim if written_number(text) is none {
-    fails
+    fails :not_a_number
   } else if fails {
     (fails :too_large) or fails :division_by_zero
   }
