@@ -27,6 +27,5 @@ SPEC.md doesn't settle these. Each has the answer that the package gives today.
 - A value that became `~0` counts as zero from then on, so dividing by it fails with `division_by_zero`.
 - Where an exact number meets a float in `add`, `sub`, `mul` or `div`, it's first rounded to the nearest float.
 - The size limit applies to what comes in by `parse` or `from_integer` too, and to each side of a "/" in text.
-- `parse` reports the first problem from the left, so text that isn't a number fails with `too_large` if the part before its "/" does.
 - An approximate number's text doesn't keep its reasons, so it reads back with `float_operand` alone.
 - `to_int` and `to_fraction` return none for an approximate number, even a whole one.

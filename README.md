@@ -57,7 +57,7 @@ The terms that the claims use are in src/rules.stet, and the meaning of a number
 - Arithmetic, powers and roots fail with `division_by_zero` just for a zero divisor or degree, or zero to a negative power or degree. They fail with `not_real` just for a negative number's even root, or its power by an even denominator or an approximate exponent that isn't whole. Telling whether an approximate exponent is whole is only tested.
 - Their only other failure is `too_large`. The four operations and roots give it only for an approximate operand whose size is outside about 10^±(10^16). With a base between 2^-65,535 and 2^65,535 in size, a power gives it only for an exponent larger than 2^39.
 - `round_to` fails only with `too_large`, and only for 2^46 places or more, either way.
-- `parse` fails for all text that isn't a number. For text that is, it can only fail with `too_large` or `division_by_zero`. `from_float` fails just for an infinity or NaN.
+- `parse` fails with `not_a_number` just for text that isn't a number. For text that is, it can only fail with `too_large` or `division_by_zero`. `from_float` fails just for an infinity or NaN.
 
 **No crash, no endless loop**
 - Every call ends.

@@ -56,12 +56,16 @@ pub fn Number.parse(text: Str, max_bits: MaxBits = default_max_bits) -> Number f
   trimmed = text.trim()
   is_float = trimmed.starts_with("~")
   (top, bottom) = trimmed.trim_prefix("~").cut('/')
-  numerator = parse_decimal(top, is_float, max_bits)
+
+  // Both sides are read before either is worked out, which could fail for another reason.
+  top_decimal = scientific.parse(top.trim(), max_bits) else fail :not_a_number
 
   // With no "/", the divisor is 1.
   proof divisors.lowest_terms_are_unique(1, 1, 1, 1)
-  divisor_text = bottom else return numerator
-  divisor = parse_decimal(divisor_text, is_float, max_bits)
+  divisor_text = bottom else return from_parsed(top_decimal, is_float, max_bits)
+  bottom_decimal = scientific.parse(divisor_text.trim(), max_bits) else fail :not_a_number
+  numerator = from_parsed(top_decimal, is_float, max_bits)
+  divisor = from_parsed(bottom_decimal, is_float, max_bits)
 
   // Putting each side in lowest terms first doesn't change the quotient.
   proof if written_number(text) is some(written) and numerator.is_exact() and divisor.is_exact() {
@@ -84,28 +88,18 @@ pub fn Number.parse(text: Str, max_bits: MaxBits = default_max_bits) -> Number f
   numerator.div(divisor, max_bits)
 }
 
-fn parse_decimal(text: Str, is_float: Bool, max_bits: MaxBits) -> Number fails Problem {
+fn from_parsed(decimal: Scientific, is_float: Bool, max_bits: MaxBits) -> Number fails Problem {
   claim if succeeds and is_float { result.has_only(:float_operand) }
-  claim if written_decimal(text.bytes.trim()) is none {
-    fails :not_a_number
-  } else if fails {
-    fails :too_large
-  }
-
-  claim if not is_float and written_decimal(text.bytes.trim()) is some(written) {
-    if succeeds {
-      result.is_reduced_outcome(written.top(), written.bottom(), max_bits)
-    } else {
-      written.bits() > max_bits
+  claim if fails { fails :too_large }
+  claim every written: Written {
+    if not is_float and decimal.stands_for(written, max_bits) {
+      if succeeds {
+        result.is_reduced_outcome(written.top(), written.bottom(), max_bits)
+      } else {
+        written.bits() > max_bits
+      }
     }
-  }
-
-  decimal = scientific.parse(text.trim(), max_bits) else fail :not_a_number
-  if is_float {
-    return approximate(decimal.to_float(), Losses { float_operand: true })
-  }
-
-  proof if written_decimal(text.bytes.trim()) is some(written) {
+  } by {
     if decimal.top() * written.bottom() == written.top() * decimal.bottom() {
       decimal_laws.equal_fractions_reduce_alike(
         decimal.top(),
@@ -114,6 +108,10 @@ fn parse_decimal(text: Str, is_float: Bool, max_bits: MaxBits) -> Number fails P
         written.bottom(),
       )
     }
+  }
+
+  if is_float {
+    return approximate(decimal.to_float(), Losses { float_operand: true })
   }
 
   from_scientific(decimal, max_bits)
