@@ -51,6 +51,8 @@ The terms that the claims use are in src/rules.stet, and the meaning of a number
 
 **Approximate numbers**
 - Arithmetic, powers, roots and rounding with an approximate operand give an approximate result, with just the operands' reasons. `from_float`, and `parse` of text with a `~`, record `float_operand`. A number has reasons exactly when it isn't exact, and then `"{x}"` starts with `~`.
+- Where `add`, `sub`, `mul`, `div` or `from_integer` passes the size limit, it gives the float that's nearest to the true result.
+- `neg` and `abs` of a float change just its sign, as they should.
 - `compare` is a total order over exact and approximate numbers together. It goes by each number's nearest float, and breaks a tie by the exact value, or the decimal that was picked for a float.
 
 **Failures**
@@ -68,7 +70,7 @@ The terms that the claims use are in src/rules.stet, and the meaning of a number
 `stet add` doesn't use the proofs, so it still reports a few guards and three loops. The `must` lines in number.stet make `stet prove` fail unless it rules those out.
 
 ## What's only tested
-- The value of an approximate result, and of `to_float` and `decimal_text`. Powers are checked to a relative error of 2^-52.
+- The value of any other approximate result, and of `to_float` and `decimal_text`. Powers are checked to a relative error of 2^-52, and for the very float at and near a tie.
 - That the decimal picked for a float is the one that it prints as, and reads back as that float. So it's only tested that `compare` and rounding treat a float as it prints.
 - Just where `too_large` begins, which is far beyond the bounds above, and that a result too close to zero becomes `~0`.
 - That those six checks never fail.

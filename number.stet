@@ -62,6 +62,7 @@ pub fn Number.from_int(n: Int) -> Number {
 pub fn Number.from_integer(take n: Integer, max_bits: MaxBits = default_max_bits) -> Number {
   claim never panics except ["deep recursion"]
   claim result.is_outcome((old n).value(), 1, max_bits)
+  claim result.is_nearest_to((old n).value(), 1)
 
   limited(Ratio.from_integer(n), max_bits)
 }
@@ -293,6 +294,7 @@ fn simplest(take value: Ratio) -> Number {
 // An exact value if it's within the size limit, and otherwise the nearest float.
 fn limited(take value: Ratio, max_bits: MaxBits) -> Number {
   claim result.is_outcome((old value).top(), (old value).bottom(), max_bits)
+  claim result.is_nearest_to((old value).top(), (old value).bottom())
 
   if value.bits() <= max_bits { return simplest(value) }
   approximate(float.nearest(value.numerator, value.denominator), Losses { size_limit: true })

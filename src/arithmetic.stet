@@ -8,7 +8,7 @@ pub fn Number.neg(self) -> Number {
   claim if @is_exact() {
     result.is_exactly(-@top(), @bottom())
   } else {
-    result.inherits(self, self)
+    result.inherits(self, self) and result.rank() == -@rank()
   }
 
   match @form {
@@ -25,7 +25,7 @@ pub fn Number.abs(self) -> Number {
   claim if @is_exact() {
     result.is_exactly(absolute(@top()), @bottom())
   } else {
-    result.inherits(self, self)
+    result.inherits(self, self) and result.rank() == absolute(@rank())
   }
 
   if @sign() < 0 { @neg() } else { self }
@@ -37,7 +37,7 @@ pub fn Number.add(self, other: Number, max_bits: MaxBits = default_max_bits) -> 
   spec n = @top() * other.bottom() + other.top() * @bottom()
   spec d = @bottom() * other.bottom()
   claim if @is_exact() and other.is_exact() {
-    succeeds and result.is_reduced_outcome(n, d, max_bits)
+    succeeds and result.is_reduced_outcome(n, d, max_bits) and result.is_nearest_to(n, d)
   } else if succeeds {
     result.inherits(self, other)
   } else {
@@ -52,6 +52,7 @@ pub fn Number.add(self, other: Number, max_bits: MaxBits = default_max_bits) -> 
   if @exact_value() is some(a) and other.exact_value() is some(b) {
     sum = a.add(b)
     proof divisors.lowest_terms_are_unique(n, d, sum.top(), sum.bottom())
+    proof float.equal_fractions_rank_alike(n, d, sum.top(), sum.bottom())
     return limited(sum, max_bits)
   }
 
@@ -64,7 +65,7 @@ pub fn Number.sub(self, other: Number, max_bits: MaxBits = default_max_bits) -> 
   spec n = @top() * other.bottom() - other.top() * @bottom()
   spec d = @bottom() * other.bottom()
   claim if @is_exact() and other.is_exact() {
-    succeeds and result.is_reduced_outcome(n, d, max_bits)
+    succeeds and result.is_reduced_outcome(n, d, max_bits) and result.is_nearest_to(n, d)
   } else if succeeds {
     result.inherits(self, other)
   } else {
@@ -80,7 +81,7 @@ pub fn Number.mul(self, other: Number, max_bits: MaxBits = default_max_bits) -> 
   spec n = @top() * other.top()
   spec d = @bottom() * other.bottom()
   claim if @is_exact() and other.is_exact() {
-    succeeds and result.is_reduced_outcome(n, d, max_bits)
+    succeeds and result.is_reduced_outcome(n, d, max_bits) and result.is_nearest_to(n, d)
   } else if succeeds {
     result.inherits(self, other)
   } else {
@@ -95,6 +96,7 @@ pub fn Number.mul(self, other: Number, max_bits: MaxBits = default_max_bits) -> 
   if @exact_value() is some(a) and other.exact_value() is some(b) {
     product = a.mul(b)
     proof divisors.lowest_terms_are_unique(n, d, product.top(), product.bottom())
+    proof float.equal_fractions_rank_alike(n, d, product.top(), product.bottom())
     return limited(product, max_bits)
   }
 
@@ -111,7 +113,7 @@ pub fn Number.div(self, divisor: Number, max_bits: MaxBits = default_max_bits) -
     if d == 0 {
       fails :division_by_zero
     } else {
-      succeeds and result.is_reduced_outcome(n, d, max_bits)
+      succeeds and result.is_reduced_outcome(n, d, max_bits) and result.is_nearest_to(n, d)
     }
   } else if divisor.sign() == 0 {
     fails :division_by_zero
@@ -125,6 +127,7 @@ pub fn Number.div(self, divisor: Number, max_bits: MaxBits = default_max_bits) -
     reciprocal = b.reciprocal() else fail Problem.division_by_zero
     quotient = a.mul(reciprocal)
     proof divisors.lowest_terms_are_unique(n, d, quotient.top(), quotient.bottom())
+    proof float.equal_fractions_rank_alike(n, d, quotient.top(), quotient.bottom())
     return limited(quotient, max_bits)
   }
 

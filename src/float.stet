@@ -46,6 +46,14 @@ pub proof fn ranks_keep_order(n: Int, d: Int, other_n: Int, other_d: Int) {
   }
 }
 
+pub proof fn equal_fractions_rank_alike(n: Int, d: Int, other_n: Int, other_d: Int) {
+  require d > 0, other_d > 0, n * other_d == other_n * d
+  claim nearest_rank(n, d) == nearest_rank(other_n, other_d)
+
+  ranks_keep_order(n, d, other_n, other_d)
+  ranks_keep_order(other_n, other_d, n, d)
+}
+
 // Returns x * 2^shift, or zero if that's too close to zero to hold.
 pub fn scaled(x: F64, shift: Int) -> Float fails Problem {
   claim if not x.is_finite() {

@@ -88,6 +88,11 @@ pub spec fn Number.is_reduced_outcome(self, n: Int, d: Int, max_bits: Int) -> Bo
   divisor > 0 and @is_outcome(n / divisor, d / divisor, max_bits)
 }
 
+// Whether this, if it's approximate, is the float that's nearest to n / d.
+pub spec fn Number.is_nearest_to(self, n: Int, d: Int) -> Bool {
+  @is_exact() or @rank() == float.nearest_rank(n, d)
+}
+
 // Whether this is right for a real root of the exact number x. If both of x's parts have whole
 // roots, it's the outcome for those, upside down if the degree is negative. If not, it's
 // irrational.
