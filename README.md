@@ -52,7 +52,7 @@ The terms that the claims use are in src/rules.stet, and the meaning of a number
 **Approximate numbers**
 - Arithmetic, powers, roots and rounding with an approximate operand give an approximate result, with just the operands' reasons. `from_float`, and `parse` of text with a `~`, record `float_operand`. A number has reasons exactly when it isn't exact, and then `"{x}"` starts with `~`.
 - Where `add`, `sub`, `mul`, `div` or `from_integer` passes the size limit, it gives the float that's nearest to the true result.
-- `neg` and `abs` of a float change just its sign, as they should.
+- `neg` and `abs` of a float are right. A result of `pow` never has the wrong sign, though it may be `~0`. Telling whether an approximate exponent is odd is only tested.
 - `compare` is a total order over exact and approximate numbers together. It goes by each number's nearest float, and breaks a tie by the exact value, or the decimal that was picked for a float.
 
 **Failures**

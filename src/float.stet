@@ -119,6 +119,7 @@ pub fn nearest(numerator: Integer, denominator: Integer) -> Float {
 
   claim absolute(result.exponent) <= (1 << 54) + precision
   claim result.is_zero() == numerator.is_zero()
+  claim if numerator.negative == denominator.negative { result.significand >= 0 }
   claim result.exponent <= big.bit_size(absolute(numerator.value()))
 
   if numerator.is_zero() { return zero }

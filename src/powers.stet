@@ -18,6 +18,11 @@ pub fn Number.pow(self, exponent: Number, max_bits: MaxBits = default_max_bits) 
   claim if succeeds and not is_from_exact { result.inherits(self, exponent) }
   claim if is_from_exact and not is_defined { fails }
 
+  // An approximate result never has the wrong sign, though it may be too close to zero to have one.
+  claim if succeeds {
+    if @sign() < 0 and exponent.has_odd_top() { result.sign() <= 0 } else { result.sign() >= 0 }
+  }
+
   // There are just three ways to fail.
   claim if @sign() == 0 and exponent.sign() < 0 {
     fails :division_by_zero
@@ -111,7 +116,7 @@ pub fn Number.sqrt(self, max_bits: MaxBits = default_max_bits) -> Number fails P
 // Whether a negative number to this power is negative. Fails if that isn't a real number.
 fn Number.keeps_negative(self) -> Bool fails Problem {
   claim if @suits_negative_base() { succeeds } else { fails :not_real }
-  claim if @is_exact() and succeeds { result == (@top() % 2 != 0) }
+  claim if succeeds { result == @has_odd_top() }
 
   if @form is :approximate(value, _) {
     if not value.is_whole() { fail :not_real }
@@ -129,6 +134,7 @@ fn exact_power(base: Ratio, exponent: Ratio, max_bits: MaxBits) -> Number fails 
 
   spec p = exponent.top()
   spec q = exponent.bottom()
+  claim if succeeds { result.sign() >= 0 }
   claim if fails {
     (fails :too_large)
       and not wide.is_moderate_power(
@@ -181,6 +187,7 @@ fn exact_power(base: Ratio, exponent: Ratio, max_bits: MaxBits) -> Number fails 
 
 // Ignores the base's sign.
 fn float_power(base: Operand, exponent: Operand) -> Float fails Problem {
+  claim if succeeds { result.significand >= 0 }
   claim if fails {
     (fails :too_large) and not wide.is_moderate_power(base.magnitude(), exponent.magnitude())
   }

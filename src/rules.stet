@@ -42,6 +42,11 @@ pub spec fn Number.suits_negative_base(self) -> Bool {
   if @form is :approximate(value, _) { value.is_whole() } else { @bottom() % 2 == 1 }
 }
 
+// Whether a negative number to this power is negative, if it's real.
+pub spec fn Number.has_odd_top(self) -> Bool {
+  if @form is :approximate(value, _) { value.is_odd() } else { @top() % 2 != 0 }
+}
+
 // Whether this is exact, with that numerator and denominator.
 pub spec fn Number.is_exactly(self, top: Int, bottom: Int) -> Bool {
   @is_exact() and @top() == top and @bottom() == bottom

@@ -41,6 +41,8 @@ pub spec fn Operand.magnitude(self) -> Int {
 // The number is below 2^magnitude().
 pub spec fn Wide.magnitude(self) -> Int { bit_size(absolute(@units.value())) + @shift }
 
+pub spec fn Wide.is_negative(self) -> Bool { @units.value() < 0 }
+
 // Whether a power is sure to be in a float's range, going by its operands' magnitudes. That's if
 // the exponent times the base's logarithm is well under 2^60. The 1026 is slack in the proof.
 pub spec fn is_moderate_power(base: Int, exponent: Int) -> Bool {
@@ -99,6 +101,7 @@ pub fn Wide.whole_part(self, max_bits: Size) -> Integer? {
 
 pub fn Wide.to_float(self) -> Float fails Problem {
   claim if fails { (fails :too_large) and @magnitude() > max_exponent }
+  claim if succeeds and not @is_negative() { result.significand >= 0 }
 
   float.nearest(@units, Integer.from_int(1)).shifted(@shift)
 }
@@ -107,6 +110,7 @@ pub fn Wide.to_float(self) -> Float fails Problem {
 pub fn power(base: Operand, exponent: Operand) -> Wide fails Problem {
   require not base.numerator.is_zero()
   claim if succeeds { absolute(result.shift) <= (1 << 62) + places } else { fails :too_large }
+  claim if succeeds { not result.is_negative() }
   claim if is_moderate_power(base.magnitude(), exponent.magnitude()) {
     succeeds and result.magnitude() <= (1 << 59) + places
   }
@@ -195,6 +199,7 @@ fn twice_atanh(z: Wide) -> Wide {
 fn exp(x: Wide) -> Wide fails Problem {
   proved require absolute(x.shift) <= 1 << 62
   claim if succeeds { absolute(result.shift) <= (1 << 62) + places } else { fails :too_large }
+  claim if succeeds { not result.is_negative() }
   claim if x.magnitude() <= 58 { succeeds and result.magnitude() <= (1 << 59) + places }
 
   proof constants_are_in_range()
