@@ -69,3 +69,9 @@ test "a sum is an F64's at every gap between the exponents" {
     }
   }
 }
+
+test "a float is whole or odd just when its value is" (n: i32, twos: i8) {
+  x = F64(n).ldexp(twos / 4)
+  expect scaled(x, 0).is_whole() == (x.floor() == x)
+  expect scaled(x, 0).is_odd() == (x - 2.0 * (x / 2.0).floor() == 1.0)
+}

@@ -110,3 +110,22 @@ fn simplest_kind(numerator: Integer, denominator: Integer) -> Kind {
   if denominator.to_int() != 1 { return :fraction }
   if numerator.to_int() is none { :long_integer } else { :small_integer }
 }
+
+// A little past each end of an F64's range.
+type DecimalExponent = Int where -350 <= it <= 320
+
+test "an exact number gives the F64 that its text does" (digits: Int, exponent: DecimalExponent) {
+  text = "{digits}e{exponent}"
+  expected = if text.to_float() is some(x) and x.is_finite() { some(x) } else { none }
+  expect Number.parse(text).to_float() == expected
+}
+
+test "an exact number is rounded once, at each end of an F64's range" {
+  half_of_least = int(1).div(long_power(2, 1075))
+  expect half_of_least.to_float() == 0.0
+  expect half_of_least.add(int(1).div(long_power(2, 2000))).to_float() == 5e-324
+
+  half_past_largest = long_power(2, 1024).sub(long_power(2, 970))
+  expect half_past_largest.to_float() is none
+  expect half_past_largest.sub(int(1)).to_float() == F64.max_value()
+}

@@ -44,6 +44,11 @@ test "a float rounds to a whole number as an F64 does, and stays approximate" (x
   expect float(x).round(:half_even) == float(x.round_half_even())
 }
 
+test "it does so as the number that it prints as, in every mode" (quarters: i32, rounding: Round) {
+  x = float(F64(quarters) / 4.0)
+  expect x.round(rounding) == as_printed(x).round(rounding).mul(float(1.0))
+}
+
 type FloatExponent = Int where -400 <= it <= 400
 type NearbyPlaces = Int where -20 <= it <= 3
 

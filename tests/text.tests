@@ -1,3 +1,4 @@
+import big { Integer }
 import number { Number }
 import ./samples { float, int, long_power, over }
 
@@ -74,6 +75,41 @@ type FloatExponent = Int where -280 <= it <= 280
 test "a float's text is read as an F64's is" (whole: Int, fraction: u64, exponent: FloatExponent) {
   text = "{whole}.{fraction}e{exponent}"
   expect Number.parse("~{text}") == float(text.to_float() else panic("it's a decimal"))
+}
+
+type FifteenDigits = Int where 100_000_000_000_000 <= it < 1_000_000_000_000_000
+type DigitCount = Int where 1 <= it <= 15
+type FarExponent = Int where 309 <= it <= 300_000_000_000_000_000
+
+test "a short decimal past an F64's range prints as it was typed" (
+  digits: FifteenDigits,
+  count: DigitCount,
+  exponent: FarExponent,
+  is_small: Bool,
+) {
+  typed = "{"{digits}"[..count - 1]}7"
+  mantissa = if count == 1 { typed } else { "{typed[..1]}.{typed[1..]}" }
+  text = "~{mantissa}e{if is_small { "-" } else { "+" }}{exponent}"
+  expect reread(text) == text
+}
+
+type PastPrecision = Int where 1 << 53 <= it < 1 << 54
+type NormalTwos = Int where -1075 <= it <= 969
+
+test "a tie between two F64s is read by all of its digits" (
+  target: PastPrecision,
+  twos: NormalTwos,
+) {
+  tie = int(target | 1).mul(int(2).pow(int(twos)))
+  for side in -1..=1 {
+    x = tie.add(int(side).div(long_power(10, 2000)))
+    expect Number.parse("~{x.decimal_text()}", max_bits: 64) == x.mul(float(1.0))
+  }
+}
+
+test "decimal text has every digit, up to the size limit" {
+  text = int(1).div(long_power(2, 65_535)).decimal_text()
+  expect text == "0." + "{Integer.from_int(5).pow(65_535)}".pad_start(65_535, '0')
 }
 
 test "decimal text is only for digits that end" {
