@@ -47,7 +47,7 @@ The terms that the claims use are in src/rules.stet, and the meaning of a number
 - `parse` of text without a `~` gives exactly the value that the text spells, if that and each side of a "/" are within the limit. Otherwise it records `size_limit` alone, or fails.
 - A root that says it's exact is a true root, for any degree, positive or negative. One that's a fraction comes out exact within the limit, and records `size_limit` past it. Any other records `irrational`.
 - A real power p/q is exactly the p-th power of the base's q-th root, if that root is a fraction and the result is within the limit. If the result is longer it records `size_limit`, and if there's no such root `irrational`, unless it fails as below.
-- `assume_exact` leaves an exact number as it is, and turns an approximate one into exactly the decimal that was picked for it. It returns none just when that's past the limit. That this is the decimal that it prints as is only tested.
+- `assume_exact` leaves an exact number as it is, and turns an approximate one into exactly the decimal that was picked for it. For either, it returns none just when that's past the limit. That this is the decimal that it prints as is only tested.
 
 **Approximate numbers**
 - Arithmetic, powers, roots and rounding with an approximate operand give an approximate result, with just the operands' reasons. `from_float`, and `parse` of text with a `~`, record `float_operand`. A number has reasons exactly when it isn't exact, and then `"{x}"` starts with `~`.
@@ -72,8 +72,9 @@ The terms that the claims use are in src/rules.stet, and the meaning of a number
 ## What's only tested
 - The value of any other approximate result, and of `to_float` and `decimal_text`. Powers are checked to a relative error of 2^-52, and for the very float at and near a tie.
 - That the decimal picked for a float is the one that it prints as, and reads back as that float. So it's only tested that `compare` and rounding treat a float as it prints.
+- That `parse` succeeds for text with a `~`, or past the size limit.
 - Just where `too_large` begins, which is far beyond the bounds above, and that a result too close to zero becomes `~0`.
 - That those six checks never fail.
-- That a call is quick. No proof limits its time or memory, and both grow with the `max_bits` that you pass.
+- That a call is quick. No proof limits its time or memory, and both grow with the `max_bits` that you pass. For `parse` they also grow with the text, at worst by about 0.1 s for each million bytes, so limit the length of text from outside.
 
 test/oracle.py compares about 17,000 results with Python's fractions and decimals, up to the size limit. test/edges.py does so for the answer or the Problem of every pair of 30 edge values, and for texts of millions of digits.

@@ -44,7 +44,8 @@ pub fn Scientific.to_ratio(self, max_bits: Size) -> Ratio? {
   if value.bits() <= max_bits { value } else { none }
 }
 
-// Returns the nearest float.
+// Returns the nearest float. With a far exponent, a value that's a hair from halfway between two
+// may give either.
 pub fn Scientific.to_float(self) -> Float fails Problem {
   claim if fails {
     (fails :too_large) and absolute(@exponent.value()) >= 1 << 46
@@ -277,6 +278,7 @@ fn split_sign(text: Str) -> (Bool, Str) {
 
 // If there are too many digits for the value to fit in `max_bits`, the last ones are replaced by a
 // single 1. That's still too long to be exact, and it keeps the time in proportion to the text.
+// Outside an F64's range, a tie between two floats can have more digits than are kept.
 fn from_digits(is_negative: Bool, digits: Str, exponent: Integer, max_bits: Size) -> Scientific {
   proved require are_digits(digits)
 
