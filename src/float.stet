@@ -82,9 +82,13 @@ pub fn from_int(n: Int) -> Float {
   size = (n.mul_div(1, 1 << dropped, :half_even) else never).abs()
   proof {
     big.power_of_two_is_shift(dropped)
+
+    // Just 53 bits are left, for each length that an Int can have.
     prove is_scale(dropped, absolute(n), 1) by { cases dropped }
     float_laws.scale_is_unique(dropped, absolute(n), 1)
     float_laws.significand_is_in_range(dropped, absolute(n), 1)
+
+    // An Int rounds as a long integer would.
     prove big.is_rounded_quotient(size, absolute(n), 1 << dropped, :half_even) by { cases dropped }
     decimal_laws.rounding_is_unique(size, absolute(n), power(2, dropped), :half_even)
   }

@@ -152,7 +152,6 @@ fn ln(x: Operand) -> Wide {
   prove z.magnitude() <= -1
   rest = twice_atanh(z.rounded())
   spec bound = absolute(x.magnitude()) + 1026
-  proof big.bit_size_is_monotonic(1026, bound)
   if twos == 0 { return rest }
   units = ln_2.mul_int(twos).add(rest.fixed())
   proof {
@@ -202,7 +201,6 @@ fn exp(x: Wide) -> Wide fails Problem {
   claim if succeeds { not result.is_negative() }
   claim if x.magnitude() <= 58 { succeeds and result.magnitude() <= (1 << 59) + places }
 
-  proof constants_are_in_range()
   if x.units.is_zero() { return Wide { units: one, shift: -places } }
 
   // At 2^61 or more, either way, the result is far outside a float's range.
@@ -216,7 +214,6 @@ fn exp(x: Wide) -> Wide fails Problem {
   proof {
     limit = if x.magnitude() <= 58 { 58 } else { 61 }
     big.power_of_two_is_monotonic(x.magnitude() + places, limit + places)
-    big.exponents_add(2, limit, places)
     prove absolute(split.quotient.value()) <= 2 << limit
   }
 
