@@ -36,6 +36,12 @@ An approximate number prints with a `~`, and carries the reasons of everything t
 
 A float has an F64's precision, and a range of about 10^±(3 × 10^17). There's no infinity or NaN. A call with no answer fails with a `Problem`: `division_by_zero`, `not_real`, `too_large`, `not_finite` (from `from_float`) or `not_a_number` (from `parse`).
 
+These rules may surprise you:
+- A float is compared, rounded and made exact as the decimal that it prints as, so `~0.3` is level with 3/10, but the float 2^60, which prints as `~1152921504606847000`, is above the exact 2^60.
+- A result that's too close to zero, such as (1/2)^(10^19), becomes `~0`, gains no reason for that if it was already approximate, and counts as zero from then on, so dividing by it fails with `division_by_zero`.
+- Text with a "/" is a division, and the size limit applies to each side, so "1e20000/1e19999" is `~9.999999999999998` and not the exact 10.
+- Within about 2^-120 of a tie between two floats, relative to its size, a power or text outside an F64's range may give either of them.
+
 In bench/main.stet, adding small integers takes about 10 ns, small fractions 300 ns, and an irrational root 10 µs. The slowest call there, at the default size limit, takes about 40 ms.
 
 ## What's proved

@@ -107,3 +107,9 @@ test "assume_exact works right up to the size limit" {
   expect long_power(2, 63).assume_exact(64) is not none
     and long_power(2, 64).assume_exact(64) is none
 }
+
+test "a float counts as it prints, even where its bits are an exact number's" {
+  (x, bits, printed) = (float(F64(1 << 60)), int(1 << 60), int(1_152_921_504_606_847_000))
+  expect "{x}" == "~{printed}" and x.assume_exact() == printed
+  expect x.compare(bits) == 1 and x.sub(bits) == float(0.0)
+}

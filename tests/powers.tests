@@ -148,3 +148,13 @@ test "a root that's a hair from halfway goes to the nearer float" (
   power = int(tie).mul(unit).pow(int(degree)).mul(int(1).add(hair))
   expect power.root(degree, max_bits: 64).compare(float(F64(tie + side)).mul(unit)) == 0
 }
+
+test "a result that's too close to zero counts as zero from then on" {
+  tiny = over(1, 2).pow(long_power(10, 19))
+  expect "{tiny}" == "~0" and tiny.reasons() == [:size_limit]
+  expect "{int(1).sub(tiny)}" == "~1" and "{tiny.ceil()}" == "~0" and "{int(0).pow(tiny)}" == "~1"
+  expect int(1).div(tiny) fails :division_by_zero
+
+  // A float gains no reason by ending up there.
+  expect float(0.5).pow(long_power(10, 19)) == float(0.0)
+}

@@ -146,3 +146,8 @@ test "powers far past the limit print their leading digits" {
 test "text that isn't a number is refused as that, however large its start" {
   expect Number.parse("1e99999999999999999999/{each("x", "", "2/3")}") fails :not_a_number
 }
+
+test "the size limit applies to each side of a slash" {
+  ten = Number.parse("1e20000/1e19999")
+  expect "{ten}" == "~9.999999999999998" and ten.reasons() == [:size_limit]
+}
