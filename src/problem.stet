@@ -5,6 +5,7 @@ pub table Problem  | message: Str {
   too_large        | "the number is too large even to approximate"
   not_a_number     | "the text isn't a number"
   not_finite       | "an infinity or NaN isn't a number"
+  unknown_sign     | "the exponent is too large to tell whether it's odd"
 }
 
 Problem is Shown {

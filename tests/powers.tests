@@ -1,3 +1,4 @@
+import number { Number, Problem }
 import ./samples { float, int, long_power, over }
 
 test "whole powers are exact" {
@@ -157,4 +158,38 @@ test "a result that's too close to zero counts as zero from then on" {
 
   // A float gains no reason by ending up there.
   expect float(0.5).pow(long_power(10, 19)) == float(0.0)
+}
+
+test "-1 to a power that lost its last digits to the size limit has no known sign" {
+  expect int(-1).pow(int(3).pow(int(40_000))) == int(-1)
+  expect int(-1).pow(int(3).pow(int(40), max_bits: 64), max_bits: 64) == int(-1)
+  expect int(-1).pow(int(3).pow(int(50_000))) fails :unknown_sign
+  expect int(-1).pow(int(3).pow(int(41), max_bits: 64), max_bits: 64) fails :unknown_sign
+  expect "{Problem.unknown_sign}" == "the exponent is too large to tell whether it's odd"
+}
+
+test "an approximate exponent gives a sign only below 2^53" {
+  expect int(-1).pow(Number.parse("~9007199254740991")) == float(-1.0)
+  expect int(-1).pow(Number.parse("~9007199254740990")) == float(1.0)
+
+  exponent = Number.parse(each("~9007199254740992", "~9007199254740993", "~-9007199254740992"))
+  expect int(-1).pow(exponent) fails :unknown_sign
+}
+
+test "an unknown sign is refused whatever the base's size and the exponent's reasons" {
+  base = each(int(-2), over(-1, 2), float(-1.0))
+  expect base.pow(
+    each(float(1e20), float(-1e20), int(2).sqrt().mul(long_power(10, 20)))
+  ) fails :unknown_sign
+  expect base.pow(float(0.5)) fails :not_real
+}
+
+test "a huge exponent isn't refused for its sign if it's exact, or the base isn't negative" {
+  expect float(-1.0).pow(int(9_007_199_254_740_993)) == float(-1.0)
+  expect int(-2).pow(long_power(10, 20)) fails :too_large
+  expect int(2).pow(float(1e20)) fails :too_large
+
+  base = each(0, 1)
+  power = int(base).pow(int(3).pow(int(50_000)))
+  expect "{power}" == "~{base}" and power.reasons() == [:size_limit]
 }
