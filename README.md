@@ -83,4 +83,4 @@ The terms that the claims use are in src/rules.stet, and the meaning of a number
 - That those six checks never fail.
 - That a call is quick. No proof limits its time or memory, and both grow with the `max_bits` that you pass. For `parse` they also grow with the text, at worst by about 0.1 s for each million bytes, so limit the length of text from outside.
 
-test/oracle.py compares about 17,000 results with Python's fractions and decimals, up to the size limit. test/edges.py does so for the answer or the Problem of every pair of 30 edge values, and for texts of millions of digits.
+test/oracle.py compares about 17,000 results with Python's fractions and decimals, up to the size limit. test/edges.py does so for the answer or the Problem of every pair of 33 edge values, and for texts of millions of digits.

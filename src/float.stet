@@ -54,6 +54,15 @@ pub proof fn equal_fractions_rank_alike(n: Int, d: Int, other_n: Int, other_d: I
   ranks_keep_order(other_n, other_d, n, d)
 }
 
+// Below 2^53, a float is odd just if the integer that it's nearest to is.
+pub proof fn short_integer_stays_odd(x: Float, n: Int) {
+  require x.rank() == nearest_rank(n, 1)
+  claim if absolute(x.rank()) < nearest_rank(1 << 53, 1) { x.is_odd() == (n % 2 != 0) }
+
+  ranks_keep_order(1 << 53, 1, absolute(n), 1)
+  if absolute(n) < 1 << 53 { prove x == from_short(n) }
+}
+
 // Returns x * 2^shift, or zero if that's too close to zero to hold.
 pub fn scaled(x: F64, shift: Int) -> Float fails Problem {
   claim if not x.is_finite() {
@@ -100,6 +109,7 @@ pub fn from_int(n: Int) -> Float {
 fn from_short(n: Int) -> Float {
   require -(1 << 53) < n < 1 << 53
   claim result.rank() == nearest_rank(n, 1) and -precision < result.exponent <= 0
+  claim result.is_odd() == (n % 2 != 0)
 
   if n == 0 { return zero }
   spare_bits = precision - n.abs().bit_width()
@@ -111,7 +121,9 @@ fn from_short(n: Int) -> Float {
     decimal_laws.rounding_is_unique(size, size, 1, :half_even)
   }
 
-  Float { significand: if n < 0 { -size } else { size }, exponent: -spare_bits }
+  significand = if n < 0 { -size } else { size }
+  prove (significand.trailing_zeros() == spare_bits) == (n % 2 != 0) by { cases spare_bits }
+  Float { significand, exponent: -spare_bits }
 }
 
 // Returns the float nearest to numerator / denominator. A tie goes to the even one.

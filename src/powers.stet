@@ -23,11 +23,13 @@ pub fn Number.pow(self, exponent: Number, max_bits: MaxBits = default_max_bits) 
     if @sign() < 0 and exponent.has_odd_top() { result.sign() <= 0 } else { result.sign() >= 0 }
   }
 
-  // There are just three ways to fail.
+  // There are just four ways to fail.
   claim if @sign() == 0 and exponent.sign() < 0 {
     fails :division_by_zero
   } else if @sign() < 0 and not exponent.suits_negative_base() {
     fails :not_real
+  } else if @sign() < 0 and exponent.has_lost_last_digit() {
+    fails :unknown_sign
   } else if fails {
     (fails :too_large) and not wide.is_moderate_power(@magnitude(), exponent.magnitude())
   }

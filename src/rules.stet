@@ -42,6 +42,11 @@ pub spec fn Number.suits_negative_base(self) -> Bool {
   if @form is :approximate(value, _) { value.is_whole() } else { @bottom() % 2 == 1 }
 }
 
+// Whether this is approximate and 2^53 or more in size, where floats skip the odd numbers.
+pub spec fn Number.has_lost_last_digit(self) -> Bool {
+  not @is_exact() and absolute(@rank()) >= float.nearest_rank(1 << 53, 1)
+}
+
 // Whether a negative number to this power is negative, if it's real.
 pub spec fn Number.has_odd_top(self) -> Bool {
   if @form is :approximate(value, _) { value.is_odd() } else { @top() % 2 != 0 }
@@ -248,6 +253,17 @@ proof fn outcome_has_the_root(found: Number, x: Number, root: Number, degree: In
   )
   prove parts.is_root_of(absolute(x.top()), x.bottom(), count)
   prove root.top() == (if x.top() < 0 { -1 } else { 1 }) * size
+}
+
+// If a power has an answer, its sign is right for every whole number n that could have been rounded
+// to give the exponent.
+pub proof fn sign_is_never_guessed(base: Number, exponent: Number, n: Int, max_bits: MaxBits) {
+  require not exponent.is_exact(), exponent.is_nearest_to(n, 1)
+  claim if base.pow(exponent, max_bits) returns found {
+    if base.sign() < 0 and n % 2 != 0 { found.sign() <= 0 } else { found.sign() >= 0 }
+  }
+
+  if exponent.form is :approximate(value, _) { float.short_integer_stays_odd(value, n) }
 }
 
 // No size limit is too low for an Int, or for a fraction of two.

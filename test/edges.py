@@ -21,6 +21,7 @@ EDGES = """
     0 1 -1 2 -2 1/2 -1/3 3/2 9223372036854775807 -9223372036854775808 1e19728 -1e-19728
     1.0000000000000000000000001 0.9999999999999999999999999 1152921504606847028 -1152921504606846925
     1e19729 ~0 ~1 ~-1 ~0.5 ~-3 ~5e-324 ~1.7976931348623157e308 ~9007199254740991 ~9007199254740994
+    ~-9007199254740991 ~9007199254740992 ~-9007199254740992
     ~5e347063955532709836 ~-5e347063955532709836 ~-1e-347063955532709805 ~3e173531977766354918
 """.split()
 
@@ -94,6 +95,8 @@ def power(x, y):
         is_real, is_odd = y.exact.denominator % 2 == 1, y.exact.numerator % 2 == 1
     if x.value < 0 and not is_real:
         return fails("not_real")
+    if x.value < 0 and y.reasons and abs(y.value) >= 2**53:
+        return fails("unknown_sign")
 
     sign = -1 if x.value < 0 and is_odd else 1
     if x.value == 0:

@@ -30,6 +30,7 @@ fn undefined(operation: Operation, x: Number, y: Number, count: Int) -> Problem?
     :div if y.sign() == 0 => :division_by_zero
     :pow if x.sign() == 0 and y.sign() < 0 => :division_by_zero
     :pow if x.sign() < 0 and not has_odd_denominator(y) => :not_real
+    :pow if x.sign() < 0 and not y.is_exact() and is_past_precision(y) => :unknown_sign
     :root if count == 0 or (x.sign() == 0 and count < 0) => :division_by_zero
     :root if x.sign() < 0 and count % 2 == 0 => :not_real
     else => none
@@ -40,6 +41,8 @@ fn undefined(operation: Operation, x: Number, y: Number, count: Int) -> Problem?
 fn has_odd_denominator(x: Number) -> Bool {
   if x.to_fraction() is some((_, bottom)) { bottom.magnitude.is_odd() } else { x.floor() == x }
 }
+
+fn is_past_precision(x: Number) -> Bool { x.abs().compare(Number.from_int(1 << 53)) >= 0 }
 
 // Whether the result's size would be above both one and x's. test/edges.py works out just which of
 // these are too large.
