@@ -1,7 +1,7 @@
 # Notes
 
 ## Open questions
-- **What sign has a negative number to an approximate power of 2^53 or more?** The exponent's last digits are unknown, and it counts as even, as an F64's would. So (-1)^(3^50000) is `~1`, where the truth is -1. It could fail instead.
+None.
 
 ## Rules that must always hold
 1. A result that says it's exact is the true answer.
@@ -10,6 +10,7 @@
 4. A root that is itself a fraction comes out exact, within the size limit.
 5. An approximate value never becomes exact unless I ask for that by name.
 6. No formula crashes my program or runs away with its time or memory. I get a number, or I'm told why there's none.
+7. A power never guesses its sign from digits that were lost. If the exponent is too large to tell, I'm told so.
 
 ## Other rules
 - The default size limit is 65,536 bits, and a number past it becomes a float with the wide exponent, so 10^100000 is `~1e+100000`.
@@ -21,6 +22,7 @@
 - Within about 2^-120 of a tie, relative to its size, a power or text outside an F64's range may give either neighboring float. Otherwise each gives the nearest, and a power that's just on a tie gives the even one.
 - Zero to the power zero is one.
 - A negative number has real odd roots, so -8 to the power 1/3 is -2. Its even roots fail, and so does an approximate exponent that isn't whole.
+- A negative base to an approximate exponent of 2^53 or more in size fails with `unknown_sign`, even where the result would be too large or `~0`. A smaller approximate exponent is taken at the value that it has.
 - An exact zero times an approximate number is `~0`, and an approximate number to the power zero is `~1`.
 - A result that's both irrational and very long records only `irrational`.
 - No Number is a negative zero, though `to_float` gives one for a negative number that's too close to zero for an F64.

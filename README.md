@@ -34,7 +34,9 @@ An approximate number prints with a `~`, and carries the reasons of everything t
 - `irrational`: a root or a power wasn't a fraction.
 - `size_limit`: the numerator or the denominator, in lowest terms, needed more than 65,536 bits (about 19,700 digits). Each call that can grow a number takes another limit as `max_bits`.
 
-A float has an F64's precision, and a range of about 10^±(3 × 10^17). There's no infinity or NaN. A call with no answer fails with a `Problem`: `division_by_zero`, `not_real`, `too_large`, `not_finite` (from `from_float`) or `not_a_number` (from `parse`).
+A float has an F64's precision, and a range of about 10^±(3 × 10^17). There's no infinity or NaN. A call with no answer fails with a `Problem`: `division_by_zero`, `not_real`, `too_large`, `unknown_sign` (from `pow`), `not_finite` (from `from_float`) or `not_a_number` (from `parse`).
+
+A negative base to an approximate exponent of 2^53 or more in size, positive or negative, fails with `unknown_sign`, since the exponent has lost the digit that says whether it's odd. An exact exponent has no such limit. A smaller approximate exponent is taken at the value that it has, so an error that it picked up earlier can still flip the sign: (3^50000 + 1) - 3^50000 is `~0`, and -1 to that power is `~1`.
 
 These rules may surprise you:
 - A float is compared, rounded and made exact as the decimal that it prints as, so `~0.3` is level with 3/10, but the float 2^60, which prints as `~1152921504606847000`, is above the exact 2^60.
@@ -58,11 +60,13 @@ The terms that the claims use are in src/rules.stet, and the meaning of a number
 **Approximate numbers**
 - Arithmetic, powers, roots and rounding with an approximate operand give an approximate result, with just the operands' reasons. `from_float`, and `parse` of text with a `~`, record `float_operand`. A number has reasons exactly when it isn't exact, and then `"{x}"` starts with `~`.
 - Where `add`, `sub`, `mul`, `div` or `from_integer` passes the size limit, it gives the float that's nearest to the true result.
-- `neg` and `abs` of a float are right. A result of `pow` never has the wrong sign, though it may be `~0`. Telling whether an approximate exponent is odd is only tested.
+- `neg` and `abs` of a float are right.
+- A result of `pow` has the right sign for an exact exponent, and for every whole number whose nearest float is the approximate exponent, though it may be `~0`. That's for the operands as they're passed, whatever errors they already have.
 - `compare` is a total order over exact and approximate numbers together. It goes by each number's nearest float, and breaks a tie by the exact value, or the decimal that was picked for a float.
 
 **Failures**
 - Arithmetic, powers and roots fail with `division_by_zero` just for a zero divisor or degree, or zero to a negative power or degree. They fail with `not_real` just for a negative number's even root, or its power by an even denominator or an approximate exponent that isn't whole. Telling whether an approximate exponent is whole is only tested.
+- `pow` fails with `unknown_sign` just for a negative base and an approximate exponent of 2^53 or more in size. Roots never do.
 - Their only other failure is `too_large`. The four operations and roots give it only for an approximate operand whose size is outside about 10^±(10^16). With a base between 2^-65,535 and 2^65,535 in size, a power gives it only for an exponent larger than 2^39.
 - `round_to` fails only with `too_large`, and only for 2^46 places or more, either way.
 - `parse` fails with `not_a_number` just for text that isn't a number. For text that is, it can only fail with `too_large` or `division_by_zero`. `from_float` fails just for an infinity or NaN.

@@ -6,7 +6,8 @@ part of number
 // power zero is one.
 //
 // A negative base needs an exponent that's whole, or an exact fraction with an odd denominator, so
-// -8 to the power 1/3 is -2. Anything else fails with `not_real`.
+// -8 to the power 1/3 is -2. Anything else fails with `not_real`. With such a base, an approximate
+// exponent of 2^53 or more in size fails with `unknown_sign`.
 pub fn Number.pow(self, exponent: Number, max_bits: MaxBits = default_max_bits) -> Number
     fails Problem {
   claim never panics except ["deep recursion", whole.estimate_root]
@@ -18,7 +19,8 @@ pub fn Number.pow(self, exponent: Number, max_bits: MaxBits = default_max_bits) 
   claim if succeeds and not is_from_exact { result.inherits(self, exponent) }
   claim if is_from_exact and not is_defined { fails }
 
-  // An approximate result never has the wrong sign, though it may be too close to zero to have one.
+  // The sign follows from the operands as they are, though a result may be too close to zero to
+  // have one. `sign_is_never_guessed` covers an exponent that was rounded.
   claim if succeeds {
     if @sign() < 0 and exponent.has_odd_top() { result.sign() <= 0 } else { result.sign() >= 0 }
   }
@@ -115,13 +117,24 @@ pub fn Number.sqrt(self, max_bits: MaxBits = default_max_bits) -> Number fails P
   @root(2, max_bits)
 }
 
-// Whether a negative number to this power is negative. Fails if that isn't a real number.
+// Whether a negative number to this power is negative. Fails if that isn't a real number, or if
+// there's no telling.
 fn Number.keeps_negative(self) -> Bool fails Problem {
-  claim if @suits_negative_base() { succeeds } else { fails :not_real }
+  claim if not @suits_negative_base() {
+    fails :not_real
+  } else if @has_lost_last_digit() {
+    fails :unknown_sign
+  } else {
+    succeeds
+  }
+
   claim if succeeds { result == @has_odd_top() }
 
   if @form is :approximate(value, _) {
     if not value.is_whole() { fail :not_real }
+
+    // From 2^53 up, floats are two or more apart, so an odd number would have been rounded to even.
+    if value.exponent > 0 { fail :unknown_sign }
     return value.is_odd()
   }
 

@@ -193,3 +193,9 @@ test "a huge exponent isn't refused for its sign if it's exact, or the base isn'
   power = int(base).pow(int(3).pow(int(50_000)))
   expect "{power}" == "~{base}" and power.reasons() == [:size_limit]
 }
+
+test "a small approximate exponent is taken at its value, whatever it lost on the way" {
+  huge = int(3).pow(int(50_000))
+  lost = huge.add(int(1)).sub(huge)
+  expect "{lost}" == "~0" and "{int(-1).pow(lost)}" == "~1"
+}
