@@ -59,6 +59,7 @@ pub proof fn short_integer_stays_odd(x: Float, n: Int) {
   require x.rank() == nearest_rank(n, 1)
   claim if absolute(x.rank()) < nearest_rank(1 << 53, 1) { x.is_odd() == (n % 2 != 0) }
 
+  // A longer integer rounds to 2^53 or more, and a shorter one isn't rounded at all.
   ranks_keep_order(1 << 53, 1, absolute(n), 1)
   if absolute(n) < 1 << 53 { prove x == from_short(n) }
 }
@@ -95,10 +96,9 @@ pub fn from_int(n: Int) -> Float {
     // Just 53 bits are left, for each length that an Int can have.
     prove is_scale(dropped, absolute(n), 1) by { cases dropped }
     float_laws.scale_is_unique(dropped, absolute(n), 1)
-    float_laws.significand_is_in_range(dropped, absolute(n), 1)
 
     // An Int rounds as a long integer would.
-    prove big.is_rounded_quotient(size, absolute(n), 1 << dropped, :half_even) by { cases dropped }
+    prove big.is_rounded_quotient(size, absolute(n), 1 << dropped, :half_even)
     decimal_laws.rounding_is_unique(size, absolute(n), power(2, dropped), :half_even)
   }
 
@@ -118,7 +118,6 @@ fn from_short(n: Int) -> Float {
     big.power_of_two_is_shift(spare_bits)
     prove size == absolute(n) * power(2, spare_bits)
     float_laws.scale_is_unique(-spare_bits, absolute(n), 1)
-    decimal_laws.rounding_is_unique(size, size, 1, :half_even)
   }
 
   significand = if n < 0 { -size } else { size }
