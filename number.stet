@@ -6,13 +6,14 @@ pub module
 must only panic explicitly
 must terminate
 
-part src/arithmetic, src/powers, src/rounding, src/rules, src/text
+part src/arithmetic, src/format, src/powers, src/rounding, src/rules, src/text
 
 import big { Integer, power }
 import system
 import ./src/decimal_laws { rounded }
 import ./src/divisors { absolute, are_coprime, common_divisor, sign_of }
 import ./src/float { Float }
+import ./src/marks
 import ./src/notation { Written, written_number }
 import ./src/power_laws { Parts }
 import ./src/problem

@@ -1,0 +1,63 @@
+// How a field shows, rounds and reads its numbers.
+
+part of number
+
+pub type DecimalMark = marks.DecimalMark
+pub type GroupMark = marks.GroupMark
+
+// In a scientific format, places count the digits after the decimal mark.
+pub type Precision = places(Int) | significant_digits(Int)
+
+// The most places, or significant digits, that a format can have.
+pub const max_precision = 1000
+
+// Why there's no such format.
+pub table FormatProblem | message: Str {
+  bad_precision         | "a format has 0 to 1,000 places, or 1 to 1,000 significant digits"
+  same_marks            | "the group mark must differ from the decimal mark"
+}
+
+FormatProblem is Shown {
+  fn text(self) -> Text { @message }
+}
+
+pub type Format {
+  pub readonly precision: Precision,
+  pub readonly rounding: Round,
+  pub readonly decimal_mark: DecimalMark,
+  pub readonly group_mark: GroupMark?,
+  pub readonly is_percent: Bool,
+  pub readonly is_scientific: Bool,
+} where precision.is_allowed() and marks.are_distinct(decimal_mark, group_mark)
+
+Format is Equal
+
+// For money, that might be `Format(:places(2), group_mark: :comma)`.
+pub fn Format.new(
+  precision: Precision,
+  rounding: Round = :half_up,
+  decimal_mark: DecimalMark = :point,
+  group_mark: GroupMark? = none,
+  is_percent: Bool = false,
+  is_scientific: Bool = false,
+) -> Format fails FormatProblem {
+  claim never panics
+  claim succeeds
+    == (match precision {
+      :places(count) => 0 <= count <= 1000
+      :significant_digits(count) => 1 <= count <= 1000
+    }
+      and not (decimal_mark == :point and group_mark == :point)
+      and not (decimal_mark == :comma and group_mark == :comma))
+
+  if not precision.is_allowed() { fail :bad_precision }
+  if not marks.are_distinct(decimal_mark, group_mark) { fail :same_marks }
+  Format { precision, rounding, decimal_mark, group_mark, is_percent, is_scientific }
+}
+
+fn Precision.is_allowed(self) -> Bool {
+  match self {
+    :places(count) => 0 <= count <= max_precision
+    :significant_digits(count) => 1 <= count <= max_precision
+  }
+}
