@@ -55,6 +55,47 @@ pub fn Format.new(
   Format { precision, rounding, decimal_mark, group_mark, is_percent, is_scientific }
 }
 
+// Returns the value that this format shows for x. An exact number stays exact within the size
+// limit, and an approximate one keeps its reasons and becomes the nearest float.
+pub fn Format.round(self, x: Number, max_bits: MaxBits = default_max_bits) -> Number fails Problem {
+  claim never panics except ["deep recursion", scientific.shown]
+
+  decimal = @rounded(x)
+  if x.is_exact() { return from_scientific(decimal, max_bits) }
+  approximate(decimal.to_float(), x.losses())
+}
+
+// Rounds once, from the true value or the decimal that a float prints as. Percent moves where that
+// happens, but the result isn't multiplied by 100.
+fn Format.rounded(self, x: Number) -> Scientific {
+  if x.exact_value() is some(value) {
+    return match @kept_precision() {
+      :places(count) => scientific.round_ratio(value, count, @rounding)
+      :significant_digits(count) => scientific.round_to_digits(value, count, @rounding)
+    }
+  }
+
+  // A float's exponent can be far too large to work out its value as a fraction.
+  decimal = scientific.shown(x.nearest_float())
+  match @kept_precision() {
+    :places(count) => decimal.round(count, @rounding) else decimal
+    :significant_digits(count) => scientific.round_to_digits(
+      Ratio.from_integer(decimal.digits),
+      count,
+      @rounding,
+    ).shifted(decimal.exponent)
+  }
+}
+
+// How much of the number itself is kept, where `precision` is about the figure that's written.
+fn Format.kept_precision(self) -> Precision {
+  match @precision {
+    :places(count) if @is_scientific => :significant_digits(count + 1)
+    :places(count) if @is_percent => :places(count + 2)
+    else => @precision
+  }
+}
+
 fn Precision.is_allowed(self) -> Bool {
   match self {
     :places(count) => 0 <= count <= max_precision

@@ -28,6 +28,14 @@ const log10_of_2 = 0x4d10_4d42_7de7_fbcc
 
 pub fn power_of_ten(exponent: Size) -> Integer { Integer.from_int(10).pow(exponent) }
 
+// Zero has one digit.
+fn digit_count(n: Integer) -> Size { n.magnitude.decimal().size }
+
+// Returns this times 10^count.
+pub fn Scientific.shifted(self, count: Integer) -> Scientific {
+  Scientific { digits: @digits, exponent: @exponent.add(count) }
+}
+
 // Returns the value, unless it has more than `max_bits` bits in lowest terms.
 pub fn Scientific.to_ratio(self, max_bits: Size) -> Ratio? {
   proved require max_bits >= 1
@@ -117,6 +125,31 @@ pub fn round_ratio(value: Ratio, places: Int, rounding: Round) -> Scientific {
     rounding,
   )
   Scientific { digits, exponent }
+}
+
+// Rounds to a number of significant digits. The result has just that many, unless it's zero.
+pub fn round_to_digits(value: Ratio, count: Int, rounding: Round) -> Scientific {
+  proved require 1 <= count <= Size.max_items()
+
+  rounded_value = round_ratio(value, count - 1 - first_digit_place(value), rounding)
+  if digit_count(rounded_value.digits) <= count { return rounded_value }
+
+  // Rounding carried into a new digit, as from 9.995 to 10.00, so the last 0 is one too many.
+  Scientific {
+    digits: quotient(rounded_value.digits, Integer.from_int(10)),
+    exponent: rounded_value.exponent.add_int(1),
+  }
+}
+
+// The power of ten that the value's first significant digit stands for, which is 0 for zero.
+fn first_digit_place(value: Ratio) -> Int {
+  if value.is_zero() { return 0 }
+
+  // The parts' lengths can be one off.
+  place = digit_count(value.numerator) - digit_count(value.denominator)
+  top = value.numerator.abs().mul(power_of_ten(max(-place, 0)))
+  bottom = value.denominator.mul(power_of_ten(max(place, 0)))
+  if top.compare(bottom) >= 0 { place } else { place - 1 }
 }
 
 // Rounds value / 10^count to a whole number.

@@ -1,7 +1,7 @@
-// Short ways to make numbers, for the other tests.
+// Short ways to make numbers and formats, for the other tests.
 
 import big { Integer }
-import number { Number }
+import number { Format, Number }
 
 pub fn int(n: Int) -> Number { Number.from_int(n) }
 
@@ -15,3 +15,13 @@ pub fn long_power(base: Int, exponent: Size) -> Number {
 
 // The exact number that x's text spells.
 pub fn as_printed(x: Number) -> Number { Number.parse("{x}".trim_prefix("~")) }
+
+pub fn money() -> Format { Format(:places(2), group_mark: :comma) }
+
+pub fn euro() -> Format { Format(:places(2), decimal_mark: :comma, group_mark: :point) }
+
+pub fn percent(places: Int) -> Format { Format(:places(places), is_percent: true) }
+
+pub fn digits(count: Int) -> Format { Format(:significant_digits(count), group_mark: :comma) }
+
+pub fn scientific(places: Int) -> Format { Format(:places(places), is_scientific: true) }
