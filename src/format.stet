@@ -11,6 +11,9 @@ pub type Precision = places(Int) | significant_digits(Int)
 // The most places, or significant digits, that a format can have.
 pub const max_precision = 1000
 
+// An approximate figure is written out in full from 10^-21 up to 10^21, not counting the latter.
+const full_text_reach = 21
+
 // Why there's no such format.
 pub table FormatProblem | message: Str {
   bad_precision         | "a format has 0 to 1,000 places, or 1 to 1,000 significant digits"
@@ -55,6 +58,17 @@ pub fn Format.new(
   Format { precision, rounding, decimal_mark, group_mark, is_percent, is_scientific }
 }
 
+// Writes x, rounded once. The text starts with ~ unless it's the whole truth about x.
+pub fn Format.show(self, x: Number) -> Text {
+  claim never panics except ["deep recursion", scientific.shown]
+
+  decimal = @rounded(x)
+  is_whole_truth = x.exact_value() is some(value) and decimal.equals(value)
+  figure = decimal.shifted(Integer.from_int(if @is_percent { 2 } else { 0 }))
+  text = @figure_text(figure, x.is_exact())
+  "{if is_whole_truth { "" } else { "~" }}{text}{if @is_percent { "%" } else { "" }}"
+}
+
 // Returns the value that this format shows for x. An exact number stays exact within the size
 // limit, and an approximate one keeps its reasons and becomes the nearest float.
 pub fn Format.round(self, x: Number, max_bits: MaxBits = default_max_bits) -> Number fails Problem {
@@ -93,6 +107,30 @@ fn Format.kept_precision(self) -> Precision {
     :places(count) if @is_scientific => :significant_digits(count + 1)
     :places(count) if @is_percent => :places(count + 2)
     else => @precision
+  }
+}
+
+fn Format.figure_text(self, figure: Scientific, is_exact: Bool) -> Text {
+  if @is_scientific {
+    return figure.exponent_text(@precision.places_after(0), @marks())
+  }
+
+  // In full, a float could have more zeros than memory holds.
+  place = figure.first_digit_place().to_int() else never
+  if not is_exact and not -full_text_reach <= place < full_text_reach {
+    return figure.exponent_text(0, @marks())
+  }
+
+  figure.full_text(@precision.places_after(place), @marks())
+}
+
+fn Format.marks(self) -> Marks { Marks { decimal: @decimal_mark, group: @group_mark } }
+
+// How many digits follow the decimal mark, if the first significant one stands for 10^first_place.
+fn Precision.places_after(self, first_place: Int) -> Int {
+  match self {
+    :places(count) => count
+    :significant_digits(count) => max(count - 1 - first_place, 0)
   }
 }
 

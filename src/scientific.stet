@@ -5,6 +5,7 @@ import system
 import ./decimal_laws { rounded }
 import ./divisors { absolute }
 import ./float { Float }
+import ./marks { Marks, in_groups, plain_marks }
 import ./notation { Written, are_digits, unsigned, written_decimal, written_integer }
 import ./power_laws
 import ./problem { Problem }
@@ -31,6 +32,11 @@ pub fn power_of_ten(exponent: Size) -> Integer { Integer.from_int(10).pow(expone
 // Zero has one digit.
 fn digit_count(n: Integer) -> Size { n.magnitude.decimal().size }
 
+// The power of ten that the first significant digit stands for, which is 0 for zero.
+pub fn Scientific.first_digit_place(self) -> Integer {
+  if @digits.is_zero() { Integer.from_int(0) } else { @exponent.add_int(digit_count(@digits) - 1) }
+}
+
 // Returns this times 10^count.
 pub fn Scientific.shifted(self, count: Integer) -> Scientific {
   Scientific { digits: @digits, exponent: @exponent.add(count) }
@@ -51,6 +57,8 @@ pub fn Scientific.to_ratio(self, max_bits: Size) -> Ratio? {
   proof divisors.lowest_terms_are_unique(@top(), @bottom(), value.top(), value.bottom())
   if value.bits() <= max_bits { value } else { none }
 }
+
+pub fn Scientific.equals(self, value: Ratio) -> Bool { @to_ratio(value.bits()) == value }
 
 // Returns the nearest float. With a far exponent, a value that's a hair from halfway between two
 // may give either.
@@ -141,7 +149,7 @@ pub fn round_to_digits(value: Ratio, count: Int, rounding: Round) -> Scientific 
   }
 }
 
-// The power of ten that the value's first significant digit stands for, which is 0 for zero.
+// The power of ten that a fraction's first significant digit stands for, which is 0 for zero.
 fn first_digit_place(value: Ratio) -> Int {
   if value.is_zero() { return 0 }
 
@@ -233,26 +241,40 @@ pub fn shown(x: Float) -> Scientific {
 pub fn float_text(x: Float) -> Text {
   if x.to_normal_f64() is some(plain) { return "{plain}" }
 
-  Scientific { digits, exponent } = shown(x)
-  all_digits = digits.magnitude.decimal()
-  leading_place = exponent.add_int(all_digits.size - 1)
-  mantissa = with_point(digits, all_digits.size - 1)
-  "{mantissa}e{if leading_place.negative { "" } else { "+" }}{leading_place}"
+  shown(x).exponent_text(0, plain_marks)
 }
 
 // Writes a fraction as a decimal, or returns none if its digits never end.
 pub fn decimal_text(value: Ratio) -> Text? {
   places = bit_length(value.denominator)
   if not ends_within(value, places) { return none }
-  with_point(round_ratio(value, places, :down).digits, places)
+  with_point(round_ratio(value, places, :down).digits, places, 0, plain_marks)
 }
 
-// Writes digits / 10^places, with no zeros at the end of its fraction.
-fn with_point(digits: Integer, places: Size) -> Text {
+// Writes this with one digit before the decimal mark, and an exponent.
+pub fn Scientific.exponent_text(self, min_places: Size, marks: Marks) -> Text {
+  place = @first_digit_place()
+  mantissa = with_point(@digits, digit_count(@digits) - 1, min_places, marks)
+  "{mantissa}e{if place.negative { "" } else { "+" }}{place}"
+}
+
+// Writes this out in full, so the text grows with the exponent.
+pub fn Scientific.full_text(self, min_places: Size, marks: Marks) -> Text {
+  proved require absolute(@exponent.value()) <= Size.largest()
+
+  exponent = @exponent.to_int() else never
+  with_point(@digits.mul(power_of_ten(max(exponent, 0))), max(-exponent, 0), min_places, marks)
+}
+
+// Writes digits / 10^places, with zeros at the end of its fraction only to fill out `min_places`.
+fn with_point(digits: Integer, places: Size, min_places: Size, marks: Marks) -> Text {
   padded = digits.magnitude.decimal().pad_start(places + 1, '0')
   point = padded.size - places
-  fraction = without_last_zeros(padded[point..])
-  "{if digits.negative { "-" } else { "" }}{padded[..point]}{if fraction.is_empty() { "" } else { "." }}{fraction}"
+  sign = if digits.negative { "-" } else { "" }
+  whole_part = in_groups(padded[..point], marks.group)
+  fraction = without_last_zeros(padded[point..]).pad_end(min_places, '0')
+  if fraction.is_empty() { return "{sign}{whole_part}" }
+  "{sign}{whole_part}{Char(marks.decimal.byte)}{fraction}"
 }
 
 fn without_last_zeros(digits: Str) -> Str {
