@@ -13,7 +13,7 @@ import system
 import ./src/decimal_laws { rounded }
 import ./src/divisors { absolute, are_coprime, common_divisor, sign_of }
 import ./src/float { Float }
-import ./src/marks { Marks }
+import ./src/marks { Marks, plain_marks }
 import ./src/notation { Written, written_number }
 import ./src/power_laws { Parts }
 import ./src/problem

@@ -79,6 +79,16 @@ pub fn Format.round(self, x: Number, max_bits: MaxBits = default_max_bits) -> Nu
   approximate(decimal.to_float(), x.losses())
 }
 
+// Reads text as `Number.parse` does, but with this format's marks. A final "%" means hundredths.
+// The rest of the format is ignored, so nothing is rounded to it.
+pub fn Format.read(self, text: Str, max_bits: MaxBits = default_max_bits) -> Number fails Problem {
+  claim never panics except ["deep recursion"]
+
+  hundredths = text.trim().strip_suffix("%") else return parse_with(text, @marks(), 0, max_bits)
+  if hundredths.has('/') { fail :not_a_number }
+  parse_with(hundredths, @marks(), -2, max_bits)
+}
+
 // Rounds once, from the true value or the decimal that a float prints as. Percent moves where that
 // happens, but the result isn't multiplied by 100.
 fn Format.rounded(self, x: Number) -> Scientific {

@@ -1,9 +1,10 @@
-// What a decimal's text means, for the claims on `parse`. None of this is compiled.
+// What a decimal's text means, for the claims on `parse` and on a format. None of this is compiled.
 //
 // It's written apart from the code that reads text, so that one slip can't change both.
 
 import big { power }
 import ./divisors { absolute }
+import ./marks { GroupMark, Marks }
 import ./ratio { reduced_bits }
 
 // The number digits * 10^exponent, which is top() / bottom().
@@ -27,14 +28,14 @@ pub spec fn WrittenNumber.top(self) -> Int {
 pub spec fn WrittenNumber.bottom(self) -> Int { @above.bottom() * absolute(@below.top()) }
 
 // A decimal, or two with a "/" between them, and perhaps a ~ in front. Each may have spaces around
-// it. Returns none for any other text.
-pub spec fn written_number(text: [u8]) -> WrittenNumber? {
+// it. The first is multiplied by 10^shift. Returns none for any other text.
+pub spec fn written_number(text: [u8], marks: Marks, shift: Int) -> WrittenNumber? {
   trimmed = text.trim()
   is_float = trimmed.starts_with("~")
   (before, after) = trimmed[if is_float { 1 } else { 0 }..].cut('/')
-  above = try written_decimal(before.trim())
+  above = try written_decimal(before.trim(), marks, shift)
   below = if after is some(divisor) {
-    try written_decimal(divisor.trim())
+    try written_decimal(divisor.trim(), marks, 0)
   } else {
     Written { digits: 1, exponent: 0 }
   }
@@ -42,18 +43,37 @@ pub spec fn written_number(text: [u8]) -> WrittenNumber? {
   WrittenNumber { is_float, above, below }
 }
 
-// A sign, digits with at most one point among them, and an exponent after an e or an E. Only the
-// digits have to be there. Returns none for any other text.
-pub spec fn written_decimal(text: [u8]) -> Written? {
+// A sign, digits with at most one decimal mark among them, and an exponent after an e or an E. Only
+// the digits have to be there. The value is multiplied by 10^shift. Returns none for any other
+// text.
+pub spec fn written_decimal(text: [u8], marks: Marks, shift: Int) -> Written? {
   (mantissa, exponent_text) = text.map(byte => byte.lower_ascii()).cut('e')
   exponent = if exponent_text is some(after_e) { try written_integer(after_e) } else { 0 }
-  (whole_part, after_point) = unsigned(mantissa).cut('.')
+  (before_point, after_point) = unsigned(mantissa).cut(marks.decimal.byte)
+  whole_part = try ungrouped(before_point, marks.group)
   fraction = after_point else []
   if not are_digits(whole_part + fraction) { return none }
   Written {
     digits: with_sign_of(mantissa, value_of_digits(whole_part + fraction, 10)),
-    exponent: exponent - fraction.size,
+    exponent: exponent - fraction.size + shift,
   }
+}
+
+// The text without its group marks. Returns none if it has any, and isn't in proper groups.
+pub spec fn ungrouped(text: [u8], group: GroupMark?) -> [u8]? {
+  mark = group else return text
+  if not text.has(mark.byte) { return text }
+  if are_groups(text, mark.byte) { text.filter(byte => byte != mark.byte) } else { none }
+}
+
+// One to three digits that don't start with 0, and then a mark and three digits, any number of
+// times.
+pub spec fn are_groups(text: [u8], mark: u8) -> Bool {
+  decreases text.size
+
+  if text.size <= 3 { return are_digits(text) and text[0] != '0' }
+  last = text.size - 4
+  are_groups(text[..last], mark) and text[last] == mark and are_digits(text[last + 1..])
 }
 
 pub spec fn written_integer(text: [u8]) -> Int? {

@@ -5,7 +5,7 @@ import system
 import ./decimal_laws { rounded }
 import ./divisors { absolute }
 import ./float { Float }
-import ./marks { Marks, in_groups, plain_marks }
+import ./marks { Marks, in_groups, plain_marks, without_groups }
 import ./notation { Written, are_digits, unsigned, written_decimal, written_integer }
 import ./power_laws
 import ./problem { Problem }
@@ -292,10 +292,10 @@ pub spec fn Scientific.stands_for(self, written: Written, max_bits: Int) -> Bool
     or (reduced_bits(@top(), @bottom()) > max_bits and written.bits() > max_bits)
 }
 
-// Reads text such as "12", "-.5" or "6.02e23".
-pub fn parse(text: Str, max_bits: Size) -> Scientific? {
-  claim (result is none) == (written_decimal(text) is none)
-  claim if result is some(decimal) and written_decimal(text) is some(written) {
+// Reads text such as "12", "-.5" or "6.02e23", and multiplies it by 10^shift.
+pub fn parse(text: Str, marks: Marks, shift: Int, max_bits: Size) -> Scientific? {
+  claim (result is none) == (written_decimal(text, marks, shift) is none)
+  claim if result is some(decimal) and written_decimal(text, marks, shift) is some(written) {
     decimal.stands_for(written, max_bits)
   }
 
@@ -308,11 +308,12 @@ pub fn parse(text: Str, max_bits: Size) -> Scientific? {
   }
 
   (is_negative, unsigned_mantissa) = split_sign(mantissa)
-  (whole_part, after_point) = unsigned_mantissa.cut('.')
+  (before_point, after_point) = unsigned_mantissa.cut(marks.decimal.byte)
   fraction = after_point else ""
-  digits = "{whole_part}{fraction}"
+  var digits = try without_groups(before_point, marks.group)
+  digits.add(fraction)
   if digits.is_empty() or not digits.bytes.all(byte => byte.is_digit()) { return none }
-  from_digits(is_negative, digits, exponent.sub_int(fraction.size), max_bits)
+  from_digits(is_negative, digits, exponent.sub_int(fraction.size).add_int(shift), max_bits)
 }
 
 // `big` has one of these, but only claims to read text that it would write.

@@ -37,13 +37,35 @@ pub fn Number.decimal_text(self) -> Text {
 pub fn Number.parse(text: Str, max_bits: MaxBits = default_max_bits) -> Number fails Problem {
   claim never panics except ["deep recursion"]
   claim if succeeds and text.trim().starts_with("~") { result.has_only(:float_operand) }
-  claim if written_number(text) is none {
+  claim if written_number(text, plain_marks, 0) is none {
     fails :not_a_number
   } else if fails {
     (fails :too_large) or fails :division_by_zero
   }
 
-  claim if written_number(text) is some(written) and not written.is_float {
+  claim if written_number(text, plain_marks, 0) is some(written) and not written.is_float {
+    if max(written.above.bits(), written.below.bits()) > max_bits {
+      fails or result.has_only(:size_limit)
+    } else if written.below.digits == 0 {
+      fails :division_by_zero
+    } else {
+      succeeds and result.is_reduced_outcome(written.top(), written.bottom(), max_bits)
+    }
+  }
+
+  parse_with(text, plain_marks, 0, max_bits)
+}
+
+// Multiplies what comes before any "/" by 10^shift, and only then rounds it or applies the limit.
+fn parse_with(text: Str, marks: Marks, shift: Int, max_bits: MaxBits) -> Number fails Problem {
+  claim if succeeds and text.trim().starts_with("~") { result.has_only(:float_operand) }
+  claim if written_number(text, marks, shift) is none {
+    fails :not_a_number
+  } else if fails {
+    (fails :too_large) or fails :division_by_zero
+  }
+
+  claim if written_number(text, marks, shift) is some(written) and not written.is_float {
     if max(written.above.bits(), written.below.bits()) > max_bits {
       fails or result.has_only(:size_limit)
     } else if written.below.digits == 0 {
@@ -58,17 +80,19 @@ pub fn Number.parse(text: Str, max_bits: MaxBits = default_max_bits) -> Number f
   (top, bottom) = trimmed.trim_prefix("~").cut('/')
 
   // Both sides are read before either is worked out, which could fail for another reason.
-  top_decimal = scientific.parse(top.trim(), max_bits) else fail :not_a_number
+  top_decimal = scientific.parse(top.trim(), marks, shift, max_bits) else fail :not_a_number
 
   // With no "/", the divisor is 1.
   proof divisors.lowest_terms_are_unique(1, 1, 1, 1)
   divisor_text = bottom else return from_parsed(top_decimal, is_float, max_bits)
-  bottom_decimal = scientific.parse(divisor_text.trim(), max_bits) else fail :not_a_number
+  bottom_decimal = scientific.parse(divisor_text.trim(), marks, 0, max_bits) else fail :not_a_number
   numerator = from_parsed(top_decimal, is_float, max_bits)
   divisor = from_parsed(bottom_decimal, is_float, max_bits)
 
   // Putting each side in lowest terms first doesn't change the quotient.
-  proof if written_number(text) is some(written) and numerator.is_exact() and divisor.is_exact() {
+  proof if written_number(text, marks, shift) is some(written)
+      and numerator.is_exact()
+      and divisor.is_exact() {
     (above, below) = (written.above, written.below)
     divisors.parts_are_coprime(above.top(), above.bottom())
     divisors.parts_are_coprime(below.top(), below.bottom())

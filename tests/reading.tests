@@ -1,0 +1,102 @@
+import number { Format, Number }
+import ./samples { euro, float, int, long_power, money, over, percent }
+
+fn spaced() -> Format { Format(:places(0), decimal_mark: :comma, group_mark: :space) }
+
+fn reread(format: Format, text: Str) -> Text { "{format.read(text)}" }
+
+test reread {
+  money(), "1,234.50"           => "2469/2"
+  money(), "1234.5"             => "2469/2"
+  money(), "0.001"              => "1/1000"
+  money(), "1,000/3"            => "1000/3"
+  money(), " -3 / +12,000. "    => "-1/4000"
+  money(), "123,456E-3"         => "15432/125"
+  money(), "15%"                => "3/20"
+  money(), "12.5 %"             => "1/8"
+  money(), " -1,000e1\t% "      => "-100"
+  euro(), "1.234,50"            => "2469/2"
+  euro(), "1.500"               => "1500"
+  euro(), ",5"                  => "1/2"
+  spaced(), " 1 000 / 3 000,0 " => "1/3"
+  spaced(), "~ 1 000 %"         => "~10"
+  Format(:places(0), group_mark: :apostrophe), "1'234'567" => "1234567"
+  percent(0), "15"              => "15"
+}
+
+test "text with a ~ is a float, and a percentage is rounded to one only once" {
+  expect money().read("~1.1%") == float(0.011) and money().read("~33.33") == float(33.33)
+  expect reread(money(), "~5e347063955532709838%") == "~5e+347063955532709836"
+}
+
+test "a mark in the wrong place is refused" {
+  expect money().read(
+    each(
+      "1,5",
+      "0,125",
+      "012,345",
+      "12,34,567",
+      "1234,567",
+      "1,2345",
+      "1.234,5",
+      "0.123,456",
+      ",123",
+      "-,123",
+      "123,",
+      "1,,234",
+      "1,2,3",
+      "1,23x",
+      "1,½3",
+      "1e1,000",
+      "1 000",
+      "1/1,5",
+    )
+  ) fails :not_a_number
+  expect euro().read(each("1.5", "1,234.567", "1,2,3")) fails :not_a_number
+  expect spaced().read(
+    each("1.5", "1 5", "- 100", "1  000", "1\t000", "1\u{a0}000", "1 000 ,5")
+  ) fails :not_a_number
+  expect Format(:places(2)).read("1,000") fails :not_a_number
+}
+
+test "so is a percent sign that doesn't end a single decimal" {
+  expect money()
+    .read(each("1/2%", "1%/2", "1/0%", "%", "~%", "%5", "5%%", "5%e1")) fails :not_a_number
+}
+
+test "text with no value fails as it does for parse" {
+  expect money().read("1,000/0") fails :division_by_zero
+  expect money().read("1e99999999999999999999999%") fails :too_large
+}
+
+test "parse still takes neither groups nor percent" {
+  expect Number.parse(each("1,234.50", "15%")) fails :not_a_number
+}
+
+test "the size limit applies to the value of a percentage" {
+  expect percent(0).read("1844674407370955161500%", max_bits: 64) == long_power(2, 64).sub(int(1))
+
+  past = percent(0).read("1844674407370955161600%", max_bits: 64)
+  expect "{past}" == "~18446744073709552000" and past.reasons() == [:size_limit]
+  expect percent(0).read("1e-19%", max_bits: 64).reasons() == [:size_limit]
+}
+
+type Tens = Int where -40 <= it <= 40
+
+test "shown text with no ~ reads back as the very number, and text with one as a float" (
+  format: Format,
+  n: Int,
+  d: Int,
+  tens: Tens,
+) {
+  if d == 0 { return }
+  x = over(n, d).mul(int(10).pow(int(tens)))
+  for number in [x, format.round(x), x.mul(float(1.0))] {
+    text = format.show(number)
+    if text.starts_with("~") {
+      expect format.read(text) == format.round(number).mul(float(1.0))
+    } else {
+      expect format.read(text) == number
+    }
+  }
+}
