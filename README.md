@@ -27,6 +27,7 @@ demo/main.stet is a longer tour. Build it with `stet build demo/main.stet -o tmp
 | Compare | `compare` and `sign` go by value. `==` also tells 2 from ~2, and one reason from another |
 | Ask what it is | `is_exact`, `kind`, `reasons` |
 | Get it out | `"{x}"`, `decimal_text`, `to_int`, `to_fraction`, `to_float` |
+| Use a field's format | `Format(…)`, and its `show`, `round` and `read` |
 | Treat an approximate number as exact | `assume_exact`, which is the only way back |
 
 An approximate number prints with a `~`, and carries the reasons of everything that went into it:
@@ -34,7 +35,7 @@ An approximate number prints with a `~`, and carries the reasons of everything t
 - `irrational`: a root or a power wasn't a fraction.
 - `size_limit`: the numerator or the denominator, in lowest terms, needed more than 65,536 bits (about 19,700 digits). Each call that can grow a number takes another limit as `max_bits`.
 
-A float has an F64's precision, and a range of about 10^±(3 × 10^17). There's no infinity or NaN. A call with no answer fails with a `Problem`: `division_by_zero`, `not_real`, `too_large`, `unknown_sign` (from `pow`), `not_finite` (from `from_float`) or `not_a_number` (from `parse`).
+A float has an F64's precision, and a range of about 10^±(3 × 10^17). There's no infinity or NaN. A call with no answer fails with a `Problem`: `division_by_zero`, `not_real`, `too_large`, `unknown_sign` (from `pow`), `not_finite` (from `from_float`) or `not_a_number` (from `parse` or `read`).
 
 A negative base to an approximate exponent of 2^53 or more in size, positive or negative, fails with `unknown_sign`, since the exponent has lost the digit that says whether it's odd. An exact exponent has no such limit. A smaller approximate exponent is taken at the value that it has, so an error that it picked up earlier can still flip the sign: (3^50000 + 1) - 3^50000 is `~0`, and -1 to that power is `~1`.
 
@@ -42,9 +43,41 @@ These rules may surprise you:
 - A float is compared, rounded and made exact as the decimal that it prints as, so `~0.3` is level with 3/10, but the float 2^60, which prints as `~1152921504606847000`, is above the exact 2^60.
 - A result that's too close to zero, such as (1/2)^(10^19), becomes `~0`, gains no reason for that if it was already approximate, and counts as zero from then on, so dividing by it fails with `division_by_zero`.
 - Text with a "/" is a division, and the size limit applies to each side, so "1e20000/1e19999" is `~9.999999999999998` and not the exact 10.
-- Within about 2^-120 of a tie between two floats, relative to its size, a power or text outside an F64's range may give either of them.
+- Within about 2^-120 of a tie between two floats, relative to its size, a power, or text or a rounded number outside an F64's range, may give either of them.
 
 In bench/main.stet, adding small integers takes about 10 ns, small fractions 300 ns, and an irrational root 10 µs. The slowest call there, at the default size limit, takes about 40 ms.
+
+## Formats
+A `Format` says how a field shows, rounds and reads its numbers.
+
+```stet
+import local/number { Format, Number }
+
+fn main() {
+  money = Format(:places(2), group_mark: :comma)
+  price = money.read("1,234.50")
+  with_tax = price.add(price.mul(money.read("8.25%")))
+  Console.print(money.show(with_tax))  // ~1,336.35
+
+  charged = money.round(with_tax)
+  Console.print(money.show(charged))  // 1,336.35
+}
+```
+
+| Argument | Choices | Default |
+|-|-|-|
+| `precision` | `:places(0)` to `:places(1000)`, or `:significant_digits(1)` to `:significant_digits(1000)` | |
+| `rounding` | Any `Round` | `:half_up` |
+| `decimal_mark` | `:point` or `:comma` | `:point` |
+| `group_mark` | `none`, `:comma`, `:point`, `:apostrophe` or `:space`, but not the decimal mark | `none` |
+| `is_percent` | Whether 1/8 shows as `12.5%` | `false` |
+| `is_scientific` | Whether 123000 shows as `1.23e+5`. Places then count the digits after that mark | `false` |
+
+Asking for any other format fails with a `FormatProblem`: `bad_precision` or `same_marks`.
+
+- `show` rounds once, fills out the places or digits with zeros, and never fails. The text starts with `~` just when the number is approximate or the rounding changed it. An approximate number gets an exponent in any format if its rounded figure is 10^21 or more in size, or below 10^-21 and not zero, as in `~1.2345e+25`.
+- `round` gives the value that `show` writes, so that a field can store what it shows. An exact number stays exact within the size limit. An approximate one keeps its reasons and becomes the nearest float, or fails with `too_large` if it was rounded up out of a float's range.
+- `read` takes what `parse` does, but with the format's marks, and doesn't round. Group marks are optional, but have to be in the right places, so with commas for groups "1,5" and "0,125" are `not_a_number`. A final "%" means hundredths in any format, and can't go with a "/".
 
 ## What's proved
 The terms that the claims use are in src/rules.stet, and the meaning of a number's text is in src/notation.stet. The proofs rely on the claims of Stet's `big` and std.

@@ -1,6 +1,6 @@
 // Times everyday calls, and the slowest ones that the default size limit allows.
 
-import number { Number }
+import number { Format, Number }
 
 fn time(name: Str, count: Int, call: fn(Int) -> Number fails number.Problem) {
   start = Clock.monotonic()
@@ -27,6 +27,11 @@ fn main() {
   time("irrational square root", 10_000, i => Number.from_int(i).sqrt())
   time("float power", 10_000, i => Number.from_int(i).pow(float))
   time("round to cents", 100_000, i => Number.fraction(i, 7).round_to(2))
+  time("parse a price", 100_000, _ => Number.parse("1234.50"))
+
+  money = Format(:places(2), group_mark: :comma)
+  time("read a price", 100_000, _ => money.read("1,234.50"))
+  time("show a price", 100_000, i => Number.from_int(money.show(Number.fraction(i, 7)).size))
 
   a = Number.fraction(3, 7).pow(Number.from_int(23_000)).add(third)
   b = Number.parse("1e19000").add(int).div(Number.from_int(7).pow(Number.from_int(23_001)))
@@ -40,4 +45,9 @@ fn main() {
   time("longest rounding", 10, _ => a.round_to(43_000))
   time("longest parse", 10, _ => Number.parse(text))
   time("longest decimal", 10, _ => Number.parse(digits))
+
+  finest = Format(:significant_digits(1000), group_mark: :comma)
+  largest = Number.parse("1e19728").sub(int)
+  time("longest show", 10, _ => Number.from_int(finest.show(largest).size))
+  time("longest round in a format", 10, _ => finest.round(a))
 }

@@ -100,3 +100,10 @@ test "shown text with no ~ reads back as the very number, and text with one as a
     }
   }
 }
+
+test "README.md's price is read, taxed, rounded and shown" {
+  price = money().read("1,234.50")
+  with_tax = price.add(price.mul(money().read("8.25%")))
+  expect money().show(with_tax) == "~1,336.35"
+  expect money().show(money().round(with_tax)) == "1,336.35"
+}
