@@ -6,15 +6,16 @@ pub module
 must only panic explicitly
 must terminate
 
-part src/arithmetic, src/format, src/powers, src/rounding, src/rules, src/text
+part src/arithmetic, src/format, src/format_rules, src/powers, src/rounding, src/rules, src/text
 
 import big { Integer, power }
 import system
 import ./src/decimal_laws { rounded }
+import ./src/digit_laws { to_digits, to_places }
 import ./src/divisors { absolute, are_coprime, common_divisor, sign_of }
 import ./src/float { Float }
 import ./src/marks { Marks, plain_marks }
-import ./src/notation { Written, written_number }
+import ./src/notation { Written, written_in_field, written_number }
 import ./src/power_laws { Parts }
 import ./src/problem
 import ./src/ratio { Ratio, fraction_bits, reduced_bits }

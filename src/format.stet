@@ -73,6 +73,20 @@ pub fn Format.show(self, x: Number) -> Text {
 // limit, and an approximate one keeps its reasons and becomes the nearest float.
 pub fn Format.round(self, x: Number, max_bits: MaxBits = default_max_bits) -> Number fails Problem {
   claim never panics except ["deep recursion", scientific.shown]
+  spec true_result = @rounding_of(x)
+  claim if x.is_exact() {
+    if succeeds {
+      result.is_reduced_outcome(true_result.top(), true_result.bottom(), max_bits)
+    } else {
+      true_result.bits() > max_bits
+    }
+  } else if succeeds {
+    result.inherits(x, x)
+  } else {
+    absolute(x.magnitude()) >= 1 << 46
+  }
+
+  claim if fails { fails :too_large }
 
   decimal = @rounded(x)
   if x.is_exact() { return from_scientific(decimal, max_bits) }
@@ -83,6 +97,22 @@ pub fn Format.round(self, x: Number, max_bits: MaxBits = default_max_bits) -> Nu
 // The rest of the format is ignored, so nothing is rounded to it.
 pub fn Format.read(self, text: Str, max_bits: MaxBits = default_max_bits) -> Number fails Problem {
   claim never panics except ["deep recursion"]
+  claim if succeeds and text.trim().starts_with("~") { result.has_only(:float_operand) }
+  claim if written_in_field(text, @marks()) is none {
+    fails :not_a_number
+  } else if fails {
+    (fails :too_large) or fails :division_by_zero
+  }
+
+  claim if written_in_field(text, @marks()) is some(written) and not written.is_float {
+    if max(written.above.bits(), written.below.bits()) > max_bits {
+      fails or result.has_only(:size_limit)
+    } else if written.below.digits == 0 {
+      fails :division_by_zero
+    } else {
+      succeeds and result.is_reduced_outcome(written.top(), written.bottom(), max_bits)
+    }
+  }
 
   hundredths = text.trim().strip_suffix("%") else return parse_with(text, @marks(), 0, max_bits)
   if hundredths.has('/') { fail :not_a_number }
@@ -92,6 +122,14 @@ pub fn Format.read(self, text: Str, max_bits: MaxBits = default_max_bits) -> Num
 // Rounds once, from the true value or the decimal that a float prints as. Percent moves where that
 // happens, but the result isn't multiplied by 100.
 fn Format.rounded(self, x: Number) -> Scientific {
+  claim if x.is_exact() {
+    result.written() == @rounding_of(x) and absolute(result.exponent.value()) <= 1 << 49
+  }
+
+  claim if not x.is_exact() {
+    absolute(result.exponent.value()) <= absolute(x.magnitude()) / 3 + 2000
+  }
+
   if x.exact_value() is some(value) {
     return match @kept_precision() {
       :places(count) => scientific.round_ratio(value, count, @rounding)
@@ -101,6 +139,7 @@ fn Format.rounded(self, x: Number) -> Scientific {
 
   // A float's exponent can be far too large to work out its value as a fraction.
   decimal = scientific.shown(x.nearest_float())
+  proof digit_laws.short_integer_has_low_place(decimal.digits.value())
   match @kept_precision() {
     :places(count) => decimal.round(count, @rounding) else decimal
     :significant_digits(count) => scientific.round_to_digits(
@@ -121,6 +160,8 @@ fn Format.kept_precision(self) -> Precision {
 }
 
 fn Format.figure_text(self, figure: Scientific, is_exact: Bool) -> Text {
+  proved require absolute(figure.exponent.value()) <= if is_exact { 1 << 50 } else { 1 << 60 }
+
   if @is_scientific {
     return figure.exponent_text(@precision.places_after(0), @marks())
   }
@@ -137,7 +178,9 @@ fn Format.figure_text(self, figure: Scientific, is_exact: Bool) -> Text {
 fn Format.marks(self) -> Marks { Marks { decimal: @decimal_mark, group: @group_mark } }
 
 // How many digits follow the decimal mark, if the first significant one stands for 10^first_place.
-fn Precision.places_after(self, first_place: Int) -> Int {
+fn Precision.places_after(self, first_place: Int) -> Size {
+  proved require @is_allowed() and absolute(first_place) <= 1 << 51
+
   match self {
     :places(count) => count
     :significant_digits(count) => max(count - 1 - first_place, 0)

@@ -47,10 +47,16 @@ pub fn without_groups(text: Str, group: GroupMark?) -> Text? {
 
   mark = group else return text
   if not text.has(mark.byte) { return text }
+  proof notation.groups_by_position(text, mark.byte)
   if text.size % 4 == 0 or text[0] == '0' { return none }
 
   var digits = ""
   for at, byte in text.bytes {
+    invariant digits == text.bytes[..at].filter(kept => kept != mark.byte)
+    invariant every i in 0..at {
+      if (text.size - i) % 4 == 0 { text[i] == mark.byte } else { '0' <= text[i] <= '9' }
+    }
+
     if (text.size - at) % 4 == 0 {
       if byte != mark.byte { return none }
     } else {

@@ -43,6 +43,13 @@ pub spec fn written_number(text: [u8], marks: Marks, shift: Int) -> WrittenNumbe
   WrittenNumber { is_float, above, below }
 }
 
+// The same in a field, where a final "%" means hundredths, and can't go with a "/".
+pub spec fn written_in_field(text: [u8], marks: Marks) -> WrittenNumber? {
+  trimmed = text.trim()
+  if not trimmed.ends_with("%") { return written_number(text, marks, 0) }
+  if trimmed.has('/') { none } else { written_number(trimmed[..trimmed.size - 1], marks, -2) }
+}
+
 // A sign, digits with at most one decimal mark among them, and an exponent after an e or an E. Only
 // the digits have to be there. The value is multiplied by 10^shift. Returns none for any other
 // text.
@@ -91,6 +98,17 @@ pub spec fn unsigned(text: [u8]) -> [u8] {
 
 spec fn with_sign_of(text: [u8], n: Int) -> Int {
   if text.size > 0 and text[0] == '-' { -n } else { n }
+}
+
+// Counting from the right, proper groups have a mark in every fourth place, and digits in the rest.
+pub proof fn groups_by_position(text: [u8], mark: u8) {
+  decreases text.size
+  claim are_groups(text, mark)
+    == (text.size % 4 != 0 and text[0] != '0' and every i in 0..text.size {
+      if (text.size - i) % 4 == 0 { text[i] == mark } else { '0' <= text[i] <= '9' }
+    })
+
+  if text.size > 3 { groups_by_position(text[..text.size - 4], mark) }
 }
 
 pub proof fn leading_zeros_add_nothing(digits: [u8], count: Int) {

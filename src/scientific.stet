@@ -3,6 +3,7 @@
 import big { Integer, power }
 import system
 import ./decimal_laws { rounded }
+import ./digit_laws { leading_place, to_digits }
 import ./divisors { absolute }
 import ./float { Float }
 import ./marks { Marks, in_groups, plain_marks, without_groups }
@@ -21,6 +22,10 @@ pub spec fn Scientific.top(self) -> Int { @digits.value() * power(10, @exponent.
 
 pub spec fn Scientific.bottom(self) -> Int { power(10, -@exponent.value()) }
 
+pub spec fn Scientific.written(self) -> Written {
+  Written { digits: @digits.value(), exponent: @exponent.value() }
+}
+
 // No F64, and no point halfway between two, needs this many decimal places or digits.
 const f64_digits = 1100
 
@@ -30,7 +35,11 @@ const log10_of_2 = 0x4d10_4d42_7de7_fbcc
 pub fn power_of_ten(exponent: Size) -> Integer { Integer.from_int(10).pow(exponent) }
 
 // Zero has one digit.
-fn digit_count(n: Integer) -> Size { n.magnitude.decimal().size }
+fn digit_count(n: Integer) -> Size {
+  claim result == decimal(absolute(n.value())).size and 1 <= result <= Size.max_items()
+
+  n.magnitude.decimal().size
+}
 
 // The power of ten that the first significant digit stands for, which is 0 for zero.
 pub fn Scientific.first_digit_place(self) -> Integer {
@@ -138,8 +147,19 @@ pub fn round_ratio(value: Ratio, places: Int, rounding: Round) -> Scientific {
 // Rounds to a number of significant digits. The result has just that many, unless it's zero.
 pub fn round_to_digits(value: Ratio, count: Int, rounding: Round) -> Scientific {
   proved require 1 <= count <= Size.max_items()
+  claim result.written() == to_digits(value.top(), value.bottom(), count, rounding)
+  claim absolute(result.exponent.value())
+    <= count + absolute(leading_place(value.top(), value.bottom())) + 1
+  claim absolute(leading_place(value.top(), value.bottom())) <= Size.max_items()
 
   rounded_value = round_ratio(value, count - 1 - first_digit_place(value), rounding)
+  proof {
+    digit_laws.size_gives_length(absolute(rounded_value.digits.value()), count)
+    if value.top() != 0 {
+      digit_laws.rounding_keeps_length(value.top(), value.bottom(), count, rounding)
+    }
+  }
+
   if digit_count(rounded_value.digits) <= count { return rounded_value }
 
   // Rounding carried into a new digit, as from 9.995 to 10.00, so the last 0 is one too many.
@@ -151,12 +171,24 @@ pub fn round_to_digits(value: Ratio, count: Int, rounding: Round) -> Scientific 
 
 // The power of ten that a fraction's first significant digit stands for, which is 0 for zero.
 fn first_digit_place(value: Ratio) -> Int {
+  claim result == leading_place(value.top(), value.bottom())
+    and absolute(result) <= Size.max_items()
+
   if value.is_zero() { return 0 }
 
   // The parts' lengths can be one off.
   place = digit_count(value.numerator) - digit_count(value.denominator)
   top = value.numerator.abs().mul(power_of_ten(max(-place, 0)))
   bottom = value.denominator.mul(power_of_ten(max(place, 0)))
+  proof {
+    digit_laws.lengths_give_place(value.top(), value.bottom())
+    digit_laws.leading_place_is_unique(
+      value.top(),
+      value.bottom(),
+      if top.value() >= bottom.value() { place } else { place - 1 },
+    )
+  }
+
   if top.compare(bottom) >= 0 { place } else { place - 1 }
 }
 
@@ -260,9 +292,9 @@ pub fn Scientific.exponent_text(self, min_places: Size, marks: Marks) -> Text {
 
 // Writes this out in full, so the text grows with the exponent.
 pub fn Scientific.full_text(self, min_places: Size, marks: Marks) -> Text {
-  proved require absolute(@exponent.value()) <= Size.largest()
+  proved require @digits.is_zero() or absolute(@exponent.value()) <= Size.largest()
 
-  exponent = @exponent.to_int() else never
+  exponent = if @digits.is_zero() { 0 } else { @exponent.to_int() else never }
   with_point(@digits.mul(power_of_ten(max(exponent, 0))), max(-exponent, 0), min_places, marks)
 }
 
