@@ -20,6 +20,7 @@ import ./src/power_laws { Parts }
 import ./src/problem
 import ./src/ratio { Ratio, fraction_bits, reduced_bits }
 import ./src/scientific { Scientific }
+import ./src/spelling_laws
 import ./src/whole
 import ./src/wide { Operand }
 

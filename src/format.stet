@@ -61,12 +61,27 @@ pub fn Format.new(
 // Writes x, rounded once. The text starts with ~ unless it's the whole truth about x.
 pub fn Format.show(self, x: Number) -> Text {
   claim never panics except ["deep recursion", scientific.shown]
+  spec true_result = @rounding_of(x)
+  claim result.starts_with("~") != x.has_value(true_result.top(), true_result.bottom())
+  claim result.trim() == result
+  claim written_in_field(result, @marks()) is some(written)
+    and written.is_float == result.starts_with("~")
+    and if x.is_exact() { written.is_just(true_result) }
 
   decimal = @rounded(x)
   is_whole_truth = x.exact_value() is some(value) and decimal.equals(value)
   figure = decimal.shifted(Integer.from_int(if @is_percent { 2 } else { 0 }))
-  text = @figure_text(figure, x.is_exact())
-  "{if is_whole_truth { "" } else { "~" }}{text}{if @is_percent { "%" } else { "" }}"
+  bare = @figure_text(figure, x.is_exact())
+  text = "{if is_whole_truth { "" } else { "~" }}{bare}{if @is_percent { "%" } else { "" }}"
+  proof spelling_laws.field_text_spells(
+    text,
+    @marks(),
+    bare,
+    decimal.written(),
+    not is_whole_truth,
+    @is_percent,
+  )
+  text
 }
 
 // Returns the value that this format shows for x. An exact number stays exact within the size
@@ -161,6 +176,7 @@ fn Format.kept_precision(self) -> Precision {
 
 fn Format.figure_text(self, figure: Scientific, is_exact: Bool) -> Text {
   proved require absolute(figure.exponent.value()) <= if is_exact { 1 << 50 } else { 1 << 60 }
+  claim spelling_laws.spells(result, @marks(), figure.written())
 
   if @is_scientific {
     return figure.exponent_text(@precision.places_after(0), @marks())

@@ -14,6 +14,9 @@ pub spec fn Written.top(self) -> Int { @digits * power(10, @exponent) }
 
 pub spec fn Written.bottom(self) -> Int { power(10, -@exponent) }
 
+// Whether the value is n / d.
+pub spec fn Written.has_value(self, n: Int, d: Int) -> Bool { @top() * d == n * @bottom() }
+
 // The bits that the value needs, in lowest terms.
 pub spec fn Written.bits(self) -> Int { reduced_bits(@top(), @bottom()) }
 
@@ -26,6 +29,11 @@ pub spec fn WrittenNumber.top(self) -> Int {
 }
 
 pub spec fn WrittenNumber.bottom(self) -> Int { @above.bottom() * absolute(@below.top()) }
+
+// Whether this is a single decimal, with that value.
+pub spec fn WrittenNumber.is_just(self, value: Written) -> Bool {
+  @below == Written { digits: 1, exponent: 0 } and @above.has_value(value.top(), value.bottom())
+}
 
 // A decimal, or two with a "/" between them, and perhaps a ~ in front. Each may have spaces around
 // it. The first is multiplied by 10^shift. Returns none for any other text.
@@ -56,13 +64,19 @@ pub spec fn written_in_field(text: [u8], marks: Marks) -> WrittenNumber? {
 pub spec fn written_decimal(text: [u8], marks: Marks, shift: Int) -> Written? {
   (mantissa, exponent_text) = text.map(byte => byte.lower_ascii()).cut('e')
   exponent = if exponent_text is some(after_e) { try written_integer(after_e) } else { 0 }
+  written = try written_mantissa(mantissa, marks)
+  Written { digits: written.digits, exponent: written.exponent + exponent + shift }
+}
+
+// What comes before any exponent.
+pub spec fn written_mantissa(mantissa: [u8], marks: Marks) -> Written? {
   (before_point, after_point) = unsigned(mantissa).cut(marks.decimal.byte)
   whole_part = try ungrouped(before_point, marks.group)
   fraction = after_point else []
   if not are_digits(whole_part + fraction) { return none }
   Written {
     digits: with_sign_of(mantissa, value_of_digits(whole_part + fraction, 10)),
-    exponent: exponent - fraction.size + shift,
+    exponent: -fraction.size,
   }
 }
 

@@ -11,6 +11,7 @@ import ./notation { Written, are_digits, unsigned, written_decimal, written_inte
 import ./power_laws
 import ./problem { Problem }
 import ./ratio { Ratio, reduced_bits }
+import ./spelling_laws { spells, spells_as_mantissa }
 import ./whole { bit_length, quotient, rounded_quotient }
 import ./wide { Operand }
 
@@ -67,7 +68,16 @@ pub fn Scientific.to_ratio(self, max_bits: Size) -> Ratio? {
   if value.bits() <= max_bits { value } else { none }
 }
 
-pub fn Scientific.equals(self, value: Ratio) -> Bool { @to_ratio(value.bits()) == value }
+pub fn Scientific.equals(self, value: Ratio) -> Bool {
+  claim result == value.has_value(@top(), @bottom())
+
+  proof if value.has_value(@top(), @bottom()) {
+    divisors.lowest_terms_are_unique(@top(), @bottom(), value.top(), value.bottom())
+  }
+
+  same = @to_ratio(value.bits()) else return false
+  same.compare(value) == 0
+}
 
 // Returns the nearest float. With a far exponent, a value that's a hair from halfway between two
 // may give either.
@@ -285,28 +295,74 @@ pub fn decimal_text(value: Ratio) -> Text? {
 
 // Writes this with one digit before the decimal mark, and an exponent.
 pub fn Scientific.exponent_text(self, min_places: Size, marks: Marks) -> Text {
+  claim spells(result, marks, @written())
+
   place = @first_digit_place()
   mantissa = with_point(@digits, digit_count(@digits) - 1, min_places, marks)
-  "{mantissa}e{if place.negative { "" } else { "+" }}{place}"
+  text = "{mantissa}e{if place.negative { "" } else { "+" }}{place}"
+  proof spelling_laws.exponent_scales(
+    text,
+    marks,
+    mantissa,
+    Written { digits: @digits.value(), exponent: 1 - decimal(absolute(@digits.value())).size },
+    place.value(),
+  )
+  text
 }
 
 // Writes this out in full, so the text grows with the exponent.
 pub fn Scientific.full_text(self, min_places: Size, marks: Marks) -> Text {
   proved require @digits.is_zero() or absolute(@exponent.value()) <= Size.largest()
+  claim spells(result, marks, @written())
 
   exponent = if @digits.is_zero() { 0 } else { @exponent.to_int() else never }
-  with_point(@digits.mul(power_of_ten(max(exponent, 0))), max(-exponent, 0), min_places, marks)
+  text =
+    with_point(@digits.mul(power_of_ten(max(exponent, 0))), max(-exponent, 0), min_places, marks)
+  proof spelling_laws.mantissa_alone_spells(text, marks, Written {
+    digits: @digits.value(),
+    exponent,
+  })
+
+  text
 }
 
 // Writes digits / 10^places, with zeros at the end of its fraction only to fill out `min_places`.
 fn with_point(digits: Integer, places: Size, min_places: Size, marks: Marks) -> Text {
+  claim spells_as_mantissa(result, marks, Written { digits: digits.value(), exponent: -places })
+
+  spec size = absolute(digits.value())
+  proof digit_laws.length_gives_size(size)
+  proof spelling_laws.each_digit_is_a_character(decimal(size))
   padded = digits.magnitude.decimal().pad_start(places + 1, '0')
+  prove padded == repeated_byte('0', max(places + 1 - decimal(size).size, 0)) + decimal(size)
   point = padded.size - places
   sign = if digits.negative { "-" } else { "" }
-  whole_part = in_groups(padded[..point], marks.group)
-  fraction = without_last_zeros(padded[point..]).pad_end(min_places, '0')
-  if fraction.is_empty() { return "{sign}{whole_part}" }
-  "{sign}{whole_part}{Char(marks.decimal.byte)}{fraction}"
+  whole_part = in_groups(padded[..point], marks)
+  fraction = without_last_zeros(padded[point..])
+  var text = "{sign}{whole_part}"
+  if max(fraction.size, min_places) > 0 { text.push(marks.decimal.byte) }
+  text.add(fraction)
+  text.add("0".repeat(min_places - fraction.size))
+
+  // Zeros were added at the start, and added or dropped at the end.
+  proof {
+    filled = fraction.bytes + repeated_byte('0', max(min_places - fraction.size, 0))
+    all = padded.bytes[..point] + filled
+    decimal_back(size)
+    notation.leading_zeros_add_nothing(padded, padded.size - decimal(size).size)
+    prove value_of_digits(padded, 10) == size
+    spelling_laws.last_zeros_keep_level(all, padded, point + fraction.size, point)
+    spelling_laws.parts_make_mantissa(
+      text,
+      marks,
+      digits.negative,
+      whole_part,
+      padded.bytes[..point],
+      filled,
+    )
+  }
+
+  text
 }
 
 fn without_last_zeros(digits: Str) -> Str {
