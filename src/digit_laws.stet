@@ -179,3 +179,54 @@ proof fn rounding_stays_between(n: Int, d: Int, low: Int, high: Int, rounding: R
 
   prove absolute(n) - d < absolute(rounded(n, d, rounding)) * d < absolute(n) + d
 }
+
+// A value that has no more places is its own rounding.
+pub proof fn places_are_kept(n: Int, d: Int, value: Written, rounding: Round) {
+  require d > 0, value.has_value(n, d)
+  claim to_places(n, d, -value.exponent, rounding) == value
+
+  decimal_laws.rounding_is_unique(
+    value.digits,
+    n * value.bottom(),
+    d * power(10, value.exponent),
+    rounding,
+  )
+}
+
+// So is a value that has been rounded to that many significant digits.
+pub proof fn digits_are_kept(
+  first_n: Int,
+  first_d: Int,
+  n: Int,
+  d: Int,
+  count: Int,
+  rounding: Round,
+) {
+  require first_d > 0, d > 0, count >= 1
+
+  spec value = to_digits(first_n, first_d, count, rounding)
+
+  require value.has_value(n, d)
+
+  claim to_digits(n, d, count, rounding) == value
+
+  places_are_kept(n, d, value, rounding)
+  if first_n == 0 {
+    prove value.digits == 0 and n == 0
+  } else {
+    rounding_keeps_length(first_n, first_d, count, rounding)
+    prove power(10, count - 1) <= absolute(value.digits) < power(10, count)
+    digits_give_place(n, d, value, count - 1)
+    digits_give_place(n, d, value, count)
+    leading_place_is_unique(n, d, value.exponent + count - 1)
+  }
+}
+
+proof fn digits_give_place(n: Int, d: Int, value: Written, place: Int) {
+  require d > 0, place >= 0, value.has_value(n, d)
+  claim reaches(n, d, value.exponent + place) == (absolute(value.digits) >= power(10, place))
+
+  shift_moves_place(n, d, value.exponent + place, -value.exponent)
+  scale = d * power(10, value.exponent)
+  prove absolute(n * value.bottom()) == absolute(value.digits) * scale
+}
