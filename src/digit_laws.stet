@@ -73,8 +73,6 @@ proof fn shift_moves_place(n: Int, d: Int, place: Int, shift: Int) {
   (up, down) =
     (power(10, shift) * power(10, -place - shift), power(10, -shift) * power(10, place + shift))
   powers_add(place, shift)
-  prove up * power(10, place) == down * power(10, -place)
-  prove absolute(n * power(10, shift)) == absolute(n) * power(10, shift)
   order_is_kept(absolute(n), d, power(10, -place), power(10, place), up, down)
 }
 
@@ -93,8 +91,6 @@ pub proof fn powers_add(a: Int, b: Int) {
 proof fn order_is_kept(n: Int, d: Int, p: Int, q: Int, other_p: Int, other_q: Int) {
   require p > 0, q > 0, other_p > 0, other_q > 0, other_p * q == other_q * p
   claim (n * p >= d * q) == (n * other_p >= d * other_q)
-
-  prove (n * p - d * q) * other_q == (n * other_p - d * other_q) * q
 }
 
 // The difference in the parts' lengths is the leading place, or one too high.
@@ -108,7 +104,6 @@ pub proof fn lengths_give_place(n: Int, d: Int) {
   length_gives_size(absolute(n))
   length_gives_size(d)
   powers_add(gap - 1, bottom_size)
-  powers_add(gap + 1, bottom_size - 1)
   order_is_kept(
     absolute(n),
     d,
@@ -131,6 +126,7 @@ pub proof fn leading_place_is_unique(n: Int, d: Int, place: Int) {
   require d > 0, reaches(n, d, place), not reaches(n, d, place + 1)
   claim leading_place(n, d) == place
 
+  // Of two such places, the higher would show that the one above the lower is reached.
   found = leading_place(n, d)
   if found < place { lower_place_is_reached(n, d, found + 1, place) }
   if found > place { lower_place_is_reached(n, d, place + 1, found) }
@@ -150,7 +146,6 @@ pub proof fn short_integer_has_low_place(n: Int) {
 
   place = leading_place(n, 1)
   if place >= 25 { lower_place_is_reached(n, 1, 25, place) }
-  if place < 0 { lower_place_is_reached(n, 1, place + 1, 0) }
 }
 
 // Rounding to significant digits gives just that many, or else carries to a power of ten.
@@ -176,21 +171,12 @@ pub proof fn rounding_keeps_length(n: Int, d: Int, count: Int, rounding: Round) 
 proof fn rounding_stays_between(n: Int, d: Int, low: Int, high: Int, rounding: Round) {
   require d > 0, d * low <= absolute(n) <= d * high
   claim low <= absolute(rounded(n, d, rounding)) <= high
-
-  prove absolute(n) - d < absolute(rounded(n, d, rounding)) * d < absolute(n) + d
 }
 
 // A value that has no more places is its own rounding.
 pub proof fn places_are_kept(n: Int, d: Int, value: Written, rounding: Round) {
   require d > 0, value.has_value(n, d)
   claim to_places(n, d, -value.exponent, rounding) == value
-
-  decimal_laws.rounding_is_unique(
-    value.digits,
-    n * value.bottom(),
-    d * power(10, value.exponent),
-    rounding,
-  )
 }
 
 // So is a value that has been rounded to that many significant digits.
@@ -215,6 +201,8 @@ pub proof fn digits_are_kept(
     prove value.digits == 0 and n == 0
   } else {
     rounding_keeps_length(first_n, first_d, count, rounding)
+
+    // It has just `count` digits, so it's rounded again at the place where they end.
     prove power(10, count - 1) <= absolute(value.digits) < power(10, count)
     digits_give_place(n, d, value, count - 1)
     digits_give_place(n, d, value, count)
@@ -227,6 +215,4 @@ proof fn digits_give_place(n: Int, d: Int, value: Written, place: Int) {
   claim reaches(n, d, value.exponent + place) == (absolute(value.digits) >= power(10, place))
 
   shift_moves_place(n, d, value.exponent + place, -value.exponent)
-  scale = d * power(10, value.exponent)
-  prove absolute(n * value.bottom()) == absolute(value.digits) * scale
 }

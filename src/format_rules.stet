@@ -52,8 +52,6 @@ pub proof fn shown_text_reads_back(format: Format, x: Number, max_bits: MaxBits)
 proof fn equal_fractions_chain(a: Int, b: Int, c: Int, d: Int, e: Int, f: Int) {
   require d > 0, a * d == c * b, e * d == c * f
   claim a * f == e * b
-
-  divisors.cancel(d, a * f, e * b)
 }
 
 // Showing an exact result of Round gives the same text, with no ~.
@@ -68,7 +66,6 @@ pub proof fn show_and_round_agree(format: Format, x: Number, max_bits: MaxBits) 
   if format.round(x, max_bits) returns stored and stored.is_exact() {
     value = format.rounding_of(x)
     divisors.parts_are_coprime(value.top(), value.bottom())
-    prove stored.has_value(value.top(), value.bottom())
     rounding_again_changes_nothing(format, x, stored)
 
     // So it's the same figure that's written.

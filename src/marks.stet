@@ -36,7 +36,6 @@ pub fn in_groups(digits: Str, marks: Marks) -> Text {
     invariant text.size
       == if at == 0 { 0 } else { size - (digits.size - at) - (digits.size - at) / 3 }
     invariant text.bytes.filter(byte => byte != mark.byte) == digits.bytes[..at]
-    invariant at == 0 or text[0] == digits[0]
     invariant every i in 0..text.size {
       if (size - i) % 4 == 0 { text[i] == mark.byte } else { '0' <= text[i] <= '9' }
     }

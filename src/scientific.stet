@@ -331,10 +331,8 @@ fn with_point(digits: Integer, places: Size, min_places: Size, marks: Marks) -> 
   claim spells_as_mantissa(result, marks, Written { digits: digits.value(), exponent: -places })
 
   spec size = absolute(digits.value())
-  proof digit_laws.length_gives_size(size)
   proof spelling_laws.each_digit_is_a_character(decimal(size))
   padded = digits.magnitude.decimal().pad_start(places + 1, '0')
-  prove padded == repeated_byte('0', max(places + 1 - decimal(size).size, 0)) + decimal(size)
   point = padded.size - places
   sign = if digits.negative { "-" } else { "" }
   whole_part = in_groups(padded[..point], marks)

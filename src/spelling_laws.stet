@@ -2,11 +2,9 @@
 
 import big { power }
 import ./decimal_laws
-import ./digit_laws
 import ./marks { Marks }
 import ./notation {
-  Written, are_digits, ungrouped, written_decimal, written_in_field, written_integer,
-  written_mantissa,
+  Written, are_digits, ungrouped, written_decimal, written_in_field, written_mantissa,
 }
 
 // Whether the two have the same value. Only the gap between their exponents matters.
@@ -85,11 +83,9 @@ pub proof fn parts_make_mantissa(
   claim written_mantissa(text, marks)
     == some(Written { digits: if is_negative { -size } else { size }, exponent: -fraction.size })
 
-  prove every i in 0..fraction.size { (whole + fraction)[whole.size + i] == fraction[i] }
   prove not groups.has(marks.decimal.byte)
   prove notation.unsigned(text)
     == if fraction.size == 0 { groups } else { groups + [marks.decimal.byte] + fraction }
-  cut_join(groups, marks.decimal.byte, fraction)
 }
 
 // Digits that differ only in the zeros at their ends are level, if their first digits line up.
@@ -115,9 +111,6 @@ pub proof fn mantissa_alone_spells(text: [u8], marks: Marks, value: Written) {
 
   claim spells(text, marks, value)
 
-  prove text.map(byte => byte.lower_ascii()) == text
-
-  cut_join(text, 'e', [])
   if value.exponent > 0 and written_mantissa(text, marks) is some(written) {
     big.exponents_add(10, value.exponent, -written.exponent)
   }
@@ -141,13 +134,8 @@ pub proof fn exponent_scales(
   claim spells(text, marks, Written { digits: value.digits, exponent: value.exponent + exponent })
 
   size = max(exponent, -exponent)
-  digit_laws.length_gives_size(size)
   decimal_back(size)
-  prove notation.unsigned(exponent_text) == decimal(size)
-  prove written_integer(exponent_text) == some(exponent)
-  prove is_bare(text)
   prove text.map(byte => byte.lower_ascii()) == text
-  cut_join(mantissa, 'e', exponent_text)
 }
 
 // A ~ in front makes it a float, and a "%" after it makes it hundredths.
@@ -173,9 +161,7 @@ pub proof fn field_text_spells(
   before = (if is_float { ['~'] } else { [] }) + figure
   prove text.trim() == text and before.trim() == before and figure.trim() == figure
   prove text.ends_with("%") == is_percent and not text.has('/') and not figure.has('/')
-  prove text[..before.size] == before and before[if is_float { 1 } else { 0 }..] == figure
   prove before.starts_with("~") == is_float
   cut_join(figure, '/', [])
-  prove written_decimal(figure, marks, -shift) is not none
   if written_decimal(figure, marks, -shift) is some(above) { level_means_equal(above, value) }
 }
