@@ -379,7 +379,7 @@ pub spec fn Scientific.stands_for(self, written: Written, max_bits: Int) -> Bool
 }
 
 // Reads text such as "12", "-.5" or "6.02e23", and multiplies it by 10^shift.
-pub fn parse(text: Str, marks: Marks, shift: Int, max_bits: Size) -> Scientific? {
+pub fn parse(text: Str, marks: Marks, shift: i8, max_bits: Size) -> Scientific? {
   claim (result is none) == (written_decimal(text, marks, shift) is none)
   claim if result is some(decimal) and written_decimal(text, marks, shift) is some(written) {
     decimal.stands_for(written, max_bits)
@@ -399,7 +399,7 @@ pub fn parse(text: Str, marks: Marks, shift: Int, max_bits: Size) -> Scientific?
   var digits = try without_groups(before_point, marks.group)
   digits.add(fraction)
   if digits.is_empty() or not digits.bytes.all(byte => byte.is_digit()) { return none }
-  from_digits(is_negative, digits, exponent.sub_int(fraction.size).add_int(shift), max_bits)
+  from_digits(is_negative, digits, exponent.add_int(Int(shift) - fraction.size), max_bits)
 }
 
 // `big` has one of these, but only claims to read text that it would write.

@@ -57,7 +57,7 @@ pub fn Number.parse(text: Str, max_bits: MaxBits = default_max_bits) -> Number f
 }
 
 // Multiplies what comes before any "/" by 10^shift, and only then rounds it or applies the limit.
-fn parse_with(text: Str, marks: Marks, shift: Int, max_bits: MaxBits) -> Number fails Problem {
+fn parse_with(text: Str, marks: Marks, shift: i8, max_bits: MaxBits) -> Number fails Problem {
   claim if succeeds and text.trim().starts_with("~") { result.has_only(:float_operand) }
   claim if written_number(text, marks, shift) is none {
     fails :not_a_number
