@@ -45,7 +45,7 @@ These rules may surprise you:
 - Text with a "/" is a division, and the size limit applies to each side, so "1e20000/1e19999" is `~9.999999999999998` and not the exact 10.
 - Within about 2^-120 of a tie between two floats, relative to its size, a power, or text or a rounded number outside an F64's range, may give either of them.
 
-In bench/main.stet, adding small integers takes about 10 ns, small fractions 300 ns, and an irrational root 10 µs. The slowest call there, at the default size limit, takes about 40 ms.
+In bench/main.stet, adding small integers takes about 10 ns, small fractions 300 ns, showing a price 1 µs, and an irrational root 10 µs. The slowest call there, at the default size limit, takes about 40 ms.
 
 ## Formats
 A `Format` says how a field shows, rounds and reads its numbers.
@@ -80,7 +80,7 @@ Asking for any other format fails with a `FormatProblem`: `bad_precision` or `sa
 - `read` takes what `parse` does, but with the format's marks, and doesn't round. Group marks are optional, but have to be in the right places, so with commas for groups "1,5" and "0,125" are `not_a_number`. A final "%" means hundredths in any format, and can't go with a "/".
 
 ## What's proved
-The terms that the claims use are in src/rules.stet, and the meaning of a number's text is in src/notation.stet. The proofs rely on the claims of Stet's `big` and std.
+The terms that the claims use are in src/rules.stet and src/format_rules.stet, and the meaning of a number's text is in src/notation.stet. The proofs rely on the claims of Stet's `big` and std.
 
 **Exact numbers**
 - Every exact number is in lowest terms and has the simplest kind that holds it, so two with the same value are `==`. `"{x}"` writes just that numerator and denominator.
@@ -97,27 +97,37 @@ The terms that the claims use are in src/rules.stet, and the meaning of a number
 - A result of `pow` has the right sign for an exact exponent, and for every whole number whose nearest float is the approximate exponent, though it may be `~0`. That's for the operands as they're passed, whatever errors they already have.
 - `compare` is a total order over exact and approximate numbers together. It goes by each number's nearest float, and breaks a tie by the exact value, or the decimal that was picked for a float.
 
+**Formats**
+- `Format(…)` succeeds just for a precision in range and two different marks.
+- Shown text with no `~`, read in the same format, is the very number that was shown, if that's within the size limit. Text with a `~` never reads back as exact.
+- Showing an exact result of `round` gives the same text as showing the number did, with no `~`.
+- For an exact number, `show` writes text that spells the true value, rounded once as the format asks. `round` gives exactly that if it's within the size limit, and otherwise records `size_limit` alone or fails. For an approximate number, `round` keeps just its reasons.
+- Shown text starts with `~` just when the number is approximate or the rounding changed it, and `read` never calls it `not_a_number`.
+- What's said of `parse` above and below holds for `read`, with the format's marks and a final "%".
+
 **Failures**
 - Arithmetic, powers and roots fail with `division_by_zero` just for a zero divisor or degree, or zero to a negative power or degree. They fail with `not_real` just for a negative number's even root, or its power by an even denominator or an approximate exponent that isn't whole. Telling whether an approximate exponent is whole is only tested.
 - `pow` fails with `unknown_sign` just for a negative base and an approximate exponent of 2^53 or more in size. Roots never do.
 - Their only other failure is `too_large`. The four operations and roots give it only for an approximate operand whose size is outside about 10^±(10^16). With a base between 2^-65,535 and 2^65,535 in size, a power gives it only for an exponent larger than 2^39.
 - `round_to` fails only with `too_large`, and only for 2^46 places or more, either way.
+- A format's `round` fails only with `too_large`, for an exact result that's past the size limit, or an approximate number whose size is outside about 10^±(10^13).
 - `parse` fails with `not_a_number` just for text that isn't a number. For text that is, it can only fail with `too_large` or `division_by_zero`. `from_float` fails just for an infinity or NaN.
 
 **No crash, no endless loop**
 - Every call ends.
 - No call panics, overflows or indexes out of range, apart from running out of memory or stack (`big` recurses), and six checks that are made at run time:
   - Two in `whole.estimate_root`, that an F64's `log2` and `exp2` gave a usable first guess. Powers and roots reach them.
-  - Four in `scientific.shown`, that a float has a short decimal. Printing, rounding, comparing and `assume_exact` reach them.
+  - Four in `scientific.shown`, that a float has a short decimal. Printing, showing, rounding, comparing and `assume_exact` reach them.
 
 `stet add` doesn't use the proofs, so it still reports a few guards and three loops. The `must` lines in number.stet make `stet prove` fail unless it rules those out.
 
 ## What's only tested
 - The value of any other approximate result, and of `to_float` and `decimal_text`. Powers are checked to a relative error of 2^-52, and for the very float at and near a tie.
 - That the decimal picked for a float is the one that it prints as, and reads back as that float. So it's only tested that `compare` and rounding treat a float as it prints.
-- That `parse` succeeds for text with a `~`, or past the size limit.
+- That `parse` and `read` succeed for text with a `~`, or past the size limit, and that a format's `round` succeeds past that limit.
+- How shown text looks: which marks it has, the zeros that fill it out, and whether it has groups, a "%" or an exponent. The figure that's shown for an approximate number is only tested too.
 - Just where `too_large` begins, which is far beyond the bounds above, and that a result too close to zero becomes `~0`.
 - That those six checks never fail.
-- That a call is quick. No proof limits its time or memory, and both grow with the `max_bits` that you pass. For `parse` they also grow with the text, at worst by about 0.1 s for each million bytes, so limit the length of text from outside.
+- That a call is quick. No proof limits its time or memory, and both grow with the `max_bits` that you pass. For `parse` and `read` they also grow with the text, at worst by about 0.1 s for each million bytes, so limit the length of text from outside.
 
-test/oracle.py compares about 17,000 results with Python's fractions and decimals, up to the size limit. test/edges.py does so for the answer or the Problem of every pair of 33 edge values, and for texts of millions of digits.
+test/oracle.py compares about 17,000 results with Python's fractions and decimals, up to the size limit. test/edges.py does so for the answer or the Problem of every pair of 33 edge values, and for texts of millions of digits. test/formats.py compares about 36,000 answers of `show`, `round` and `read` with a model in Python.
