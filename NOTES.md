@@ -1,7 +1,7 @@
 # Notes
 
 ## Open questions
-None.
+- Is it right that Smaller, Larger and Clamp give an approximate result whenever an operand is approximate, even if the number that's picked is exact? The ticket has no such case. I took it that they must, by rules 1 and 5: the square root of 2, squared, is `~2.0000000000000004`, so an exact Smaller of that and 2.0000000000000001 would be the wrong one. The price is that a bound that no float prints as comes back rounded, perhaps to just outside: `~0` clamped between 1/3 and 1 is `~0.3333333333333333`.
 
 ## Rules that must always hold
 1. A result that says it's exact is the true answer.
@@ -13,6 +13,8 @@ None.
 7. A power never guesses its sign from digits that were lost. If the exponent is too large to tell, I'm told so. This covers the rounding of the exponent itself, and not errors from earlier steps.
 8. Shown text with no `~` is the whole truth: read in the same format, within the size limit, it's the very number that I showed. Text with a `~` never reads back as exact.
 9. Show and Round agree. Showing an exact result of Round gives the same text, with no `~`.
+10. Swapping the two numbers never changes the value that Smaller or Larger gives.
+11. Clamping a result again, to the same bounds, changes nothing.
 
 ## Other rules
 - The default size limit is 65,536 bits, and a number past it becomes a float with the wide exponent, so 10^100000 is `~1e+100000`.
@@ -43,3 +45,5 @@ None.
 - Read uses only a format's marks. Group marks are optional, and come only before the decimal mark and any exponent, on either side of a "/". The first group has one to three digits and doesn't start with 0, and every other has three.
 - The space and the apostrophe that mark groups are ASCII's, so a no-break space or a curly apostrophe is `not_a_number`.
 - For Read, a final "%" means hundredths in any format, and may follow any whitespace that `parse` skips. The size limit, or a float's one rounding, applies after that. Text with both "%" and "/" is `not_a_number`.
+- Smaller, Larger and Clamp pick by `compare`, and take no size limit. If any operand is approximate, even a bound that isn't reached, the result is the float nearest to the pick, with the reasons of all the operands.
+- Clamp includes both bounds, which may be level. If the lowest is above the highest, by `compare`, it fails with the Problem `crossed_bounds`, whatever the number is. That's its only failure, and Smaller and Larger have none.
