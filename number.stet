@@ -6,7 +6,14 @@ pub module
 must only panic explicitly
 must terminate
 
-part src/arithmetic, src/format, src/format_rules, src/powers, src/rounding, src/rules, src/text
+part src/arithmetic
+part src/bounds
+part src/format
+part src/format_rules
+part src/powers
+part src/rounding
+part src/rules
+part src/text
 
 import big { Integer, power }
 import system
