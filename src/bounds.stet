@@ -13,6 +13,16 @@ pub fn Number.larger(self, other: Number) -> Number {
   picked(if @compare(other) >= 0 { self } else { other }, @losses().union(other.losses()))
 }
 
+// Returns the bound that this is beyond, or else its own value. If any of the three is approximate,
+// it's the nearest float to that. Fails if `lowest` is above `highest`.
+pub fn Number.clamp(self, lowest: Number, highest: Number) -> Number fails Problem {
+  if lowest.compare(highest) > 0 { fail :crossed_bounds }
+
+  losses = @losses().union(lowest.losses()).union(highest.losses())
+  if @compare(lowest) < 0 { return picked(lowest, losses) }
+  picked(if @compare(highest) > 0 { highest } else { self }, losses)
+}
+
 // The result of picking x from among operands that have these losses between them.
 fn picked(take x: Number, losses: Losses) -> Number {
   if losses == Losses {} { x } else { approximate(x.nearest_float(), losses) }

@@ -6,6 +6,7 @@ pub table Problem  | message: Str {
   not_a_number     | "the text isn't a number"
   not_finite       | "an infinity or NaN isn't a number"
   unknown_sign     | "the exponent is too large to tell whether it's odd"
+  crossed_bounds   | "the lowest bound is above the highest"
 }
 
 Problem is Shown {

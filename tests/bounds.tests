@@ -1,5 +1,5 @@
-import number { Number }
-import ./samples { float, int, long_power, over }
+import number { Number, Problem }
+import ./samples { float, int, long_power, money, over }
 
 // Whether Smaller and Larger give just these results, with a and b in either order.
 fn sorts_to(a: Number, b: Number, lower: Number, higher: Number) -> Bool {
@@ -37,6 +37,8 @@ test "an approximate number that's picked stays as it is" {
 test "a number past the default size limit comes through whole" {
   long = int(2).pow(int(70_000), max_bits: 100_000)
   expect long.is_exact() and sorts_to(long, int(1), int(1), long)
+  expect long.clamp(int(1), long.add(long, max_bits: 100_000)) == long
+  expect int(1).clamp(long, long) == long
 
   // It's the float that costs it its exactness here, and not its size.
   expect long.larger(float(1.0)) == long.mul(float(1.0))
@@ -62,4 +64,78 @@ test "level numbers give the value that they share, with the reasons of both" {
   both = root.mul(float(1.0))
   expect both.reasons() == [:float_operand, :irrational]
   expect sorts_to(root, Number.parse("{root}"), both, both)
+}
+
+test "a fee is 2.9%, but at least 0.30 and at most 25" {
+  fees = ["5", "100", "1,234.50"].map(amount => {
+    money().read(amount).mul(money().read("2.9%")).clamp(Number.parse("0.30"), int(25))
+  })
+
+  expect fees == [over(3, 10), over(29, 10), int(25)]
+  expect fees.map(fee => money().show(fee)) == ["0.30", "2.90", "25.00"]
+}
+
+test "both bounds count as inside, and may be level" {
+  expect int(0).clamp(int(0), int(100)) == int(0) and int(100).clamp(int(0), int(100)) == int(100)
+  expect over(-1, 1000).clamp(int(0), int(100)) == int(0)
+  expect Number.parse("100.001").clamp(int(0), int(100)) == int(100)
+  expect [3, 5, 7].all(n => int(n).clamp(int(5), int(5)) == int(5))
+  expect int(1).clamp(float(0.3), over(3, 10)) == float(0.3)
+}
+
+test "crossed bounds fail, whatever the number is" {
+  for n in [0, 5, 20] { expect int(n).clamp(int(10), int(1)) fails :crossed_bounds }
+  expect over(1, 3).clamp(just_over_a_third(), over(1, 3)) fails :crossed_bounds
+  expect "{Problem.crossed_bounds}" == "the lowest bound is above the highest"
+
+  // These bounds have the same nearest float, but that doesn't uncross them.
+  expect float(0.5).clamp(just_over_a_third(), over(1, 3)) fails :crossed_bounds
+  expect int(0).clamp(over(1, 3), float(1.0 / 3.0)) fails :crossed_bounds
+}
+
+test "a clamped number has the reasons of all three operands" {
+  root = int(2).sqrt()
+  inside = root.clamp(int(1), int(2))
+  expect "{inside}" == "~1.4142135623730951" and inside.reasons() == [:irrational]
+
+  capped = root.clamp(int(0), int(1))
+  expect "{capped}" == "~1" and capped.reasons() == [:irrational]
+  expect int(1).clamp(int(0), float(2.0)) == float(1.0)
+  expect int(9).clamp(float(0.0), int(2)) == float(2.0)
+  expect root.clamp(float(0.0), int(10).pow(int(100_000))).reasons()
+    == [:float_operand, :irrational, :size_limit]
+}
+
+test "a bound that no float prints as comes back as its nearest, and stays there" {
+  raised = float(0.0).clamp(over(1, 3), int(1))
+  expect "{raised}" == "~0.3333333333333333" and raised.clamp(over(1, 3), int(1)) == raised
+}
+
+// Numbers of every kind, many of them level or with the same nearest float.
+fn awkward_numbers() -> List<Number> {
+  texts = [
+    "~-5e347063955532709836", "-1e400", "~-1e400", "-2", "0", "~0", "~1e-347063955532709805", "0.3",
+    "~0.3", "1/3", "~0.3333333333333333", "1152921504606846976", "~1152921504606846976",
+    "1152921504606847001", "1e20000", "~1e20000",
+  ]
+
+  texts.map(text => Number.parse(text)) + [just_over_a_third(), int(2).sqrt()]
+}
+
+test "swapping two numbers changes nothing, and nor does clamping again" {
+  set_time_limit(120s)
+  numbers = awkward_numbers()
+  for a in numbers {
+    for b in numbers {
+      expect a.smaller(b) == b.smaller(a) and a.larger(b) == b.larger(a)
+      for x in numbers {
+        if a.compare(b) > 0 {
+          expect x.clamp(a, b) fails :crossed_bounds
+        } else {
+          once = x.clamp(a, b)
+          expect once.clamp(a, b) == once and once == x.larger(a).smaller(b)
+        }
+      }
+    }
+  }
 }
