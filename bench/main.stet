@@ -27,6 +27,7 @@ fn main() {
   time("irrational square root", 10_000, i => Number.from_int(i).sqrt())
   time("float power", 10_000, i => Number.from_int(i).pow(float))
   time("round to cents", 100_000, i => Number.fraction(i, 7).round_to(2))
+  time("clamp a fraction", 100_000, i => Number.fraction(i, 7000).clamp(third, int))
   time("parse a price", 100_000, _ => Number.parse("1234.50"))
 
   money = Format(:places(2), group_mark: :comma)
@@ -43,6 +44,7 @@ fn main() {
   time("longest square root", 10, _ => a.sqrt())
   time("longest exponent", 10, _ => a.pow(b))
   time("longest rounding", 10, _ => a.round_to(43_000))
+  time("longest clamp", 10, _ => a.clamp(b, a))
   time("longest parse", 10, _ => Number.parse(text))
   time("longest decimal", 10, _ => Number.parse(digits))
 

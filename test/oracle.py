@@ -108,6 +108,26 @@ def add_parsing(length, limit):
     cases.append((f"{limit} parse {text}", exactly(Fraction(text), limit)))
 
 
+def add_bounds(texts):
+    """Picks among three numbers, each taken as it's written."""
+    x, low, high = (Fraction(text.lstrip("~")) for text in texts)
+
+    def picked(value, operands):
+        return same_float(float(value)) if any("~" in text for text in operands) else exactly(value, LIMIT)
+
+    for name, value in [("smaller", min(x, low)), ("larger", max(x, low))]:
+        cases.append((f"{LIMIT} {name} {texts[0]} {texts[1]}", picked(value, texts[:2])))
+    clamped = picked(sorted([x, low, high])[1], texts) if low <= high else lambda words: words == ["crossed_bounds"]
+    cases.append((f"{LIMIT} clamp {' '.join(texts)}", clamped))
+
+
+def hard_to_order():
+    x = fraction(80)
+    printed = repr(float(x))
+    close = [x, x + x / 10**30, Fraction(float(x)), printed, f"~{printed}"]
+    return [str(y) for y in rng.choices(close + [fraction(80), fraction(80), f"~{float(fraction(80))!r}"], k=3)]
+
+
 for _ in range(1000):
     limit = rng.choice([64, 100, 256, LIMIT])
     length = rng.choice([8, 64, 128, 300, 1000])
@@ -124,6 +144,12 @@ for _ in range(8):
     add_powers((LIMIT - 1) // degree, degree, LIMIT)
     add_rounding(LIMIT, rng.randint(-45000, 45000), LIMIT)
     add_parsing(LIMIT // 2, LIMIT)
+
+for _ in range(1000):
+    add_bounds(hard_to_order())
+
+for _ in range(8):
+    add_bounds([str(Fraction(rng.getrandbits(LIMIT), rng.getrandbits(LIMIT))) for _ in range(3)])
 
 cases.append((f"{LIMIT} parse 0.{'3' * 10_000_000}", near(Decimal(1) / 3, "size_limit")))
 

@@ -48,6 +48,9 @@ fn apply(operation: Str, operands: [Str], max_bits: MaxBits) -> Number {
     "div" => x.div(y, max_bits)
     "pow" => x.pow(y, max_bits)
     "compare" => Number.from_int(x.compare(y))
+    "smaller" => x.smaller(y)
+    "larger" => x.larger(y)
+    "clamp" => x.clamp(y, Number.parse(operands[2]))
     else => panic("bad operation")
   }
 }
