@@ -5,17 +5,47 @@ part of number
 
 // Returns the lower of the two values. If either is approximate, it's the nearest float to that.
 pub fn Number.smaller(self, other: Number) -> Number {
+  claim never panics except ["deep recursion", scientific.shown]
+  claim if @is_exact() and other.is_exact() {
+    result == if other.is_below(self) { other } else { self }
+  } else {
+    result.inherits(self, other) and result.rank() == min(@rank(), other.rank())
+  }
+
   picked(if @compare(other) <= 0 { self } else { other }, @losses().union(other.losses()))
 }
 
 // Returns the higher of the two values. If either is approximate, it's the nearest float to that.
 pub fn Number.larger(self, other: Number) -> Number {
+  claim never panics except ["deep recursion", scientific.shown]
+  claim if @is_exact() and other.is_exact() {
+    result == if @is_below(other) { other } else { self }
+  } else {
+    result.inherits(self, other) and result.rank() == max(@rank(), other.rank())
+  }
+
   picked(if @compare(other) >= 0 { self } else { other }, @losses().union(other.losses()))
 }
 
 // Returns the bound that this is beyond, or else its own value. If any of the three is approximate,
 // it's the nearest float to that. Fails if `lowest` is above `highest`.
 pub fn Number.clamp(self, lowest: Number, highest: Number) -> Number fails Problem {
+  claim never panics except ["deep recursion", scientific.shown]
+  claim if lowest.compare(highest) > 0 { fails :crossed_bounds } else { succeeds }
+  claim if succeeds {
+    if @is_exact() and lowest.is_exact() and highest.is_exact() {
+      result
+        == if @is_below(lowest) { lowest } else if highest.is_below(self) { highest } else { self }
+    } else {
+      not result.is_exact()
+        and result.rank() == min(max(@rank(), lowest.rank()), highest.rank())
+        and every reason: Reason {
+          result.has_reason(reason)
+            == (@has_reason(reason) or lowest.has_reason(reason) or highest.has_reason(reason))
+        }
+    }
+  }
+
   if lowest.compare(highest) > 0 { fail :crossed_bounds }
 
   losses = @losses().union(lowest.losses()).union(highest.losses())

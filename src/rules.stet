@@ -62,6 +62,11 @@ pub spec fn Number.has_value(self, n: Int, d: Int) -> Bool {
   @is_exact() and @top() * d == n * @bottom()
 }
 
+// Whether this is less than the other. Both are exact.
+pub spec fn Number.is_below(self, other: Number) -> Bool {
+  @top() * other.bottom() < other.top() * @bottom()
+}
+
 pub spec fn Number.has_reason(self, reason: Reason) -> Bool {
   @form is :approximate(_, losses) and match reason {
     :float_operand => losses.float_operand
@@ -179,6 +184,42 @@ proof fn fractions_are_ordered(a: Int, b: Int, c: Int, d: Int, e: Int, f: Int) {
 
   // The whole gap is the sum of the two smaller ones.
   prove (e * b - a * f) * d == (c * b - a * d) * f + (e * d - c * f) * b
+}
+
+// Swapping the two numbers changes neither the value nor the reasons of `smaller` or `larger`.
+pub proof fn swapping_changes_nothing(a: Number, b: Number) {
+  claim if a.smaller(b) returns forward and b.smaller(a) returns backward { forward == backward }
+  claim if a.larger(b) returns forward and b.larger(a) returns backward { forward == backward }
+
+  if a.is_exact() and b.is_exact() { equal_values_are_equal(a, b) }
+}
+
+// Clamping a result again, to the same bounds, changes nothing. The second call can't fail, since
+// `clamp` claims that only the bounds decide that.
+pub proof fn clamping_again_changes_nothing(x: Number, lowest: Number, highest: Number) {
+  claim if x.clamp(lowest, highest) returns once and once.clamp(lowest, highest) returns again {
+    again == once
+  }
+
+  if x.clamp(lowest, highest) returns once and once.clamp(lowest, highest) returns again {
+    if once.form is :approximate(first, _) and again.form is :approximate(second, _) {
+      prove first.compare(second) == 0
+      prove every reason: Reason { once.has_reason(reason) == again.has_reason(reason) }
+    }
+  }
+}
+
+// An exact result never passes its floor or its cap. An approximate one can only do so by being the
+// float that's nearest to an exact bound.
+pub proof fn clamp_keeps_to_bounds(x: Number, lowest: Number, highest: Number) {
+  claim if x.clamp(lowest, highest) returns found {
+    (found.compare(lowest) >= 0 or found.is_rounding_of(lowest))
+      and (found.compare(highest) <= 0 or found.is_rounding_of(highest))
+  }
+}
+
+spec fn Number.is_rounding_of(self, x: Number) -> Bool {
+  x.is_exact() and not @is_exact() and @is_nearest_to(x.top(), x.bottom())
 }
 
 // Whether this to the power `degree` is x. Both are exact.
