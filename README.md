@@ -25,6 +25,7 @@ demo/main.stet is a longer tour. Build it with `stet build demo/main.stet -o tmp
 | Calculate | `add`, `sub`, `mul`, `div`, `neg`, `abs`, `pow`, `root`, `sqrt` |
 | Round | `round`, `floor`, `ceil`, `round_to(places)`. A half goes away from zero, unless you pass another `Round` |
 | Compare | `compare` and `sign` go by value. `==` also tells 2 from ~2, and one reason from another |
+| Put a floor or a cap on it | `smaller`, `larger`, `clamp(lowest, highest)` |
 | Ask what it is | `is_exact`, `kind`, `reasons` |
 | Get it out | `"{x}"`, `decimal_text`, `to_int`, `to_fraction`, `to_float` |
 | Use a field's format | `Format(…)`, and its `show`, `round` and `read` |
@@ -35,7 +36,7 @@ An approximate number prints with a `~`, and carries the reasons of everything t
 - `irrational`: a root or a power wasn't a fraction.
 - `size_limit`: the numerator or the denominator, in lowest terms, needed more than 65,536 bits (about 19,700 digits). Each call that can grow a number takes another limit as `max_bits`.
 
-A float has an F64's precision, and a range of about 10^±(3 × 10^17). There's no infinity or NaN. A call with no answer fails with a `Problem`: `division_by_zero`, `not_real`, `too_large`, `unknown_sign` (from `pow`), `not_finite` (from `from_float`) or `not_a_number` (from `parse` or `read`).
+A float has an F64's precision, and a range of about 10^±(3 × 10^17). There's no infinity or NaN. A call with no answer fails with a `Problem`: `division_by_zero`, `not_real`, `too_large`, `unknown_sign` (from `pow`), `crossed_bounds` (from `clamp`), `not_finite` (from `from_float`) or `not_a_number` (from `parse` or `read`).
 
 A negative base to an approximate exponent of 2^53 or more in size, positive or negative, fails with `unknown_sign`, since the exponent has lost the digit that says whether it's odd. An exact exponent has no such limit. A smaller approximate exponent is taken at the value that it has, so an error that it picked up earlier can still flip the sign: (3^50000 + 1) - 3^50000 is `~0`, and -1 to that power is `~1`.
 
@@ -46,6 +47,26 @@ These rules may surprise you:
 - Within about 2^-120 of a tie between two floats, relative to its size, a power, or text or a rounded number outside an F64's range, may give either of them.
 
 In bench/main.stet, adding small integers takes about 10 ns, small fractions 300 ns, showing a price 1 µs, and an irrational root 10 µs. The slowest call there, at the default size limit, takes about 40 ms.
+
+## Floors and caps
+`a.smaller(b)` and `a.larger(b)` give the lower and the higher of two values, in `compare`'s order, and never fail. `x.clamp(lowest, highest)` gives the bound that x is beyond, or else x's own value. None of them takes a size limit.
+
+```stet
+import local/number { Format, Number }
+
+fn main() {
+  // The fee is 2.9%, but at least 0.30 and at most 25.
+  money = Format(:places(2), group_mark: :comma)
+  for amount in ["5", "100", "1,234.50"] {
+    fee = money.read(amount).mul(money.read("2.9%")).clamp(money.read("0.30"), money.read("25"))
+    Console.print(money.show(fee))  // 0.30, 2.90, 25.00
+  }
+}
+```
+
+- The bounds may be level. If the lowest is above the highest, `clamp` fails with `crossed_bounds`, whatever x is.
+- If any operand is approximate, even one that isn't picked, the result is the float nearest to the pick, since that operand's error may have decided it. So the smaller of the square root of 2 and 1 is `~1`.
+- That rounding can leave a result just outside an exact bound that no float prints as: `~0` clamped between 1/3 and 1 is `~0.3333333333333333`. For an exact result, call `assume_exact` on the operands first.
 
 ## Formats
 A `Format` says how a field shows, rounds and reads its numbers.
@@ -97,6 +118,11 @@ The terms that the claims use are in src/rules.stet and src/format_rules.stet, a
 - A result of `pow` has the right sign for an exact exponent, and for every whole number whose nearest float is the approximate exponent, though it may be `~0`. That's for the operands as they're passed, whatever errors they already have.
 - `compare` is a total order over exact and approximate numbers together. It goes by each number's nearest float, and breaks a tie by the exact value, or the decimal that was picked for a float.
 
+**Floors and caps**
+- With exact operands, `smaller`, `larger` and `clamp` give exactly the right one, however long it is. Otherwise they give the float nearest to it, with just the reasons of all the operands.
+- Swapping the two numbers never changes the result of `smaller` or `larger`, and clamping a result again, to the same bounds, changes nothing.
+- A result of `clamp` is within its bounds by `compare`, unless it's approximate and is the float nearest to the exact bound that it passes.
+
 **Formats**
 - `Format(…)` succeeds just for a precision in range and two different marks.
 - Shown text with no `~`, read in the same format, is the very number that was shown, if that's within the size limit. Text with a `~` never reads back as exact.
@@ -109,6 +135,7 @@ The terms that the claims use are in src/rules.stet and src/format_rules.stet, a
 - Arithmetic, powers and roots fail with `division_by_zero` just for a zero divisor or degree, or zero to a negative power or degree. They fail with `not_real` just for a negative number's even root, or its power by an even denominator or an approximate exponent that isn't whole. Telling whether an approximate exponent is whole is only tested.
 - `pow` fails with `unknown_sign` just for a negative base and an approximate exponent of 2^53 or more in size. Roots never do.
 - Their only other failure is `too_large`. The four operations and roots give it only for an approximate operand whose size is outside about 10^±(10^16). With a base between 2^-65,535 and 2^65,535 in size, a power gives it only for an exponent larger than 2^39.
+- `clamp` fails just when `compare` puts the lowest above the highest, and then with `crossed_bounds`.
 - `round_to` fails only with `too_large`, and only for 2^46 places or more, either way.
 - A format's `round` fails only with `too_large`, for an exact result that's past the size limit, or an approximate number whose size is outside about 10^±(10^13).
 - `parse` fails with `not_a_number` just for text that isn't a number. For text that is, it can only fail with `too_large` or `division_by_zero`. `from_float` fails just for an infinity or NaN.
@@ -117,7 +144,7 @@ The terms that the claims use are in src/rules.stet and src/format_rules.stet, a
 - Every call ends.
 - No call panics, overflows or indexes out of range, apart from running out of memory or stack (`big` recurses), and six checks that are made at run time:
   - Two in `whole.estimate_root`, that an F64's `log2` and `exp2` gave a usable first guess. Powers and roots reach them.
-  - Four in `scientific.shown`, that a float has a short decimal. Printing, showing, rounding, comparing and `assume_exact` reach them.
+  - Four in `scientific.shown`, that a float has a short decimal. Printing, showing, rounding, comparing, `smaller`, `larger`, `clamp` and `assume_exact` reach them.
 
 `stet add` doesn't use the proofs, so it still reports a few guards and three loops. The `must` lines in number.stet make `stet prove` fail unless it rules those out.
 
@@ -130,4 +157,4 @@ The terms that the claims use are in src/rules.stet and src/format_rules.stet, a
 - That those six checks never fail.
 - That a call is quick. No proof limits its time or memory, and both grow with the `max_bits` that you pass. For `parse` and `read` they also grow with the text, at worst by about 0.1 s for each million bytes, so limit the length of text from outside.
 
-test/oracle.py compares about 17,000 results with Python's fractions and decimals, up to the size limit. test/edges.py does so for the answer or the Problem of every pair of 33 edge values, and for texts of millions of digits. test/formats.py compares about 36,000 answers of `show`, `round` and `read` with a model in Python.
+test/oracle.py compares about 20,000 results with Python's fractions and decimals, up to the size limit. test/edges.py does so for the answer or the Problem of every pair of 33 edge values, and for texts of millions of digits. test/formats.py compares about 36,000 answers of `show`, `round` and `read` with a model in Python.
