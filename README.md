@@ -103,33 +103,37 @@ Asking for any other format fails with a `FormatProblem`: `bad_precision` or `sa
 ## What's proved
 The terms that the claims use are in src/rules.stet and src/format_rules.stet, and the meaning of a number's text is in src/notation.stet. The proofs rely on the claims of Stet's `big` and std.
 
+Two gaps run through these rules:
+- Each float stands for a short decimal, called "its decimal" below. That this is the decimal that it prints as, or is even close to the float, is only tested.
+- The rules for formats go by the choices that a `Format` holds. That it holds the ones you passed, and that each mark is the character that it's named for, is only tested.
+
 **Exact numbers**
 - Every exact number is in lowest terms and has the simplest kind that holds it, so two with the same value are `==`. `"{x}"` writes just that numerator and denominator.
-- `add`, `sub`, `mul`, `div` and `round_to` give exactly the true result if it's within the size limit, and otherwise record `size_limit` alone or fail as below. `neg`, `abs`, `round`, `floor`, `ceil` and `compare` are right too.
+- `add`, `sub`, `mul`, `div` and `round_to` give exactly the true result if it's within the size limit, and otherwise record `size_limit` alone, or fail as "Failures" says. `neg`, `abs`, `round`, `floor`, `ceil` and `compare` always give the true result.
 - `parse` of text without a `~` gives exactly the value that the text spells, if that and each side of a "/" are within the limit. Otherwise it records `size_limit` alone, or fails.
 - A root that says it's exact is a true root, for any degree, positive or negative. One that's a fraction comes out exact within the limit, and records `size_limit` past it. Any other records `irrational`.
-- A real power p/q is exactly the p-th power of the base's q-th root, if that root is a fraction and the result is within the limit. If the result is longer it records `size_limit`, and if there's no such root `irrational`, unless it fails as below.
-- `assume_exact` leaves an exact number as it is, and turns an approximate one into exactly the decimal that was picked for it. For either, it returns none just when that's past the limit. That this is the decimal that it prints as is only tested.
+- A real power p/q is exactly the p-th power of the base's q-th root, if that root is a fraction and the result is within the limit. A longer result records `size_limit`, and one whose root isn't a fraction records `irrational`. Either may fail instead, as "Failures" says.
+- `assume_exact` leaves an exact number as it is, and turns an approximate one into exactly its decimal. It returns none just when the result would be past the limit.
 
 **Approximate numbers**
 - Arithmetic, powers, roots and rounding with an approximate operand give an approximate result, with just the operands' reasons. `from_float`, and `parse` of text with a `~`, record `float_operand`. A number has reasons exactly when it isn't exact, and then `"{x}"` starts with `~`.
 - Where `add`, `sub`, `mul`, `div` or `from_integer` passes the size limit, it gives the float that's nearest to the true result.
 - `neg` and `abs` of a float are right.
-- A result of `pow` has the right sign for an exact exponent, and for every whole number whose nearest float is the approximate exponent, though it may be `~0`. That's for the operands as they're passed, whatever errors they already have.
-- `compare` is a total order over exact and approximate numbers together. It goes by each number's nearest float, and breaks a tie by the exact value, or the decimal that was picked for a float.
+- `pow` never gives the wrong sign, though it may give `~0`. That holds even if the exponent is a whole number that was rounded to a float. It doesn't cover errors that the operands picked up in earlier steps.
+- `compare` is a total order over exact and approximate numbers together. It goes by each number's nearest float. If those are the same, it goes by value, where a float counts as its decimal.
 
 **Floors and caps**
 - With exact operands, `smaller`, `larger` and `clamp` give exactly the right one, however long it is. Otherwise they give the float nearest to it, with just the reasons of all the operands.
 - Swapping the two numbers never changes the result of `smaller` or `larger`, and clamping a result again, to the same bounds, changes nothing.
-- A result of `clamp` is within its bounds by `compare`, unless it's approximate and is the float nearest to the exact bound that it passes.
+- An exact result of `clamp` is within its bounds. An approximate one can be just outside, by `compare`, but only by being the float nearest to an exact bound.
 
 **Formats**
 - `Format(…)` succeeds just for a precision in range and two different marks.
 - Shown text with no `~`, read in the same format, is the very number that was shown, if that's within the size limit. Text with a `~` never reads back as exact.
-- Showing an exact result of `round` gives the same text as showing the number did, with no `~`.
+- If `round` gives an exact result, that result shows as the same text as the original number, but with no `~`.
 - For an exact number, `show` writes text that spells the true value, rounded once as the format asks. `round` gives exactly that if it's within the size limit, and otherwise records `size_limit` alone or fails. For an approximate number, `round` keeps just its reasons.
 - Shown text starts with `~` just when the number is approximate or the rounding changed it, and `read` never calls it `not_a_number`.
-- What's said of `parse` above and below holds for `read`, with the format's marks and a final "%".
+- Every rule here for `parse` holds for `read` too, with the format's marks and a final "%".
 
 **Failures**
 - Arithmetic, powers and roots fail with `division_by_zero` just for a zero divisor or degree, or zero to a negative power or degree. They fail with `not_real` just for a negative number's even root, or its power by an even denominator or an approximate exponent that isn't whole. Telling whether an approximate exponent is whole is only tested.
@@ -150,11 +154,11 @@ The terms that the claims use are in src/rules.stet and src/format_rules.stet, a
 
 ## What's only tested
 - The value of any other approximate result, and of `to_float` and `decimal_text`. Powers are checked to a relative error of 2^-52, and for the very float at and near a tie.
-- That the decimal picked for a float is the one that it prints as, and reads back as that float. So it's only tested that `compare` and rounding treat a float as it prints.
+- That a float's text reads back as that float, and that rounding treats a float as it prints.
 - That `parse` and `read` succeed for text with a `~`, or past the size limit, and that a format's `round` succeeds past that limit.
 - How shown text looks: which marks it has, the zeros that fill it out, and whether it has groups, a "%" or an exponent. The figure that's shown for an approximate number is only tested too.
 - Just where `too_large` begins, which is far beyond the bounds above, and that a result too close to zero becomes `~0`.
 - That those six checks never fail.
-- That a call is quick. No proof limits its time or memory, and both grow with the `max_bits` that you pass. For `parse` and `read` they also grow with the text, at worst by about 0.1 s for each million bytes, so limit the length of text from outside.
+- That a call is quick. No proof limits its time or memory, and both grow with the `max_bits` that you pass. For `parse` and `read` they also grow with the text, so limit the length of text from outside. At the default limit, a million bytes take up to about 0.2 s. With a limit of 4 million bits, a million digits take about 13 s.
 
 test/oracle.py compares about 20,000 results with Python's fractions and decimals, up to the size limit. test/edges.py does so for the answer or the Problem of every pair of 33 edge values, and for texts of millions of digits. test/formats.py compares about 36,000 answers of `show`, `round` and `read` with a model in Python.
