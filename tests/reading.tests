@@ -1,5 +1,5 @@
 import number { Format, Number }
-import ./samples { euro, float, int, long_power, money, over, percent }
+import ./samples { euro, float, french, int, long_power, money, over, percent }
 
 fn spaced() -> Format { Format(:places(0), decimal_mark: :comma, group_mark: :space) }
 
@@ -62,6 +62,25 @@ test "a mark in the wrong place is refused" {
 test "so is a percent sign that doesn't end a single decimal" {
   expect money()
     .read(each("1/2%", "1%/2", "1/0%", "%", "~%", "%5", "5%%", "5%e1")) fails :not_a_number
+}
+
+test "a figure with an exponent can't have group marks" {
+  expect euro().read(each("1.234e+25", "~1.234e+25", "1.234,5e3", "1/1.000E3")) fails :not_a_number
+  expect money().read("1,234e5") fails :not_a_number
+}
+
+test "either is fine by itself, even across a /" {
+  expect euro().read("1,234e+25") == int(1234).mul(long_power(10, 22))
+  expect euro().read("1.125") == int(1125) and euro().read("1.000/1e3") == int(1)
+}
+
+test "the figure before a / can't have spaces as group marks" {
+  expect french().read(each("5 127/128", "5\u{a0}127/128", "1 100/200")) fails :not_a_number
+}
+
+test "a fraction can have any other spaces and group marks" {
+  expect french().read("5127 / 128") == over(5127, 128)
+  expect french().read("1/1 000") == over(1, 1000) and money().read("1,000/3") == over(1000, 3)
 }
 
 test "text with no value fails as it does for parse" {
