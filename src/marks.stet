@@ -28,6 +28,7 @@ pub fn are_distinct(decimal: DecimalMark, group: GroupMark?) -> Bool {
 pub fn in_groups(digits: Str, marks: Marks) -> Text {
   proved require are_digits(digits) and (digits.size == 1 or digits[0] != '0')
   claim spells_in_groups(result, marks, digits)
+  claim if digits.size == 1 { are_digits(result) }
 
   mark = marks.group else return digits
   var text = ""

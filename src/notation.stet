@@ -36,13 +36,15 @@ pub spec fn WrittenNumber.is_just(self, value: Written) -> Bool {
 }
 
 // A decimal, or two with a "/" between them, and perhaps a ~ in front. Each may have spaces around
-// it. The first is multiplied by 10^shift. Returns none for any other text.
+// it, but the first of two has none inside. The first is multiplied by 10^shift. Returns none for
+// any other text.
 pub spec fn written_number(text: [u8], marks: Marks, shift: Int) -> WrittenNumber? {
   trimmed = text.trim()
   is_float = trimmed.starts_with("~")
   (before, after) = trimmed[if is_float { 1 } else { 0 }..].cut('/')
   above = try written_decimal(before.trim(), marks, shift)
   below = if after is some(divisor) {
+    if before.trim().has(' ') { return none }
     try written_decimal(divisor.trim(), marks, 0)
   } else {
     Written { digits: 1, exponent: 0 }
@@ -59,10 +61,11 @@ pub spec fn written_in_field(text: [u8], marks: Marks) -> WrittenNumber? {
 }
 
 // A sign, digits with at most one decimal mark among them, and an exponent after an e or an E. Only
-// the digits have to be there. The value is multiplied by 10^shift. Returns none for any other
-// text.
+// the digits have to be there, and they can be in groups only if there's no exponent. The value is
+// multiplied by 10^shift. Returns none for any other text.
 pub spec fn written_decimal(text: [u8], marks: Marks, shift: Int) -> Written? {
   (mantissa, exponent_text) = text.map(byte => byte.lower_ascii()).cut('e')
+  if exponent_text is not none and has_group_mark(mantissa, marks) { return none }
   exponent = if exponent_text is some(after_e) { try written_integer(after_e) } else { 0 }
   written = try written_mantissa(mantissa, marks)
   Written { digits: written.digits, exponent: written.exponent + exponent + shift }
@@ -78,6 +81,10 @@ pub spec fn written_mantissa(mantissa: [u8], marks: Marks) -> Written? {
     digits: with_sign_of(mantissa, value_of_digits(whole_part + fraction, 10)),
     exponent: -fraction.size,
   }
+}
+
+pub spec fn has_group_mark(text: [u8], marks: Marks) -> Bool {
+  marks.group is some(mark) and text.has(mark.byte)
 }
 
 // The text without its group marks. Returns none if it has any, and isn't in proper groups.

@@ -331,6 +331,8 @@ fn with_point(digits: Integer, places: Size, min_places: Size, marks: Marks) -> 
   claim spells_as_mantissa(result, marks, Written { digits: digits.value(), exponent: -places })
 
   spec size = absolute(digits.value())
+  claim if decimal(size).size == places + 1 { not notation.has_group_mark(result, marks) }
+
   proof spelling_laws.each_digit_is_a_character(decimal(size))
   padded = digits.magnitude.decimal().pad_start(places + 1, '0')
   point = padded.size - places

@@ -130,6 +130,7 @@ pub proof fn exponent_scales(
   }
 
   require spells_as_mantissa(mantissa, marks, value), text == mantissa + ['e'] + exponent_text
+  require not notation.has_group_mark(mantissa, marks)
 
   claim spells(text, marks, Written { digits: value.digits, exponent: value.exponent + exponent })
 

@@ -70,6 +70,11 @@ class Format:
         found = re.fullmatch(rf"_*~?{side}(?:/{side}|(%)_*)?", text)
         if not found:
             return "not_a_number"
+        figures = [found[1], found[2] or ""]
+        if group and any("e" in figure.lower() and MARKS[self.group] in figure for figure in figures):
+            return "not_a_number"
+        if found[2] and "_" in found[1]:
+            return "not_a_number"
         top, bottom = (
             Fraction(part.replace(MARKS[self.group], "").replace(",", "."))
             for part in [found[1], found[2] or ("100" if found[3] else "1")]
@@ -160,6 +165,9 @@ for mark, group in MARK_PAIRS:
     for _ in range(1000):
         pieces = [*"10.,'_/%~-+", "12", "345", MARKS[mark], *[MARKS[group] + "678"] * 4, "e1_", "E-2%"]
         add_reading("".join(rng.choices(pieces, k=rng.randint(1, 6))) or "_", format)
+    for top, bottom in itertools.product(["1", "1_234", "1,234", "1.234", "1'234"], repeat=2):
+        for top_exponent, bottom_exponent in itertools.product(["", "e2"], repeat=2):
+            add_reading(f"{top}{top_exponent}_/_{bottom}{bottom_exponent}", format)
 
 # The longest numbers at the size limit, and texts where quadratic work would take far too long.
 LONGEST = 2**LIMIT - 1

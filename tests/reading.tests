@@ -1,4 +1,4 @@
-import number { Format, Number }
+import number { DecimalMark, Format, Number }
 import ./samples { euro, float, french, int, long_power, money, over, percent }
 
 fn spaced() -> Format { Format(:places(0), decimal_mark: :comma, group_mark: :space) }
@@ -118,6 +118,29 @@ test "shown text with no ~ reads back as the very number, and text with one as a
       expect format.read(text) == number
     }
   }
+}
+
+test "scientific text from one format is never read as another number in a second" (
+  reader: Format,
+  decimal_mark: DecimalMark,
+  n: Int,
+  tens: Tens,
+) {
+  writer = Format(:places(each(0..=7)), decimal_mark: decimal_mark, is_scientific: true)
+  text = writer.show(int(n).mul(int(10).pow(int(tens))))
+  if reader.decimal_mark == decimal_mark or writer.precision == :places(0) {
+    expect reader.read(text) == writer.read(text)
+  } else {
+    expect reader.read(text) fails :not_a_number
+  }
+}
+
+test "a whole number and then a fraction is never read as one fraction" (
+  format: Format,
+  bottom: u16,
+) {
+  whole = each("5", "-12", "~345", "6 789")
+  expect format.read("{whole} {each(1, 27, 127, 1000)}/{bottom}") fails :not_a_number
 }
 
 test "README.md's price is read, taxed, rounded and shown" {
