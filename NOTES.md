@@ -42,7 +42,8 @@
 - Outside scientific, an approximate number gets an exponent, and loses the zeros at the end of its digits, if its rounded figure is 10^21 or more in size, or below 10^-21 and not zero. In percent, that goes by the figure before the "%". An exact number is always written out.
 - Round gives the value that Show writes: exact within the size limit for an exact number, and otherwise the nearest float.
 - Rounding one of the very largest floats up can leave a float's range. Show still writes that figure, but Round, and Read of that text, fail with `too_large`.
-- Read uses only a format's marks. Group marks are optional, and come only before the decimal mark and any exponent, on either side of a "/". The first group has one to three digits and doesn't start with 0, and every other has three.
+- Read uses only a format's marks. Group marks are optional, and come only before the decimal mark. The first group has one to three digits and doesn't start with 0, and every other has three.
+- For Read, each side of a "/" is its own figure. A figure with an exponent can't have group marks, and the one before a "/" can't have spaces as group marks.
 - The space and the apostrophe that mark groups are ASCII's, so a no-break space or a curly apostrophe is `not_a_number`.
 - For Read, a final "%" means hundredths in any format, and may follow any whitespace that `parse` skips. The size limit, or a float's one rounding, applies after that. Text with both "%" and "/" is `not_a_number`.
 - Smaller, Larger and Clamp pick by `compare`, and take no size limit. If any operand is approximate, even a bound that isn't reached, the result is the float nearest to the pick, with the reasons of all the operands.

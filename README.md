@@ -99,6 +99,9 @@ Asking for any other format fails with a `FormatProblem`: `bad_precision` or `sa
 - `show` rounds once, fills out the places or digits with zeros, and never fails. The text starts with `~` just when the number is approximate or the rounding changed it. An approximate number gets an exponent in any format if its rounded figure is 10^21 or more in size, or below 10^-21 and not zero, as in `~1.2345e+25`.
 - `round` gives the value that `show` writes, so that a field can store what it shows. An exact number stays exact within the size limit. An approximate one keeps its reasons and becomes the nearest float, or fails with `too_large` if it was rounded up out of a float's range.
 - `read` takes what `parse` does, but with the format's marks, and doesn't round. Group marks are optional, but have to be in the right places, so with commas for groups "1,5" and "0,125" are `not_a_number`. A final "%" means hundredths in any format, and can't go with a "/".
+- `read` refuses group marks in a figure that has an exponent, as in "1.234e+25" with points for groups, and spaces as group marks before a "/", as in "5 127/128". Each side of a "/" is its own figure.
+
+**Fill a field from `show`,** in the format that will read it, and not from `"{x}"` or `decimal_text`. Text can't always say which marks it was written with: 9/8's `decimal_text` is "1.125", and with points for groups `read` takes that as the exact 1125.
 
 ## What's proved
 The terms that the claims use are in src/rules.stet and src/format_rules.stet, and the meaning of a number's text is in src/notation.stet. The proofs rely on the claims of Stet's `big` and std.

@@ -398,6 +398,12 @@ pub fn parse(text: Str, marks: Marks, shift: i8, max_bits: Size) -> Scientific? 
   (is_negative, unsigned_mantissa) = split_sign(mantissa)
   (before_point, after_point) = unsigned_mantissa.cut(marks.decimal.byte)
   fraction = after_point else ""
+
+  // In "1.234e+25", the point is surely a decimal mark, whatever this format uses it for.
+  if exponent_text is not none and marks.group is some(mark) and mantissa.has(mark.byte) {
+    return none
+  }
+
   var digits = try without_groups(before_point, marks.group)
   digits.add(fraction)
   if digits.is_empty() or not digits.bytes.all(byte => byte.is_digit()) { return none }

@@ -79,6 +79,9 @@ fn parse_with(text: Str, marks: Marks, shift: i8, max_bits: MaxBits) -> Number f
   is_float = trimmed.starts_with("~")
   (top, bottom) = trimmed.trim_prefix("~").cut('/')
 
+  // "5 127/128" may be meant as a whole number and a fraction, even where spaces mark groups.
+  if bottom is not none and top.trim().has(' ') { fail :not_a_number }
+
   // Both sides are read before either is worked out, which could fail for another reason.
   top_decimal = scientific.parse(top.trim(), marks, shift, max_bits) else fail :not_a_number
 

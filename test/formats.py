@@ -176,7 +176,9 @@ for x in [Fraction(LONGEST), Fraction(-1, LONGEST), Fraction(LONGEST, 7**23000)]
         add_exact(x, Format(kind, 1000, "up", "comma", "space", True, is_scientific), LIMIT)
 
 MONEY, GROUPS = Format("places", 2, group="comma"), 2_000_000
-cases.append((f"{LIMIT} read 1{',000' * GROUPS}e-{3 * GROUPS}% {MONEY}", is_outcome(Fraction(1, 100), LIMIT)))
+cases.append((f"{LIMIT} read 1{',000' * GROUPS}% {MONEY}", is_float_for(Decimal(1).scaleb(3 * GROUPS - 2), "size_limit")))
+cases.append((f"{LIMIT} read 1{'000' * GROUPS}e-{3 * GROUPS}% {MONEY}", is_outcome(Fraction(1, 100), LIMIT)))
+cases.append((f"{LIMIT} read 1{',000' * GROUPS}e-{3 * GROUPS}% {MONEY}", is_text("not_a_number")))
 cases.append((f"{LIMIT} read 1{',000' * GROUPS},00 {MONEY}", is_text("not_a_number")))
 
 driver.check(cases)

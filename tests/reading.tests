@@ -6,22 +6,22 @@ fn spaced() -> Format { Format(:places(0), decimal_mark: :comma, group_mark: :sp
 fn reread(format: Format, text: Str) -> Text { "{format.read(text)}" }
 
 test reread {
-  money(), "1,234.50"           => "2469/2"
-  money(), "1234.5"             => "2469/2"
-  money(), "0.001"              => "1/1000"
-  money(), "1,000/3"            => "1000/3"
-  money(), " -3 / +12,000. "    => "-1/4000"
-  money(), "123,456E-3"         => "15432/125"
-  money(), "15%"                => "3/20"
-  money(), "12.5 %"             => "1/8"
-  money(), " -1,000e1\t% "      => "-100"
-  euro(), "1.234,50"            => "2469/2"
-  euro(), "1.500"               => "1500"
-  euro(), ",5"                  => "1/2"
-  spaced(), " 1 000 / 3 000,0 " => "1/3"
-  spaced(), "~ 1 000 %"         => "~10"
+  money(), "1,234.50"          => "2469/2"
+  money(), "1234.5"            => "2469/2"
+  money(), "0.001"             => "1/1000"
+  money(), "1,000/3"           => "1000/3"
+  money(), " -3 / +12,000. "   => "-1/4000"
+  money(), "123456E-3"         => "15432/125"
+  money(), "15%"               => "3/20"
+  money(), "12.5 %"            => "1/8"
+  money(), " -1000e1\t% "      => "-100"
+  euro(), "1.234,50"           => "2469/2"
+  euro(), "1.500"              => "1500"
+  euro(), ",5"                 => "1/2"
+  spaced(), " 1000 / 3 000,0 " => "1/3"
+  spaced(), "~ 1 000 %"        => "~10"
   Format(:places(0), group_mark: :apostrophe), "1'234'567" => "1234567"
-  percent(0), "15"              => "15"
+  percent(0), "15"             => "15"
 }
 
 test "text with a ~ is a float, and a percentage is rounded to one only once" {
@@ -66,7 +66,7 @@ test "so is a percent sign that doesn't end a single decimal" {
 
 test "a figure with an exponent can't have group marks" {
   expect euro().read(each("1.234e+25", "~1.234e+25", "1.234,5e3", "1/1.000E3")) fails :not_a_number
-  expect money().read("1,234e5") fails :not_a_number
+  expect money().read(each("1,234e5", "123,456E-3", " -1,000e1\t% ")) fails :not_a_number
 }
 
 test "either is fine by itself, even across a /" {
@@ -75,7 +75,8 @@ test "either is fine by itself, even across a /" {
 }
 
 test "the figure before a / can't have spaces as group marks" {
-  expect french().read(each("5 127/128", "5\u{a0}127/128", "1 100/200")) fails :not_a_number
+  expect french()
+    .read(each("5 127/128", "5\u{a0}127/128", "1 100/200", " 1 000 / 3 000,0 ")) fails :not_a_number
 }
 
 test "a fraction can have any other spaces and group marks" {
