@@ -106,9 +106,44 @@ test "a clamped number has the reasons of all three operands" {
     == [:float_operand, :irrational, :size_limit]
 }
 
-test "a bound that no float prints as comes back as its nearest, and stays there" {
-  raised = float(0.0).clamp(over(1, 3), int(1))
-  expect "{raised}" == "~0.3333333333333333" and raised.clamp(over(1, 3), int(1)) == raised
+fn clamped(x: Str, lowest: Str, highest: Str) -> Text {
+  (low, high) = (Number.parse(lowest), Number.parse(highest))
+  once = Number.parse(x).clamp(low, high)
+  expect once.reasons() == [:float_operand] and once.clamp(low, high) == once
+  "{once}"
+}
+
+// The nearest float is outside, so it's the next one inward.
+test clamped {
+  "~9000", "0", "25000/12"            => "~2083.333333333333"
+  "~1e30", "0", "9223372036854775807" => "~9223372036854775000"
+  "~0", "1/3", "1"                    => "~0.33333333333333337"
+  "1/3", "1/3", "~1"                  => "~0.33333333333333337"
+}
+
+test "a capped amount doesn't show as more than its cap" {
+  expect clamped("~1e30", "0", "999999999999999.99") == "~999999999999999.9"
+
+  capped = float(1e30).clamp(int(0), Number.parse("999999999999999.99"))
+  expect money().show(capped) == "~999,999,999,999,999.90"
+}
+
+test "smaller and larger don't pass an exact number that no float prints as" {
+  root = int(2).sqrt()
+  lower = each(root.smaller(over(5, 7)), over(5, 7).smaller(root))
+  expect "{lower}" == "~0.7142857142857142" and lower.reasons() == [:irrational]
+  expect "{float(0.0).larger(over(1, 3))}" == "~0.33333333333333337"
+  expect "{float(-2.0).larger(over(-5, 7))}" == "~-0.7142857142857142"
+}
+
+test "the nearest float is kept if it's inside" {
+  expect "{int(2).sqrt().smaller(over(1, 3))}" == "~0.3333333333333333"
+  expect clamped("~0.1", "0.30", "25") == "~0.3" and clamped("5", "0", "~100") == "~5"
+}
+
+test "it's also kept if no float is within the bounds" {
+  expect clamped(each("~0", "~1"), "1/3", "1/3") == "~0.3333333333333333"
+  expect clamped(each("~0", "~1"), "5/7", "5/7") == "~0.7142857142857143"
 }
 
 // Numbers of every kind, many of them level or with the same nearest float.
