@@ -6,10 +6,11 @@ part of number
 // Returns the lower of the two values. If either is approximate, it's the nearest float to that.
 pub fn Number.smaller(self, other: Number) -> Number {
   claim never panics except ["deep recursion", scientific.shown]
+  claim result.compare(self) <= 0 and result.compare(other) <= 0
   claim if @is_exact() and other.is_exact() {
     result == if other.is_below(self) { other } else { self }
   } else {
-    result.inherits(self, other) and result.rank() == min(@rank(), other.rank())
+    result.inherits(self, other)
   }
 
   picked(if @compare(other) <= 0 { self } else { other }, @losses().union(other.losses()))
@@ -18,10 +19,11 @@ pub fn Number.smaller(self, other: Number) -> Number {
 // Returns the higher of the two values. If either is approximate, it's the nearest float to that.
 pub fn Number.larger(self, other: Number) -> Number {
   claim never panics except ["deep recursion", scientific.shown]
+  claim result.compare(self) >= 0 and result.compare(other) >= 0
   claim if @is_exact() and other.is_exact() {
     result == if @is_below(other) { other } else { self }
   } else {
-    result.inherits(self, other) and result.rank() == max(@rank(), other.rank())
+    result.inherits(self, other)
   }
 
   picked(if @compare(other) >= 0 { self } else { other }, @losses().union(other.losses()))
@@ -38,7 +40,8 @@ pub fn Number.clamp(self, lowest: Number, highest: Number) -> Number fails Probl
         == if @is_below(lowest) { lowest } else if highest.is_below(self) { highest } else { self }
     } else {
       not result.is_exact()
-        and result.rank() == min(max(@rank(), lowest.rank()), highest.rank())
+        and (result.rank() == min(max(@rank(), lowest.rank()), highest.rank())
+          or (result.compare(lowest) >= 0 and result.compare(highest) <= 0))
         and every reason: Reason {
           result.has_reason(reason)
             == (@has_reason(reason) or lowest.has_reason(reason) or highest.has_reason(reason))

@@ -209,17 +209,32 @@ pub proof fn clamping_again_changes_nothing(x: Number, lowest: Number, highest: 
   }
 }
 
-// An exact result never passes its floor or its cap. An approximate one can only do so by being the
-// float that's nearest to an exact bound.
-pub proof fn clamp_keeps_to_bounds(x: Number, lowest: Number, highest: Number) {
-  claim if x.clamp(lowest, highest) returns found {
-    (found.compare(lowest) >= 0 or found.is_rounding_of(lowest))
-      and (found.compare(highest) <= 0 or found.is_rounding_of(highest))
+// `smaller` and `larger` go no further inward than they must. No float that's on the right side of
+// both numbers is closer than an approximate result.
+pub proof fn no_float_is_closer(a: Number, b: Number, rival: Number) {
+  require not (a.is_exact() and b.is_exact()), not rival.is_exact()
+  claim if a.smaller(b) returns found and rival.compare(a) <= 0 and rival.compare(b) <= 0 {
+    rival.rank() <= found.rank()
+  }
+
+  claim if a.larger(b) returns found and rival.compare(a) >= 0 and rival.compare(b) >= 0 {
+    rival.rank() >= found.rank()
   }
 }
 
-spec fn Number.is_rounding_of(self, x: Number) -> Bool {
-  x.is_exact() and not @is_exact() and @is_nearest_to(x.top(), x.bottom())
+// An exact result is within its bounds. So is an approximate one if any float is, and then no such
+// float is closer to the one that's nearest to x.
+pub proof fn clamp_keeps_to_bounds(x: Number, lowest: Number, highest: Number, rival: Number) {
+  require not rival.is_exact()
+  claim if x.clamp(lowest, highest) returns found {
+    if found.is_exact() {
+      found.compare(lowest) >= 0 and found.compare(highest) <= 0
+    } else if rival.compare(lowest) >= 0 and rival.compare(highest) <= 0 {
+      found.compare(lowest) >= 0
+        and found.compare(highest) <= 0
+        and absolute(found.rank() - x.rank()) <= absolute(rival.rank() - x.rank())
+    }
+  }
 }
 
 // Whether this to the power `degree` is x. Both are exact.

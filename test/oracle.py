@@ -2,6 +2,7 @@
 """Compares the built package with Python's fractions and decimals, up to the size limit."""
 
 import decimal
+import itertools
 import math
 import random
 import sys
@@ -112,13 +113,18 @@ def add_bounds(texts):
     """Picks among three numbers, each taken as it's written."""
     x, low, high = (Fraction(text.lstrip("~")) for text in texts)
 
-    def picked(value, operands):
-        return same_float(float(value)) if any("~" in text for text in operands) else exactly(value, LIMIT)
+    def picked(value, operands, is_inside):
+        if not any("~" in text for text in operands):
+            return exactly(value, LIMIT)
+        nearest = float(value)
+        choices = [nearest, math.nextafter(nearest, -math.inf), math.nextafter(nearest, math.inf)]
+        return same_float(next((y for y in choices if is_inside(Fraction(repr(y)))), nearest))
 
-    for name, value in [("smaller", min(x, low)), ("larger", max(x, low))]:
-        cases.append((f"{LIMIT} {name} {texts[0]} {texts[1]}", picked(value, texts[:2])))
-    clamped = picked(sorted([x, low, high])[1], texts) if low <= high else lambda words: words == ["crossed_bounds"]
-    cases.append((f"{LIMIT} clamp {' '.join(texts)}", clamped))
+    pair = f"{texts[0]} {texts[1]}"
+    cases.append((f"{LIMIT} smaller {pair}", picked(min(x, low), texts[:2], lambda y: y <= x and y <= low)))
+    cases.append((f"{LIMIT} larger {pair}", picked(max(x, low), texts[:2], lambda y: y >= x and y >= low)))
+    clamped = picked(sorted([x, low, high])[1], texts, lambda y: low <= y <= high)
+    cases.append((f"{LIMIT} clamp {' '.join(texts)}", clamped if low <= high else lambda words: words == ["crossed_bounds"]))
 
 
 def hard_to_order():
@@ -148,8 +154,16 @@ for _ in range(8):
 for _ in range(1000):
     add_bounds(hard_to_order())
 
+# Bounds with one float between them or none, around a power of two, where the floats' spacing changes.
+for sign in [1, -1]:
+    around = [str(sign * (2**70 + steps * 2**16)) for steps in range(-5, 7)]
+    for low, high in itertools.product(around, repeat=2):
+        add_bounds([rng.choice(["~0", "~1e30", "~-1e30"]), low, high])
+
 for _ in range(8):
-    add_bounds([str(Fraction(rng.getrandbits(LIMIT), rng.getrandbits(LIMIT))) for _ in range(3)])
+    longest = [str(Fraction(rng.getrandbits(LIMIT), rng.getrandbits(LIMIT))) for _ in range(3)]
+    add_bounds(longest)
+    add_bounds([rng.choice(["~0", "~1e30"]), *longest[1:]])
 
 cases.append((f"{LIMIT} parse 0.{'3' * 10_000_000}", near(Decimal(1) / 3, "size_limit")))
 

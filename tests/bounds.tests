@@ -146,6 +146,23 @@ test "it's also kept if no float is within the bounds" {
   expect clamped(each("~0", "~1"), "5/7", "5/7") == "~0.7142857142857143"
 }
 
+type Tens = Int where -1000 <= it <= 1000
+
+test "no result passes an exact number of any size, and none is far from it" (
+  n: Int,
+  d: Int,
+  tens: Tens,
+) {
+  if n == 0 or d == 0 { return }
+  bound = over(n, d).mul(int(10).pow(int(tens)))
+  (above, below) = (Number.parse("~1e2000"), Number.parse("~-1e2000"))
+  (capped, raised) = (above.smaller(bound), below.larger(bound))
+  expect capped.compare(bound) <= 0 and raised.compare(bound) >= 0
+  expect raised.sub(capped).div(bound).abs().compare(float(3e-16)) < 0
+  expect above.clamp(below, bound) == capped and bound.clamp(below, bound) == capped
+  expect below.clamp(bound, above) == raised and bound.clamp(bound, above) == raised
+}
+
 // Numbers of every kind, many of them level or with the same nearest float.
 fn awkward_numbers() -> List<Number> {
   texts = [
