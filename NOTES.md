@@ -1,7 +1,7 @@
 # Notes
 
 ## Open questions
-- Is it right that Smaller, Larger and Clamp give an approximate result whenever an operand is approximate, even if the number that's picked is exact? The ticket has no such case. I took it that they must, by rules 1 and 5: the square root of 2, squared, is `~2.0000000000000004`, so an exact Smaller of that and 2.0000000000000001 would be the wrong one. The price is that a bound that no float prints as comes back rounded, perhaps to just outside: `~0` clamped between 1/3 and 1 is `~0.3333333333333333`.
+None.
 
 ## Rules that must always hold
 1. A result that says it's exact is the true answer.
@@ -15,6 +15,7 @@
 9. Show and Round agree. Showing an exact result of Round gives the same text, with no `~`.
 10. Swapping the two numbers never changes the value that Smaller or Larger gives.
 11. Clamping a result again, to the same bounds, changes nothing.
+12. By comparing, Smaller is never above either number, and Larger is never below either. Clamp's result is within its bounds whenever they have a float between them, or every operand is exact.
 
 ## Other rules
 - The default size limit is 65,536 bits, and a number past it becomes a float with the wide exponent, so 10^100000 is `~1e+100000`.
@@ -46,5 +47,5 @@
 - For Read, each side of a "/" is its own figure. A figure with an exponent can't have group marks, and the one before a "/" can't have spaces as group marks.
 - The space and the apostrophe that mark groups are ASCII's, so a no-break space or a curly apostrophe is `not_a_number`.
 - For Read, a final "%" means hundredths in any format, and may follow any whitespace that `parse` skips. The size limit, or a float's one rounding, applies after that. Text with both "%" and "/" is `not_a_number`.
-- Smaller, Larger and Clamp pick by `compare`, and take no size limit. If any operand is approximate, even a bound that isn't reached, the result is the float nearest to the pick, with the reasons of all the operands.
+- Smaller, Larger and Clamp pick by `compare`, and take no size limit. If any operand is approximate, even a bound that isn't reached, the result is approximate, with the reasons of all the operands. It's the float nearest to the pick if that's inside, and otherwise the next float inward. If no float lies within Clamp's bounds, it's the nearest.
 - Clamp includes both bounds, which may be level. If the lowest is above the highest, by `compare`, it fails with the Problem `crossed_bounds`, whatever the number is. That's its only failure, and Smaller and Larger have none.

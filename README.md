@@ -65,8 +65,9 @@ fn main() {
 ```
 
 - The bounds may be level. If the lowest is above the highest, `clamp` fails with `crossed_bounds`, whatever x is.
-- If any operand is approximate, even one that isn't picked, the result is the float nearest to the pick, since that operand's error may have decided it. So the smaller of the square root of 2 and 1 is `~1`.
-- That rounding can leave a result just outside an exact bound that no float prints as: `~0` clamped between 1/3 and 1 is `~0.3333333333333333`. For an exact result, call `assume_exact` on the operands first.
+- If any operand is approximate, even one that isn't picked, the result is approximate too, since that operand's error may have decided it. So the smaller of the square root of 2 and 1 is `~1`.
+- That result is the float nearest to the pick, unless `compare` puts that one above either number for `smaller`, below either for `larger`, or outside the bounds for `clamp`. Then it's the next float inward, so `~0` clamped between 1/3 and 1 is `~0.33333333333333337`.
+- If no float lies within `clamp`'s bounds, the result is the float nearest to the pick, which is just outside them: with 1/3 for both bounds, `~0` gives `~0.3333333333333333`. For an exact result, call `assume_exact` on the operands first.
 
 ## Formats
 A `Format` says how a field shows, rounds and reads its numbers.
@@ -126,9 +127,10 @@ Two gaps run through these rules:
 - `compare` is a total order over exact and approximate numbers together. It goes by each number's nearest float. If those are the same, it goes by value, where a float counts as its decimal.
 
 **Floors and caps**
-- With exact operands, `smaller`, `larger` and `clamp` give exactly the right one, however long it is. Otherwise they give the float nearest to it, with just the reasons of all the operands.
+- With exact operands, `smaller`, `larger` and `clamp` give exactly the right one, however long it is. Otherwise they give a float, with just the reasons of all the operands.
 - Swapping the two numbers never changes the result of `smaller` or `larger`, and clamping a result again, to the same bounds, changes nothing.
-- An exact result of `clamp` is within its bounds. An approximate one can be just outside, by `compare`, but only by being the float nearest to an exact bound.
+- By `compare`, `smaller` is never above either number, and `larger` is never below either. An approximate result is the closest float for which that holds.
+- By `compare`, the result of `clamp` is within its bounds if every operand is exact, or if any float is within them. An approximate result is then the one among those floats that's closest to x's nearest float. If there's none, it's the float nearest to the pick.
 
 **Formats**
 - `Format(…)` succeeds just for a precision in range and two different marks.

@@ -14,6 +14,9 @@ pub const max_exponent = 1 << 60
 type Significand = Int where it == 0 or (1 << 52) <= it < (1 << 53) or -(1 << 53) < it <= -(1 << 52)
 pub type Exponent = Int where -max_exponent <= it <= max_exponent
 
+// Down or up.
+pub type Direction = Int where it == -1 or it == 1
+
 // The number significand * 2^exponent. Each has one form, so == compares values. There's no NaN,
 // infinity or negative zero.
 pub type Float { pub readonly significand: Significand, pub readonly exponent: Exponent }
@@ -207,6 +210,24 @@ pub fn Float.is_odd(self) -> Bool {
 }
 
 pub fn Float.neg(self) -> Float { Float { significand: -@significand, exponent: @exponent } }
+
+// Returns the next float in that direction.
+pub fn Float.neighbor(self, direction: Direction) -> Float {
+  proved require absolute(@exponent) < max_exponent
+  claim result.rank() == if @is_zero() { direction * (1 << 52) } else { @rank() + direction }
+
+  if @is_zero() {
+    return Float { significand: direction * (1 << 52), exponent: -max_exponent }
+  }
+
+  // Below a power of two, the floats are twice as close together.
+  size = (@significand + direction).abs()
+  if size < 1 << 52 {
+    return Float { significand: @sign() * ((1 << 53) - 1), exponent: @exponent - 1 }
+  }
+
+  from_rounded(@significand < 0, size, @exponent)
+}
 
 pub fn Float.add(self, other: Float) -> Float fails Problem {
   claim if fails {

@@ -53,6 +53,13 @@ test "a tie goes to the even neighbor, even if that has the next exponent" {
     and from_int(Int.min_value()).to_f64() == F64(Int.min_value())
 }
 
+test "a float's neighbors are an F64's, on both sides of a power of two" {
+  x = F64(each(1 << 52, (1 << 52) + 1, (1 << 53) - 1)) * each(1.0, -1.0)
+  expect scaled(x, 0).neighbor(1) == scaled(x.nextafter(F64.infinity()), 0)
+  expect scaled(x, 0).neighbor(-1) == scaled(x.nextafter(-F64.infinity()), 0)
+  expect zero.neighbor(-1) == scaled(-1.0, -max_exponent + 52)
+}
+
 test "a subnormal F64 keeps its value" {
   x = F64.from_bits(each(1, 3, (1 << 52) - 1, 1 << 52)) * each(1.0, -1.0)
   expect scaled(x, 0).to_f64() == x and scaled(x, 1074).to_f64() == x.ldexp(1074)

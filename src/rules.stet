@@ -203,6 +203,8 @@ pub proof fn clamping_again_changes_nothing(x: Number, lowest: Number, highest: 
 
   if x.clamp(lowest, highest) returns once and once.clamp(lowest, highest) returns again {
     if once.form is :approximate(first, _) and again.form is :approximate(second, _) {
+      clamp_keeps_to_bounds(x, lowest, highest, again)
+      clamp_keeps_to_bounds(once, lowest, highest, once)
       prove first.compare(second) == 0
       prove every reason: Reason { once.has_reason(reason) == again.has_reason(reason) }
     }
@@ -234,6 +236,36 @@ pub proof fn clamp_keeps_to_bounds(x: Number, lowest: Number, highest: Number, r
         and found.compare(highest) <= 0
         and absolute(found.rank() - x.rank()) <= absolute(rival.rank() - x.rank())
     }
+  }
+
+  // The rival is the float nearest to the pick, or one of its neighbors, or further off.
+  if x.clamp(lowest, highest) returns found and not found.is_exact() {
+    compare_is_total_order(lowest, highest, x)
+    compare_is_total_order(highest, lowest, x)
+    pick = if x.compare(lowest) < 0 { lowest } else if x.compare(highest) > 0 { highest } else { x }
+    prove pick.compare(lowest) >= 0 and pick.compare(highest) <= 0
+    prove pick.rank() == min(max(x.rank(), lowest.rank()), highest.rank())
+    value = pick.nearest_float()
+    nearest = approximate(value, found.losses())
+    reasons_are_ignored(rival, nearest, lowest, highest)
+    if pick.is_exact() {
+      reasons_are_ignored(rival, approximate(value.neighbor(1), found.losses()), lowest, highest)
+      reasons_are_ignored(rival, approximate(value.neighbor(-1), found.losses()), lowest, highest)
+    } else {
+      reasons_are_ignored(pick, nearest, lowest, highest)
+    }
+  }
+}
+
+// Two floats with the same value compare alike with each bound, whatever their reasons are.
+proof fn reasons_are_ignored(a: Number, b: Number, lowest: Number, highest: Number) {
+  require not a.is_exact(), not b.is_exact()
+  claim if a.rank() == b.rank() {
+    a.compare(lowest) == b.compare(lowest) and a.compare(highest) == b.compare(highest)
+  }
+
+  if a.form is :approximate(first, _) and b.form is :approximate(second, _) {
+    prove (first.compare(second) == 0) == (a.rank() == b.rank())
   }
 }
 

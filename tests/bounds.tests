@@ -41,8 +41,12 @@ test "a number past the default size limit comes through whole" {
   expect int(1).clamp(long, long) == long
 
   // It's the float that costs it its exactness here, and not its size.
-  expect long.larger(float(1.0)) == long.mul(float(1.0))
+  expect long.smaller(Number.parse("~1e30000")) == long.mul(float(1.0))
   expect long.larger(float(1.0)).reasons() == [:float_operand]
+
+  // That float prints as a little less than the number, so Larger takes the next one.
+  expect long.mul(float(1.0)).compare(long) < 0
+  expect long.larger(float(1.0)) == long.mul(float(1.0 + F64.epsilon()))
 }
 
 test "an exact number that's picked over an approximate one isn't called exact" {
@@ -174,6 +178,17 @@ fn awkward_numbers() -> List<Number> {
   texts.map(text => Number.parse(text)) + [just_over_a_third(), int(2).sqrt()]
 }
 
+// Whether a result of Clamp is what Larger and then Smaller give. They start from x's nearest float
+// if the result is approximate, and end up below the floor if no float is within the bounds.
+fn is_floor_then_cap(found: Number, x: Number, lowest: Number, highest: Number) -> Bool {
+  if found.is_exact() { return found == x.larger(lowest).smaller(highest) }
+
+  chained = x.mul(float(1.0)).larger(lowest).smaller(highest)
+  nearest = (if x.compare(lowest) < 0 { lowest } else { highest }).mul(float(1.0))
+  found.compare(if chained.compare(lowest) >= 0 { chained } else { nearest }) == 0
+    and found.reasons() == x.larger(lowest).smaller(highest).reasons()
+}
+
 test "swapping two numbers changes nothing, and nor does clamping again" {
   set_time_limit(120s)
   numbers = awkward_numbers()
@@ -185,7 +200,7 @@ test "swapping two numbers changes nothing, and nor does clamping again" {
           expect x.clamp(a, b) fails :crossed_bounds
         } else {
           once = x.clamp(a, b)
-          expect once.clamp(a, b) == once and once == x.larger(a).smaller(b)
+          expect once.clamp(a, b) == once and is_floor_then_cap(once, x, a, b)
         }
       }
     }
