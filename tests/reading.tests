@@ -1,5 +1,5 @@
 import number { DecimalMark, Format, Number }
-import ./samples { euro, float, french, int, long_power, money, over, percent }
+import ./samples { euro, float, french, int, long_power, money, over, percent, swiss }
 
 fn spaced() -> Format { Format(:places(0), decimal_mark: :comma, group_mark: :space) }
 
@@ -53,9 +53,8 @@ test "a mark in the wrong place is refused" {
     )
   ) fails :not_a_number
   expect euro().read(each("1.5", "1,234.567", "1,2,3")) fails :not_a_number
-  expect spaced().read(
-    each("1.5", "1 5", "- 100", "1  000", "1\t000", "1\u{a0}000", "1 000 ,5")
-  ) fails :not_a_number
+  expect spaced()
+    .read(each("1.5", "1 5", "- 100", "1  000", "1\t000", "1 000 ,5")) fails :not_a_number
   expect Format(:places(2)).read("1,000") fails :not_a_number
 }
 
@@ -82,6 +81,29 @@ test "the figure before a / can't have spaces as group marks" {
 test "a fraction can have any other spaces and group marks" {
   expect french().read("5127 / 128") == over(5127, 128)
   expect french().read("1/1 000") == over(1, 1000) and money().read("1,000/3") == over(1000, 3)
+}
+
+test "pasted text can have no-break spaces and curly apostrophes" {
+  expect french().read(each("1\u{a0}234,50", "1\u{202f}234,50")) == over(2469, 2)
+  expect french().read("1\u{a0}234 567") == int(1_234_567)
+  expect french().read("1\u{a0}000") == int(1000) and french().read("12,5\u{202f}%") == over(1, 8)
+  expect swiss().read("1’234.50") == over(2469, 2) and swiss().read("1’234'567") == int(1_234_567)
+  expect money().read("\u{a0}15\u{a0}%") == over(3, 20)
+}
+
+test "they're refused where the plain ones are, and without a format" {
+  expect french().read(each("12\u{a0}34,50", "1\u{a0}\u{a0}234")) fails :not_a_number
+  expect money().read(each("1’234.50", "1\u{a0}234.50")) fails :not_a_number
+  expect Number.parse("\u{a0}15") fails :not_a_number
+}
+
+test "other spaces and quotes are refused" {
+  expect french().read(each("1\u{2009}234", "\u{feff}1", "1\u{3000}")) fails :not_a_number
+  expect swiss().read(each("1‘234", "1`234")) fails :not_a_number
+}
+
+test "show writes the plain ones" {
+  expect french().show(over(2469, 2)) == "1 234,50" and swiss().show(over(2469, 2)) == "1'234.50"
 }
 
 test "text with no value fails as it does for parse" {

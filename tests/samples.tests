@@ -22,6 +22,8 @@ pub fn euro() -> Format { Format(:places(2), decimal_mark: :comma, group_mark: :
 
 pub fn french() -> Format { Format(:places(2), decimal_mark: :comma, group_mark: :space) }
 
+pub fn swiss() -> Format { Format(:places(2), group_mark: :apostrophe) }
+
 pub fn percent(places: Int) -> Format { Format(:places(places), is_percent: true) }
 
 pub fn digits(count: Int) -> Format { Format(:significant_digits(count), group_mark: :comma) }
