@@ -22,7 +22,7 @@ import ./src/digit_laws { to_digits, to_places }
 import ./src/divisors { absolute, are_coprime, common_divisor, sign_of }
 import ./src/float { Float }
 import ./src/marks { Marks, plain_marks }
-import ./src/notation { Written, written_in_field, written_number }
+import ./src/notation { Written, as_seen, written_in_field, written_number }
 import ./src/power_laws { Parts }
 import ./src/problem
 import ./src/ratio { Ratio, fraction_bits, reduced_bits }

@@ -112,14 +112,15 @@ pub fn Format.round(self, x: Number, max_bits: MaxBits = default_max_bits) -> Nu
 // The rest of the format is ignored, so nothing is rounded to it.
 pub fn Format.read(self, text: Str, max_bits: MaxBits = default_max_bits) -> Number fails Problem {
   claim never panics except ["deep recursion"]
-  claim if succeeds and text.trim().starts_with("~") { result.has_only(:float_operand) }
-  claim if written_in_field(text, @marks()) is none {
+  spec seen = as_seen(text)
+  claim if succeeds and seen.trim().starts_with("~") { result.has_only(:float_operand) }
+  claim if written_in_field(seen, @marks()) is none {
     fails :not_a_number
   } else if fails {
     (fails :too_large) or fails :division_by_zero
   }
 
-  claim if written_in_field(text, @marks()) is some(written) and not written.is_float {
+  claim if written_in_field(seen, @marks()) is some(written) and not written.is_float {
     if max(written.above.bits(), written.below.bits()) > max_bits {
       fails or result.has_only(:size_limit)
     } else if written.below.digits == 0 {

@@ -60,6 +60,12 @@ pub spec fn written_in_field(text: [u8], marks: Marks) -> WrittenNumber? {
   if trimmed.has('/') { none } else { written_number(trimmed[..trimmed.size - 1], marks, -2) }
 }
 
+// How text looks to a person, who can't tell a no-break space from a plain one, or a curly
+// apostrophe from a straight one.
+pub spec fn as_seen(text: [u8]) -> [u8] {
+  text.replace("\u{a0}", " ").replace("\u{202f}", " ").replace("\u{2019}", "'")
+}
+
 // A sign, digits with at most one decimal mark among them, and an exponent after an e or an E. Only
 // the digits have to be there, and they can be in groups only if there's no exponent. The value is
 // multiplied by 10^shift. Returns none for any other text.

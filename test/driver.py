@@ -11,7 +11,7 @@ def check(cases):
         program = f"{folder}/driver"
         subprocess.run(["stet", "build", "tests/driver/main.stet", "-o", program], check=True)
         questions = "".join(f"{line}\n" for line, _ in cases)
-        output = subprocess.run([program], input=questions, text=True, stdout=subprocess.PIPE, check=True, timeout=120)
+        output = subprocess.run([program], input=questions, encoding="utf-8", stdout=subprocess.PIPE, check=True, timeout=120)
 
     answers = output.stdout.splitlines()
     assert len(answers) == len(cases)

@@ -65,6 +65,7 @@ class Format:
 
     def read(self, text):
         """Returns the value, or the Problem."""
+        text = text.translate({0xA0: "_", 0x202F: "_", 0x2019: "'"})
         mark, group = re.escape(MARKS[self.mark]), re.escape(MARKS[self.group])
         side = rf"_*([+-]?(?={mark}?\d)(?:[1-9]\d?\d?(?:{group}\d\d\d)+|\d*)(?:{mark}\d*)?(?:[eE][+-]?\d+)?)_*"
         found = re.fullmatch(rf"_*~?{side}(?:/{side}|(%)_*)?", text)
@@ -169,6 +170,12 @@ for mark, group in MARK_PAIRS:
         for top_exponent, bottom_exponent in itertools.product(["", "e2"], repeat=2):
             add_reading(f"{top}{top_exponent}_/_{bottom}{bottom_exponent}", format)
 
+# The same pieces as they're pasted, beside some that look alike and aren't taken.
+for mark, group in MARK_PAIRS:
+    for _ in range(500):
+        pieces = [*"1/%~\u00a0\u202f\u2019\u2009\u2018", "12", MARKS[mark], *(f"{gap}678" for gap in "_\u00a0\u202f'\u2019")]
+        add_reading("".join(rng.choices(pieces, k=rng.randint(1, 4))), Format("places", 0, mark=mark, group=group))
+
 # The longest numbers at the size limit, and texts where quadratic work would take far too long.
 LONGEST = 2**LIMIT - 1
 for x in [Fraction(LONGEST), Fraction(-1, LONGEST), Fraction(LONGEST, 7**23000)]:
@@ -180,5 +187,8 @@ cases.append((f"{LIMIT} read 1{',000' * GROUPS}% {MONEY}", is_float_for(Decimal(
 cases.append((f"{LIMIT} read 1{'000' * GROUPS}e-{3 * GROUPS}% {MONEY}", is_outcome(Fraction(1, 100), LIMIT)))
 cases.append((f"{LIMIT} read 1{',000' * GROUPS}e-{3 * GROUPS}% {MONEY}", is_text("not_a_number")))
 cases.append((f"{LIMIT} read 1{',000' * GROUPS},00 {MONEY}", is_text("not_a_number")))
+
+FRENCH, PASTED = Format("places", 2, mark="comma", group="space"), "\u00a0000\u202f000" * (GROUPS // 2)
+cases.append((f"{LIMIT} read 1{PASTED} {FRENCH}", is_float_for(Decimal(1).scaleb(3 * GROUPS), "size_limit")))
 
 driver.check(cases)

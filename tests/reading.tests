@@ -166,6 +166,31 @@ test "a whole number and then a fraction is never read as one fraction" (
   expect format.read("{whole} {each(1, 27, 127, 1000)}/{bottom}") fails :not_a_number
 }
 
+fn outcome(format: Format, text: Str) -> Text {
+  reread(format, text) catch problem { problem.name }
+}
+
+test "text that looks the same is read the same, wherever the look-alikes stand" (
+  format: Format,
+  n: Int,
+  choices: [u8; 16],
+) {
+  figure = Format(:places(1), decimal_mark: format.decimal_mark, group_mark: format.group_mark)
+    .show(over(n, 10))
+  plain = each(figure, " ~ {figure} % ", " 1 / {figure} ", "{figure} /3", "'{figure}", "- {figure}")
+  var pasted = ""
+  for at, byte in plain.bytes {
+    choice = choices[at % 16]
+    match byte {
+      ' ' => pasted.add([" ", "\u{a0}", "\u{202f}"][choice % 3])
+      '\'' => pasted.add(["'", "’"][choice % 2])
+      else => pasted.push_char(Char(byte))
+    }
+  }
+
+  expect outcome(format, pasted) == outcome(format, plain)
+}
+
 test "README.md's price is read, taxed, rounded and shown" {
   price = money().read("1,234.50")
   with_tax = price.add(price.mul(money().read("8.25%")))
