@@ -45,7 +45,7 @@ None.
 - Rounding one of the very largest floats up can leave a float's range. Show still writes that figure, but Round, and Read of that text, fail with `too_large`.
 - Read uses only a format's marks. Group marks are optional, and come only before the decimal mark. The first group has one to three digits and doesn't start with 0, and every other has three.
 - For Read, each side of a "/" is its own figure. A figure with an exponent can't have group marks, and the one before a "/" can't have spaces as group marks.
-- The space and the apostrophe that mark groups are ASCII's, so a no-break space or a curly apostrophe is `not_a_number`.
+- Show writes ASCII's space and apostrophe. In every format, Read takes U+00A0 and U+202F as that space, wherever they stand, and U+2019 as that apostrophe. Any other character outside ASCII is `not_a_number`, as these three are for `parse`.
 - For Read, a final "%" means hundredths in any format, and may follow any whitespace that `parse` skips. The size limit, or a float's one rounding, applies after that. Text with both "%" and "/" is `not_a_number`.
 - Smaller, Larger and Clamp pick by `compare`, and take no size limit. If any operand is approximate, even a bound that isn't reached, the result is approximate, with the reasons of all the operands. It's the float nearest to the pick if that's inside, and otherwise the next float inward. If no float lies within Clamp's bounds, it's the nearest.
 - Clamp includes both bounds, which may be level. If the lowest is above the highest, by `compare`, it fails with the Problem `crossed_bounds`, whatever the number is. That's its only failure, and Smaller and Larger have none.

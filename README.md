@@ -101,6 +101,7 @@ Asking for any other format fails with a `FormatProblem`: `bad_precision` or `sa
 - `round` gives the value that `show` writes, so that a field can store what it shows. An exact number stays exact within the size limit. An approximate one keeps its reasons and becomes the nearest float, or fails with `too_large` if it was rounded up out of a float's range.
 - `read` takes what `parse` does, but with the format's marks, and doesn't round. Group marks are optional, but have to be in the right places, so with commas for groups "1,5" and "0,125" are `not_a_number`. A final "%" means hundredths in any format, and can't go with a "/".
 - `read` refuses group marks in a figure that has an exponent, as in "1.234e+25" with points for groups, and spaces as group marks before a "/", as in "5 127/128". Each side of a "/" is its own figure.
+- In every format, `read` takes the no-break spaces U+00A0 and U+202F as a plain space, and the curly apostrophe U+2019 as a straight one, so pasted French or Swiss amounts can be read. `show` writes the plain ones, and `parse` takes none of the three.
 
 **Fill a field from `show`,** in the format that will read it, and not from `"{x}"` or `decimal_text`. Text can't always say which marks it was written with: 9/8's `decimal_text` is "1.125", and with points for groups `read` takes that as the exact 1125.
 
@@ -138,7 +139,7 @@ Two gaps run through these rules:
 - If `round` gives an exact result, that result shows as the same text as the original number, but with no `~`.
 - For an exact number, `show` writes text that spells the true value, rounded once as the format asks. `round` gives exactly that if it's within the size limit, and otherwise records `size_limit` alone or fails. For an approximate number, `round` keeps just its reasons.
 - Shown text starts with `~` just when the number is approximate or the rounding changed it, and `read` never calls it `not_a_number`.
-- Every rule here for `parse` holds for `read` too, with the format's marks and a final "%".
+- Every rule here for `parse` holds for `read` too, with the format's marks and a final "%", once no-break spaces and curly apostrophes are taken as plain ones. `read` refuses group marks beside an exponent, and spaces within the figure before a "/".
 
 **Failures**
 - Arithmetic, powers and roots fail with `division_by_zero` just for a zero divisor or degree, or zero to a negative power or degree. They fail with `not_real` just for a negative number's even root, or its power by an even denominator or an approximate exponent that isn't whole. Telling whether an approximate exponent is whole is only tested.

@@ -63,7 +63,7 @@ pub fn Format.show(self, x: Number) -> Text {
   claim never panics except ["deep recursion", scientific.shown]
   spec true_result = @rounding_of(x)
   claim result.starts_with("~") != x.has_value(true_result.top(), true_result.bottom())
-  claim result.trim() == result
+  claim result.trim() == result and as_seen(result) == result
   claim written_in_field(result, @marks()) is some(written)
     and written.is_float == result.starts_with("~")
     and if x.is_exact() { written.is_just(true_result) }
@@ -109,7 +109,8 @@ pub fn Format.round(self, x: Number, max_bits: MaxBits = default_max_bits) -> Nu
 }
 
 // Reads text as `Number.parse` does, but with this format's marks. A final "%" means hundredths.
-// The rest of the format is ignored, so nothing is rounded to it.
+// The rest of the format is ignored, so nothing is rounded to it. The no-break spaces U+00A0 and
+// U+202F count as plain ones, and the curly apostrophe U+2019 as a straight one.
 pub fn Format.read(self, text: Str, max_bits: MaxBits = default_max_bits) -> Number fails Problem {
   claim never panics except ["deep recursion"]
   spec seen = as_seen(text)
@@ -130,6 +131,19 @@ pub fn Format.read(self, text: Str, max_bits: MaxBits = default_max_bits) -> Num
     }
   }
 
+  // Most text has nothing to replace, and needn't be copied.
+  if text.bytes.is_ascii() {
+    proof notation.ascii_is_as_seen(text)
+    return @read_plain(text, max_bits)
+  }
+
+  @read_plain(
+    text.replace("\u{a0}", " ").replace("\u{202f}", " ").replace("\u{2019}", "'"),
+    max_bits,
+  )
+}
+
+fn Format.read_plain(self, text: Str, max_bits: MaxBits) -> Number fails Problem {
   hundredths = text.trim().strip_suffix("%") else return parse_with(text, @marks(), 0, max_bits)
   if hundredths.has('/') { fail :not_a_number }
   parse_with(hundredths, @marks(), -2, max_bits)

@@ -138,6 +138,11 @@ pub proof fn groups_by_position(text: [u8], mark: u8) {
   if text.size > 3 { groups_by_position(text[..text.size - 4], mark) }
 }
 
+pub proof fn ascii_is_as_seen(text: [u8]) {
+  require every byte in text { byte < 128 }
+  claim as_seen(text) == text
+}
+
 pub proof fn leading_zeros_add_nothing(digits: [u8], count: Int) {
   require 0 <= count <= digits.size, every i in 0..count { digits[i] == '0' }
   decreases digits.size

@@ -154,7 +154,7 @@ pub proof fn field_text_spells(
   require text
     == (if is_float { ['~'] } else { [] }) + figure + (if is_percent { ['%'] } else { [] })
 
-  claim text.starts_with("~") == is_float and text.trim() == text
+  claim text.starts_with("~") == is_float and text.trim() == text and notation.as_seen(text) == text
   claim written_in_field(text, marks) is some(written)
     and written.is_float == is_float
     and written.is_just(value)
@@ -163,6 +163,7 @@ pub proof fn field_text_spells(
   prove text.trim() == text and before.trim() == before and figure.trim() == figure
   prove text.ends_with("%") == is_percent and not text.has('/') and not figure.has('/')
   prove before.starts_with("~") == is_float
+  notation.ascii_is_as_seen(text)
   cut_join(figure, '/', [])
   if written_decimal(figure, marks, -shift) is some(above) { level_means_equal(above, value) }
 }
