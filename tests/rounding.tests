@@ -88,3 +88,18 @@ test "a rounded number is exact whenever it's within the size limit" (n: Int, d:
   expect over(n, d).round_to(places, max_bits: 64).is_exact()
     == (unlimited.assume_exact(64) is not none)
 }
+
+fn rounded_past_64_bits(text: Str, places: Int, rounding: Round) -> Text {
+  result = Number.parse(text).round_to(places, rounding, max_bits: 64)
+  expect result.reasons() == [:size_limit]
+  "{result}"
+}
+
+// Each number is on or beside a tie between two floats, so the rounding decides which is nearest.
+test rounded_past_64_bits {
+  "9007199254740993/9007199254740992", 40, :up      => "~1.0000000000000002"
+  "9007199254740993/9007199254740992", 40, :half_up => "~1.0000000000000002"
+  "9007199254740993/9007199254740992", 40, :down    => "~1"
+  "1/18455645", 30, :half_up                        => "~5.418396376826711e-8"
+  "1/22369621", 30, :half_up                        => "~4.470348424767679e-8"
+}
