@@ -36,6 +36,19 @@ pub proof fn far_exponent_is_long(digits: Int, exponent: Int) {
   }
 }
 
+// An exponent that outweighs the digits takes the value that far from 1, in bits.
+pub proof fn far_exponent_is_far(digits: Int, exponent: Int) {
+  require digits != 0
+  claim absolute(bit_size(absolute(digits * power(10, exponent))) - bit_size(power(10, -exponent)))
+    >= absolute(exponent) - bit_size(absolute(digits))
+
+  if exponent >= 0 {
+    tens_need_bits(exponent, absolute(digits * power(10, exponent)), 1)
+  } else {
+    tens_need_bits(-exponent, power(10, -exponent), 1)
+  }
+}
+
 // Each power of ten adds at most four bits.
 pub proof fn near_exponent_is_short(digits: Int, exponent: Int, bits: Int) {
   require bits >= 0, absolute(digits) <= power(2, bits)

@@ -39,6 +39,11 @@ pub spec fn nearest_rank(n: Int, d: Int) -> Int {
   if n < 0 { -size } else { size }
 }
 
+// Whether n / d is within an F64's range, subnormals included, or only just outside it.
+pub spec fn is_in_f64_range(n: Int, d: Int) -> Bool {
+  n != 0 and -1075 <= big.bit_size(absolute(n)) - big.bit_size(d) <= 1024
+}
+
 pub proof fn ranks_keep_order(n: Int, d: Int, other_n: Int, other_d: Int) {
   require d > 0, other_d > 0
   claim if n * other_d <= other_n * d { nearest_rank(n, d) <= nearest_rank(other_n, other_d) }

@@ -101,6 +101,12 @@ pub fn Format.round(self, x: Number, max_bits: MaxBits = default_max_bits) -> Nu
     absolute(x.magnitude()) >= 1 << 46
   }
 
+  claim if succeeds
+      and x.is_exact()
+      and float.is_in_f64_range(true_result.top(), true_result.bottom()) {
+    result.is_nearest_to(true_result.top(), true_result.bottom())
+  }
+
   claim if fails { fails :too_large }
 
   decimal = @rounded(x)

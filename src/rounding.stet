@@ -71,6 +71,10 @@ pub fn Number.round_to(
     }
   }
 
+  claim if succeeds and @is_exact() and float.is_in_f64_range(steps * step_top, step_bottom) {
+    result.is_nearest_to(steps * step_top, step_bottom)
+  }
+
   claim if succeeds and not @is_exact() { result.inherits(self, self) }
   claim if fails { (fails :too_large) and absolute(places) >= 1 << 46 }
 
@@ -80,6 +84,7 @@ pub fn Number.round_to(
   if scientific.ends_within(value, places) {
     proof decimal_laws.rounding_keeps_short_decimal(@top(), @bottom(), step_bottom, rounding)
     proof divisors.lowest_terms_are_unique(steps, step_bottom, value.top(), value.bottom())
+    proof float.equal_fractions_rank_alike(steps, step_bottom, value.top(), value.bottom())
     return limited(value, max_bits)
   }
 

@@ -86,7 +86,12 @@ pub fn Scientific.to_float(self) -> Float fails Problem {
     (fails :too_large) and absolute(@exponent.value()) >= 1 << 46
   }
 
+  claim if float.is_in_f64_range(@top(), @bottom()) {
+    succeeds and result.rank() == float.nearest_rank(@top(), @bottom())
+  }
+
   if @digits.is_zero() { return float.zero }
+  proof decimal_laws.far_exponent_is_far(@digits.value(), @exponent.value())
 
   // Past this exponent, the value can't be halfway between two floats.
   if @as_fraction(f64_digits + bit_length(@digits)) is some((top, bottom)) {

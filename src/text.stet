@@ -151,6 +151,10 @@ fn from_scientific(decimal: Scientific, max_bits: MaxBits) -> Number fails Probl
     (fails :too_large) and reduced_bits(decimal.top(), decimal.bottom()) > max_bits
   }
 
+  claim if float.is_in_f64_range(decimal.top(), decimal.bottom()) {
+    succeeds and result.is_nearest_to(decimal.top(), decimal.bottom())
+  }
+
   if decimal.to_ratio(max_bits) is some(value) {
     proof divisors.lowest_terms_are_unique(
       decimal.top(),

@@ -40,7 +40,9 @@ def near(value, reason):
     )
 
 
-def exactly(x, limit):
+def exactly(x, limit, is_nearest=False):
+    if bits(x) > limit and is_nearest and sys.float_info.min <= abs(x) <= sys.float_info.max:
+        return same_float(float(x), "size_limit")
     if bits(x) > limit:
         return near(to_decimal(x), "size_limit")
     if x.denominator > 1:
@@ -50,8 +52,8 @@ def exactly(x, limit):
     return lambda words: words == [str(x), kind]
 
 
-def same_float(x):
-    return lambda words: words[1:] == ["float", "float_operand"] and float(words[0][1:]) == x
+def same_float(x, reason="float_operand"):
+    return lambda words: words[1:] == ["float", reason] and float(words[0][1:]) == x
 
 
 def whole(length):
@@ -98,10 +100,10 @@ def add_huge_power():
     cases.append((f"{LIMIT} pow {base} {exponent}", near(to_decimal(base) ** exponent, "size_limit")))
 
 
-def add_rounding(length, places, limit):
-    x, step = fraction(length), Fraction(10) ** -places
+def add_rounding(x, places, limit):
+    step = Fraction(10) ** -places
     for mode, to_whole in [("floor", math.floor), ("ceiling", math.ceil), ("half_even", round)]:
-        cases.append((f"{limit} round_to {x} {places} {mode}", exactly(to_whole(x / step) * step, limit)))
+        cases.append((f"{limit} round_to {x} {places} {mode}", exactly(to_whole(x / step) * step, limit, is_nearest=True)))
 
 
 def add_parsing(length, limit):
@@ -141,15 +143,22 @@ for _ in range(1000):
     add_floats()
     add_powers(length, rng.randint(2, 9), limit)
     add_huge_power()
-    add_rounding(length, rng.randint(-100, 100), limit)
+    add_rounding(fraction(length), rng.randint(-100, 100), limit)
     add_parsing(length, limit)
 
 for _ in range(8):
     add_arithmetic(LIMIT, LIMIT)
     degree = rng.choice([2, 3, 50, 5000])
     add_powers((LIMIT - 1) // degree, degree, LIMIT)
-    add_rounding(LIMIT, rng.randint(-45000, 45000), LIMIT)
+    add_rounding(fraction(LIMIT), rng.randint(-45000, 45000), LIMIT)
     add_parsing(LIMIT // 2, LIMIT)
+
+# Ties between two floats, and the short fractions that come closest to them.
+for _ in range(1000):
+    twos = rng.choice([53, rng.randint(1, 200), rng.randint(1, 1070)])
+    tie = Fraction(rng.choice([1, -1]) * (rng.randrange(2**53, 2**54) | 1), 2**twos)
+    x = rng.choice([tie, tie.limit_denominator(2 ** rng.randint(max(twos - 50, 1), twos))])
+    add_rounding(x, rng.randint(twos // 3, twos + 30), rng.choice([64, 65, 128, 1000]))
 
 for _ in range(1000):
     add_bounds(hard_to_order())

@@ -103,3 +103,20 @@ test rounded_past_64_bits {
   "1/18455645", 30, :half_up                        => "~5.418396376826711e-8"
   "1/22369621", 30, :half_up                        => "~4.470348424767679e-8"
 }
+
+type LowLimit = Int where 64 <= it <= 400
+
+test "a long result is its own nearest float, however close to a tie, down to the least F64" (
+  odd: u32,
+  max_bits: LowLimit,
+  rounding: Round,
+) {
+  twos = each(-1127, -600, -53, 0)
+  tie = int((1 << 53) + 2 * Int(odd) + 1).mul(int(2).pow(int(twos)))
+  x = tie.add(tie.mul(int(each(-1, 0, 1))).div(long_power(3, 60)))
+  for places in [40, 52, 60, 400, 599, 1126, 1200, 1700] {
+    found = x.round_to(places, rounding, max_bits)
+    exact = x.round_to(places, rounding)
+    expect exact.is_exact() and found.mul(float(1.0)).compare(exact.mul(float(1.0))) == 0
+  }
+}
