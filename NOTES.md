@@ -16,6 +16,7 @@ None.
 10. Swapping the two numbers never changes the value that Smaller or Larger gives.
 11. Clamping a result again, to the same bounds, changes nothing.
 12. By comparing, Smaller is never above either number, and Larger is never below either. Clamp's result is within its bounds whenever they have a float between them, or every operand is exact.
+13. An exact number rounded to places, with a result past the size limit but in an F64's range, becomes the float nearest to that result.
 
 ## Other rules
 - The default size limit is 65,536 bits, and a number past it becomes a float with the wide exponent, so 10^100000 is `~1e+100000`.

@@ -122,7 +122,7 @@ Two gaps run through these rules:
 
 **Approximate numbers**
 - Arithmetic, powers, roots and rounding with an approximate operand give an approximate result, with just the operands' reasons. `from_float`, and `parse` of text with a `~`, record `float_operand`. A number has reasons exactly when it isn't exact, and then `"{x}"` starts with `~`.
-- Where `add`, `sub`, `mul`, `div` or `from_integer` passes the size limit, it gives the float that's nearest to the true result.
+- Where `add`, `sub`, `mul`, `div` or `from_integer` passes the size limit, it gives the float that's nearest to the true result. So do `round_to` and a format's `round` of an exact number, at every limit, if the rounded value is in an F64's range.
 - `neg` and `abs` of a float are right.
 - `pow` never gives the wrong sign, though it may give `~0`. That holds even if the exponent is a whole number that was rounded to a float. It doesn't cover errors that the operands picked up in earlier steps.
 - `compare` is a total order over exact and approximate numbers together. It goes by each number's nearest float. If those are the same, it goes by value, where a float counts as its decimal.

@@ -49,6 +49,21 @@ pub proof fn far_exponent_is_far(digits: Int, exponent: Int) {
   }
 }
 
+// Each power of ten has a factor of two, and is more than three bits long.
+pub proof fn tens_hold_twos(count: Int, twos: Int, d: Int) {
+  require 0 <= twos <= count, d > 0, twos + bit_size(d) <= 3 * count
+  claim power(10, count) % power(2, twos) == 0 and power(2, twos) * d <= power(10, count)
+
+  power_laws.bases_multiply(2, 5, count)
+  big.exponents_add(2, twos, count - twos)
+  divisors.divides_exactly(power(2, twos), power(2, count - twos) * power(5, count))
+  big.bit_size_upper_bound(d)
+  big.exponents_add(2, twos, bit_size(d))
+  big.power_of_two_is_monotonic(twos + bit_size(d), 3 * count)
+  power_laws.exponents_multiply(2, 3, count)
+  power_laws.power_grows(8, 10, count)
+}
+
 // Each power of ten adds at most four bits.
 pub proof fn near_exponent_is_short(digits: Int, exponent: Int, bits: Int) {
   require bits >= 0, absolute(digits) <= power(2, bits)

@@ -11,6 +11,10 @@ import ./whole { bit_length, rounded_quotient }
 pub const precision = 53
 pub const max_exponent = 1 << 60
 
+// In an F64's range, a tie between two floats ends within this many places, binary or decimal.
+// That's more than an F64's own ties need, since a subnormal has all 53 bits here.
+pub const tie_places = 1129
+
 type Significand = Int where it == 0 or (1 << 52) <= it < (1 << 53) or -(1 << 53) < it <= -(1 << 52)
 pub type Exponent = Int where -max_exponent <= it <= max_exponent
 
@@ -60,6 +64,25 @@ pub proof fn equal_fractions_rank_alike(n: Int, d: Int, other_n: Int, other_d: I
 
   ranks_keep_order(n, d, other_n, other_d)
   ranks_keep_order(other_n, other_d, n, d)
+}
+
+// With enough places, rounding n / d to steps / 10^places doesn't change its nearest float.
+pub proof fn rounding_far_keeps_rank(n: Int, d: Int, places: Int, steps: Int) {
+  spec tens = power(10, places)
+
+  require d > 0, 3 * places >= 3 * tie_places + big.bit_size(d), absolute(steps * d - n * tens) < d
+
+  claim if is_in_f64_range(steps, tens) { nearest_rank(n, d) == nearest_rank(steps, tens) }
+
+  if is_in_f64_range(steps, tens) {
+    prove n != 0 and (n < 0) == (steps < 0)
+    exponent = float_laws.scale(absolute(steps), tens)
+    bits = max(-exponent, 0) + 1
+    prove bits <= tie_places
+    decimal_laws.tens_hold_twos(places, bits, d)
+    prove power(2, bits) == 2 * power(2, -exponent)
+    float_laws.close_fractions_round_alike(absolute(n), d, absolute(steps), tens)
+  }
 }
 
 // Below 2^53, a float is odd just if the integer that it's nearest to is.

@@ -16,7 +16,7 @@ pub spec fn scale(n: Int, d: Int) -> Int {
   opaque
 
   require n > 0, d > 0
-  claim is_scale(result, n, d)
+  claim is_scale(result, n, d) and result >= bit_size(n) - bit_size(d) - 53
 
   shift = bit_size(n) - bit_size(d)
   proof lengths_give_scale(n, d)
@@ -105,4 +105,45 @@ proof fn rounding_keeps_order(n: Int, d: Int, other_n: Int, other_d: Int) {
   // Otherwise both would be the tie between two neighbors, and only one of those is even.
   (q, other_q) = (rounded(n, d, :half_even), rounded(other_n, other_d, :half_even))
   if q > other_q { prove (2 * q - 1) * d * other_d <= 2 * n * other_d }
+}
+
+// Floats and their ties are whole numbers of half steps. If n / d is one of those, it's a whole
+// number of parts too. If not, it's more than a part from each. So a number of parts that's within
+// one of n / d has the same nearest float.
+pub proof fn close_fractions_round_alike(n: Int, d: Int, count: Int, parts: Int) {
+  require n > 0, d > 0, count > 0, parts > 0, -d < count * d - n * parts < d
+
+  spec exponent = scale(count, parts)
+  spec up = power(2, -exponent)
+
+  require parts % (2 * up) == 0, 2 * up * d <= parts
+
+  claim nearest_place(n, d) == nearest_place(count, parts)
+
+  down = power(2, exponent)
+  halves = 2 * up * n / (d * down)
+  if 2 * up * n == halves * (d * down) {
+    share = parts / (2 * up)
+    prove parts == 2 * up * share
+    prove n * parts == halves * down * share * d
+    prove count == halves * down * share
+    nearest_keeps_order(n, d, count, parts)
+    nearest_keeps_order(count, parts, n, d)
+  } else {
+    prove halves * (d * down) + 1 <= 2 * up * n <= (halves + 1) * (d * down) - 1
+    prove 2 * up * (n * parts - d) < 2 * up * (count * d) < 2 * up * (n * parts + d)
+    prove (halves * (d * down) + 1) * parts
+      <= 2 * up * n * parts
+      <= ((halves + 1) * (d * down) - 1) * parts
+    prove halves * (parts * down) * d < 2 * (count * up) * d < (halves + 1) * (parts * down) * d
+    halves_settle_rounding(halves, n * up, d * down)
+    halves_settle_rounding(halves, count * up, parts * down)
+    scale_is_unique(exponent, n, d)
+  }
+}
+
+proof fn halves_settle_rounding(halves: Int, n: Int, d: Int) {
+  require d > 0, halves >= 0, halves * d < 2 * n < (halves + 1) * d
+  claim rounded(n, d, :half_even) == (halves + 1) / 2
+  claim ((1 << 52) * d <= n < (1 << 53) * d) == (1 << 53 <= halves < 1 << 54)
 }

@@ -89,9 +89,11 @@ pub fn Number.round_to(
   }
 
   // The result is within 10^-places of the value without being equal to it, so the product of their
-  // denominators is at least 10^places. Here that's too long, and no float could tell them apart.
-  if places > (max_bits + value.bits()) / 3 {
+  // denominators is at least 10^places. Here that's too long. It's also too close for a tie between
+  // two floats to part them, which a low limit alone wouldn't ensure.
+  if places > (max(max_bits, 3 * float.tie_places) + value.bits()) / 3 {
     proof decimal_laws.rounding_far_is_long(value.top(), value.bottom(), places, rounding)
+    proof float.rounding_far_keeps_rank(value.top(), value.bottom(), places, steps)
     return approximate(@nearest_float(), Losses { size_limit: true })
   }
 
