@@ -37,7 +37,8 @@ pub type Problem = problem.Problem
 // denominator. Every Int fits under the lowest limit, and no memory holds a number at the highest.
 pub type MaxBits = Int where 64 <= it <= 1 << 48
 
-// About 19,700 digits, at which no calculation takes more than some tens of milliseconds.
+// About 19,700 digits. At this limit, no calculation takes more than some tens of milliseconds,
+// unless its operands were made under a higher one.
 pub const default_max_bits = 65_536
 
 // The form that a number has. A small integer is one that fits in an Int.
