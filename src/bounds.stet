@@ -1,6 +1,6 @@
 // Floors and caps. Each call picks one of its operands, in `compare`'s order. If any of them is
-// approximate then so is the result, since that one's error may have decided the pick. It's
-// the float nearest to the pick, or the next one inward if that one compares as outside.
+// approximate then so is the result, since that one's error may have decided the pick. It's the
+// float nearest to the pick, or the next one inward if that one compares as outside.
 
 part of number
 

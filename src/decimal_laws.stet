@@ -44,8 +44,6 @@ pub proof fn far_exponent_is_far(digits: Int, exponent: Int) {
 
   if exponent >= 0 {
     tens_need_bits(exponent, absolute(digits * power(10, exponent)), 1)
-  } else {
-    tens_need_bits(-exponent, power(10, -exponent), 1)
   }
 }
 
@@ -56,10 +54,8 @@ pub proof fn tens_hold_twos(count: Int, twos: Int, d: Int) {
 
   power_laws.bases_multiply(2, 5, count)
   big.exponents_add(2, twos, count - twos)
-  divisors.divides_exactly(power(2, twos), power(2, count - twos) * power(5, count))
   big.bit_size_upper_bound(d)
   big.exponents_add(2, twos, bit_size(d))
-  big.power_of_two_is_monotonic(twos + bit_size(d), 3 * count)
   power_laws.exponents_multiply(2, 3, count)
   power_laws.power_grows(8, 10, count)
 }

@@ -75,12 +75,9 @@ pub proof fn rounding_far_keeps_rank(n: Int, d: Int, places: Int, steps: Int) {
   claim if is_in_f64_range(steps, tens) { nearest_rank(n, d) == nearest_rank(steps, tens) }
 
   if is_in_f64_range(steps, tens) {
-    prove n != 0 and (n < 0) == (steps < 0)
     exponent = float_laws.scale(absolute(steps), tens)
     bits = max(-exponent, 0) + 1
-    prove bits <= tie_places
     decimal_laws.tens_hold_twos(places, bits, d)
-    prove power(2, bits) == 2 * power(2, -exponent)
     float_laws.close_fractions_round_alike(absolute(n), d, absolute(steps), tens)
   }
 }

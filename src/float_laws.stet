@@ -124,18 +124,12 @@ pub proof fn close_fractions_round_alike(n: Int, d: Int, count: Int, parts: Int)
   halves = 2 * up * n / (d * down)
   if 2 * up * n == halves * (d * down) {
     share = parts / (2 * up)
-    prove parts == 2 * up * share
     prove n * parts == halves * down * share * d
     prove count == halves * down * share
     nearest_keeps_order(n, d, count, parts)
     nearest_keeps_order(count, parts, n, d)
   } else {
-    prove halves * (d * down) + 1 <= 2 * up * n <= (halves + 1) * (d * down) - 1
-    prove 2 * up * (n * parts - d) < 2 * up * (count * d) < 2 * up * (n * parts + d)
-    prove (halves * (d * down) + 1) * parts
-      <= 2 * up * n * parts
-      <= ((halves + 1) * (d * down) - 1) * parts
-    prove halves * (parts * down) * d < 2 * (count * up) * d < (halves + 1) * (parts * down) * d
+    // Both are strictly between the same two half steps.
     halves_settle_rounding(halves, n * up, d * down)
     halves_settle_rounding(halves, count * up, parts * down)
     scale_is_unique(exponent, n, d)
