@@ -48,7 +48,7 @@ These rules may surprise you:
 
 In bench/main.stet, adding small integers takes about 10 ns, small fractions 300 ns, showing a price 1 µs, and an irrational root 10 µs. The slowest call there, on numbers within the default size limit, takes about 40 ms.
 
-Time grows with the operands' length too, whatever limit the call is given, since the exact result is worked out before the limit is applied. 1.1^1000000, made under a limit of 4 million bits, took about 16 s to multiply by itself, both at that limit and at the default one. On another machine it took nearly 30 s.
+Time grows with the operands' length too, whatever limit the call is given, since the exact result is worked out before the limit is applied. 1.1^1000000, made under a limit of 4 million bits, has been timed at 16 s to 29 s to multiply by itself, and is no quicker at the default limit than at that one.
 
 ## Floors and caps
 `a.smaller(b)` and `a.larger(b)` give the lower and the higher of two values, in `compare`'s order, and never fail. `x.clamp(lowest, highest)` gives the bound that x is beyond, or else x's own value. None of them takes a size limit.
@@ -169,4 +169,4 @@ Two gaps run through these rules:
 - That those six checks never fail.
 - That a call is quick. No proof limits its time or memory, and both grow with the `max_bits` that you pass, and with the operands' length whatever that limit is. For `parse` and `read` they also grow with the text, so limit the length of text from outside. At the default limit, a million bytes take up to about 0.2 s. With a limit of 4 million bits, a million digits take about 13 s.
 
-test/oracle.py compares about 20,000 results with Python's fractions and decimals, up to the size limit. test/edges.py does so for the answer or the Problem of every pair of 33 edge values, and for texts of millions of digits. test/formats.py compares about 36,000 answers of `show`, `round` and `read` with a model in Python.
+test/oracle.py compares about 24,000 results with Python's fractions and decimals, up to the size limit. test/edges.py does so for the answer or the Problem of every pair of 33 edge values, and for texts of millions of digits. test/formats.py compares about 41,000 answers of `show`, `round` and `read` with a model in Python.
