@@ -40,6 +40,11 @@ test "an irrational result says so, and never turns exact again" {
   expect root.add(float(1.0)).reasons() == [:float_operand, :irrational]
 }
 
+test "a power that's both irrational and past the size limit is only called irrational" {
+  power = int(2).pow(over(200_001, 2))
+  expect "{power}" == "~1.4128023087800509e+30103" and power.reasons() == [:irrational]
+}
+
 test "a float on either side makes a power approximate" {
   (base, exponent, expected) = each(
     (float(4.0), over(1, 2), 2.0),

@@ -83,6 +83,17 @@ test "a fraction can have any other spaces and group marks" {
   expect french().read("1/1 000") == over(1, 1000) and money().read("1,000/3") == over(1000, 3)
 }
 
+test "apostrophes as group marks can go before a /, but neither they nor spaces with an exponent" {
+  expect swiss().read("1’000/3") == over(1000, 3)
+  expect swiss().read("1’000e3") fails :not_a_number
+  expect french().read(each("1 000 / 3", "1 000e3")) fails :not_a_number
+}
+
+test "misplaced group marks are refused as not_a_number, even if the text has no value either" {
+  expect french().read("5 127/0") fails :not_a_number
+  expect money().read("1,000e99999999999999999999") fails :not_a_number
+}
+
 test "pasted text can have no-break spaces and curly apostrophes" {
   expect french().read(each("1\u{a0}234,50", "1\u{202f}234,50")) == over(2469, 2)
   expect french().read("1\u{a0}234 567") == int(1_234_567)

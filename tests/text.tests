@@ -143,6 +143,10 @@ test "powers far past the limit print their leading digits" {
   expect "{long_power(10, 1001).sqrt()}".starts_with("~3.16227766016837")
 }
 
+test "the least F64 prints with all 53 bits, and is that F64 again" {
+  expect "{float(5e-324)}" == "~4.9406564584124654e-324" and float(5e-324).to_float() == 5e-324
+}
+
 test "text that isn't a number is refused as that, however large its start" {
   expect Number.parse("1e99999999999999999999/{each("x", "", "2/3")}") fails :not_a_number
 }
