@@ -21,8 +21,8 @@ import ./src/decimal_laws { rounded }
 import ./src/digit_laws { to_digits, to_places }
 import ./src/divisors { absolute, are_coprime, common_divisor, sign_of }
 import ./src/float { Float }
-import ./src/marks { Marks, plain_marks }
-import ./src/notation { Written, as_seen, written_in_field, written_number }
+import ./src/marks { Marks, default_marks }
+import ./src/notation { Written, WrittenNumber, as_seen, written_in_field, written_number }
 import ./src/power_laws { Parts }
 import ./src/problem
 import ./src/ratio { Ratio, fraction_bits, reduced_bits }
@@ -309,4 +309,29 @@ fn limited(take value: Ratio, max_bits: MaxBits) -> Number {
 
   if value.bits() <= max_bits { return simplest(value) }
   approximate(float.nearest(value.numerator, value.denominator), Losses { size_limit: true })
+}
+
+// The same for a decimal, which can be too large even for a float.
+fn from_scientific(decimal: Scientific, max_bits: MaxBits) -> Number fails Problem {
+  claim if succeeds {
+    result.is_reduced_outcome(decimal.top(), decimal.bottom(), max_bits)
+  } else {
+    (fails :too_large) and reduced_bits(decimal.top(), decimal.bottom()) > max_bits
+  }
+
+  claim if float.is_in_f64_range(decimal.top(), decimal.bottom()) {
+    succeeds and result.is_nearest_to(decimal.top(), decimal.bottom())
+  }
+
+  if decimal.to_ratio(max_bits) is some(value) {
+    proof divisors.lowest_terms_are_unique(
+      decimal.top(),
+      decimal.bottom(),
+      value.top(),
+      value.bottom(),
+    )
+    return simplest(value)
+  }
+
+  approximate(decimal.to_float(), Losses { size_limit: true })
 }

@@ -121,21 +121,9 @@ pub fn Format.read(self, text: Str, max_bits: MaxBits = default_max_bits) -> Num
   claim never panics except ["deep recursion"]
   spec seen = as_seen(text)
   claim if succeeds and seen.trim().starts_with("~") { result.has_only(:float_operand) }
-  claim if written_in_field(seen, @marks()) is none {
-    fails :not_a_number
-  } else if fails {
-    (fails :too_large) or fails :division_by_zero
-  }
-
-  claim if written_in_field(seen, @marks()) is some(written) and not written.is_float {
-    if max(written.above.bits(), written.below.bits()) > max_bits {
-      fails or result.has_only(:size_limit)
-    } else if written.below.digits == 0 {
-      fails :division_by_zero
-    } else {
-      succeeds and result.is_reduced_outcome(written.top(), written.bottom(), max_bits)
-    }
-  }
+  spec written = written_in_field(seen, @marks())
+  claim if succeeds { result.is_reading_of(written, max_bits) }
+  claim if fails problem { is_refusal_of(problem, written, max_bits) }
 
   // Most text has nothing to replace, and needn't be copied.
   if text.bytes.is_ascii() {

@@ -17,8 +17,8 @@ pub table GroupMark | byte: Ascii {
 
 pub data Marks { decimal: DecimalMark, group: GroupMark? } where are_distinct(decimal, group)
 
-// The marks of a number's own text.
-pub const plain_marks = Marks { decimal: :point, group: none }
+// The marks of text that has no format, which `Number.parse` reads and a number prints as.
+pub const default_marks = Marks { decimal: :point, group: none }
 
 pub fn are_distinct(decimal: DecimalMark, group: GroupMark?) -> Bool {
   if group is some(mark) { mark.byte != decimal.byte } else { true }

@@ -30,6 +30,11 @@ pub spec fn WrittenNumber.top(self) -> Int {
 
 pub spec fn WrittenNumber.bottom(self) -> Int { @above.bottom() * absolute(@below.top()) }
 
+// Whether either side of the "/" is past the size limit.
+pub spec fn WrittenNumber.has_long_side(self, max_bits: Int) -> Bool {
+  max(@above.bits(), @below.bits()) > max_bits
+}
+
 // Whether this is a single decimal, with that value.
 pub spec fn WrittenNumber.is_just(self, value: Written) -> Bool {
   @below == Written { digits: 1, exponent: 0 } and @above.has_value(value.top(), value.bottom())

@@ -108,6 +108,24 @@ pub spec fn Number.is_nearest_to(self, n: Int, d: Int) -> Bool {
   @is_exact() or @rank() == float.nearest_rank(n, d)
 }
 
+// Whether this is right for text that spells `written`, which is none if it isn't a number.
+spec fn Number.is_reading_of(self, written: WrittenNumber?, max_bits: Int) -> Bool {
+  value = written else return false
+  if value.is_float { return @has_only(:float_operand) }
+  if value.has_long_side(max_bits) { return @has_only(:size_limit) }
+  value.below.digits != 0 and @is_reduced_outcome(value.top(), value.bottom(), max_bits)
+}
+
+// Whether such text may fail with this problem.
+spec fn is_refusal_of(problem: Problem, written: WrittenNumber?, max_bits: Int) -> Bool {
+  value = written else return problem == :not_a_number
+  if value.is_float or value.has_long_side(max_bits) {
+    problem == :too_large or problem == :division_by_zero
+  } else {
+    problem == :division_by_zero and value.below.digits == 0
+  }
+}
+
 // Whether this is right for a real root of the exact number x. If both of x's parts have whole
 // roots, it's the outcome for those, upside down if the degree is negative. If not, it's
 // irrational.

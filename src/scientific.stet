@@ -6,7 +6,7 @@ import ./decimal_laws { rounded }
 import ./digit_laws { leading_place, to_digits }
 import ./divisors { absolute }
 import ./float { Float }
-import ./marks { Marks, in_groups, plain_marks, without_groups }
+import ./marks { Marks, in_groups, default_marks, without_groups }
 import ./notation { Written, are_digits, unsigned, written_decimal, written_integer }
 import ./power_laws
 import ./problem { Problem }
@@ -288,14 +288,14 @@ pub fn shown(x: Float) -> Scientific {
 pub fn float_text(x: Float) -> Text {
   if x.to_normal_f64() is some(plain) { return "{plain}" }
 
-  shown(x).exponent_text(0, plain_marks)
+  shown(x).exponent_text(0, default_marks)
 }
 
 // Writes a fraction as a decimal, or returns none if its digits never end.
 pub fn decimal_text(value: Ratio) -> Text? {
   places = bit_length(value.denominator)
   if not ends_within(value, places) { return none }
-  with_point(round_ratio(value, places, :down).digits, places, 0, plain_marks)
+  with_point(round_ratio(value, places, :down).digits, places, 0, default_marks)
 }
 
 // Writes this with one digit before the decimal mark, and an exponent.

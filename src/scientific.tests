@@ -1,7 +1,7 @@
 type Shift = Int where -float.max_exponent + 1100 <= it <= float.max_exponent - 1100
 
 fn reads_back(x: Float) -> Bool {
-  decimal = parse(float_text(x), plain_marks, 0, 64) else return false
+  decimal = parse(float_text(x), default_marks, 0, 64) else return false
   decimal.to_float() == x and shown(x).to_float() == x
 }
 

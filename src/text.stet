@@ -37,42 +37,21 @@ pub fn Number.decimal_text(self) -> Text {
 pub fn Number.parse(text: Str, max_bits: MaxBits = default_max_bits) -> Number fails Problem {
   claim never panics except ["deep recursion"]
   claim if succeeds and text.trim().starts_with("~") { result.has_only(:float_operand) }
-  claim if written_number(text, plain_marks, 0) is none {
-    fails :not_a_number
-  } else if fails {
-    (fails :too_large) or fails :division_by_zero
-  }
+  spec written = written_number(text, default_marks, 0)
+  claim if succeeds { result.is_reading_of(written, max_bits) }
+  claim if fails problem { is_refusal_of(problem, written, max_bits) }
 
-  claim if written_number(text, plain_marks, 0) is some(written) and not written.is_float {
-    if max(written.above.bits(), written.below.bits()) > max_bits {
-      fails or result.has_only(:size_limit)
-    } else if written.below.digits == 0 {
-      fails :division_by_zero
-    } else {
-      succeeds and result.is_reduced_outcome(written.top(), written.bottom(), max_bits)
-    }
-  }
-
-  parse_with(text, plain_marks, 0, max_bits)
+  parse_with(text, default_marks, 0, max_bits)
 }
 
 // Multiplies what comes before any "/" by 10^shift, and only then rounds it or applies the limit.
 fn parse_with(text: Str, marks: Marks, shift: i8, max_bits: MaxBits) -> Number fails Problem {
-  claim if succeeds and text.trim().starts_with("~") { result.has_only(:float_operand) }
-  claim if written_number(text, marks, shift) is none {
-    fails :not_a_number
-  } else if fails {
-    (fails :too_large) or fails :division_by_zero
+  claim if succeeds {
+    result.is_reading_of(written_number(text, marks, shift), max_bits)
   }
 
-  claim if written_number(text, marks, shift) is some(written) and not written.is_float {
-    if max(written.above.bits(), written.below.bits()) > max_bits {
-      fails or result.has_only(:size_limit)
-    } else if written.below.digits == 0 {
-      fails :division_by_zero
-    } else {
-      succeeds and result.is_reduced_outcome(written.top(), written.bottom(), max_bits)
-    }
+  claim if fails problem {
+    is_refusal_of(problem, written_number(text, marks, shift), max_bits)
   }
 
   trimmed = text.trim()
@@ -142,28 +121,4 @@ fn from_parsed(decimal: Scientific, is_float: Bool, max_bits: MaxBits) -> Number
   }
 
   from_scientific(decimal, max_bits)
-}
-
-fn from_scientific(decimal: Scientific, max_bits: MaxBits) -> Number fails Problem {
-  claim if succeeds {
-    result.is_reduced_outcome(decimal.top(), decimal.bottom(), max_bits)
-  } else {
-    (fails :too_large) and reduced_bits(decimal.top(), decimal.bottom()) > max_bits
-  }
-
-  claim if float.is_in_f64_range(decimal.top(), decimal.bottom()) {
-    succeeds and result.is_nearest_to(decimal.top(), decimal.bottom())
-  }
-
-  if decimal.to_ratio(max_bits) is some(value) {
-    proof divisors.lowest_terms_are_unique(
-      decimal.top(),
-      decimal.bottom(),
-      value.top(),
-      value.bottom(),
-    )
-    return simplest(value)
-  }
-
-  approximate(decimal.to_float(), Losses { size_limit: true })
 }
