@@ -11,6 +11,7 @@ part src/bounds
 part src/format
 part src/format_rules
 part src/powers
+part src/reading
 part src/rounding
 part src/rules
 part src/text
@@ -22,12 +23,15 @@ import ./src/digit_laws { to_digits, to_places }
 import ./src/divisors { absolute, are_coprime, common_divisor, sign_of }
 import ./src/float { Float }
 import ./src/marks { Marks, default_marks }
-import ./src/notation { Written, WrittenNumber, as_seen, written_in_field, written_number }
+import ./src/notation {
+  Written, WrittenNumber, as_seen, written_in_field, written_number, written_text,
+}
 import ./src/power_laws { Parts }
 import ./src/problem
 import ./src/ratio { Ratio, fraction_bits, reduced_bits }
 import ./src/scientific { Scientific }
 import ./src/spelling_laws
+import ./src/syntax
 import ./src/whole
 import ./src/wide { Operand }
 

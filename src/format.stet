@@ -1,4 +1,4 @@
-// How a field shows, rounds and reads its numbers.
+// How a field shows and rounds its numbers. `Format.read` is in reading.stet.
 
 part of number
 
@@ -112,35 +112,6 @@ pub fn Format.round(self, x: Number, max_bits: MaxBits = default_max_bits) -> Nu
   decimal = @rounded(x)
   if x.is_exact() { return from_scientific(decimal, max_bits) }
   approximate(decimal.to_float(), x.losses())
-}
-
-// Reads text as `Number.parse` does, but with this format's marks. A final "%" means hundredths.
-// The rest of the format is ignored, so nothing is rounded to it. The no-break spaces U+00A0 and
-// U+202F count as plain ones, and the curly apostrophe U+2019 as a straight one.
-pub fn Format.read(self, text: Str, max_bits: MaxBits = default_max_bits) -> Number fails Problem {
-  claim never panics except ["deep recursion"]
-  spec seen = as_seen(text)
-  claim if succeeds and seen.trim().starts_with("~") { result.has_only(:float_operand) }
-  spec written = written_in_field(seen, @marks())
-  claim if succeeds { result.is_reading_of(written, max_bits) }
-  claim if fails problem { is_refusal_of(problem, written, max_bits) }
-
-  // Most text has nothing to replace, and needn't be copied.
-  if text.bytes.is_ascii() {
-    proof notation.ascii_is_as_seen(text)
-    return @read_plain(text, max_bits)
-  }
-
-  @read_plain(
-    text.replace("\u{a0}", " ").replace("\u{202f}", " ").replace("\u{2019}", "'"),
-    max_bits,
-  )
-}
-
-fn Format.read_plain(self, text: Str, max_bits: MaxBits) -> Number fails Problem {
-  hundredths = text.trim().strip_suffix("%") else return parse_with(text, @marks(), 0, max_bits)
-  if hundredths.has('/') { fail :not_a_number }
-  parse_with(hundredths, @marks(), -2, max_bits)
 }
 
 // Rounds once, from the true value or the decimal that a float prints as. Percent moves where that

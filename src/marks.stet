@@ -1,6 +1,6 @@
 // The marks that go between a number's digits.
 
-import ./notation { are_digits, ungrouped }
+import ./notation { are_digits }
 import ./spelling_laws { spells_in_groups }
 
 pub table DecimalMark | byte: Ascii {
@@ -47,35 +47,4 @@ pub fn in_groups(digits: Str, marks: Marks) -> Text {
 
   proof notation.groups_by_position(text, mark.byte)
   text
-}
-
-// Takes the group marks out of what comes before a decimal mark. Returns none if there are some,
-// and it isn't just what `in_groups` would write, so that "1,5" and "0,125" aren't taken as whole.
-pub fn without_groups(text: Str, group: GroupMark?) -> Text? {
-  claim (result is none) == (ungrouped(text, group) is none)
-  claim if result is some(digits) and ungrouped(text, group) is some(expected) {
-    digits == expected
-  }
-
-  mark = group else return text
-  if not text.has(mark.byte) { return text }
-  proof notation.groups_by_position(text, mark.byte)
-  if text.size % 4 == 0 or text[0] == '0' { return none }
-
-  var digits = ""
-  for at, byte in text.bytes {
-    invariant digits == text.bytes[..at].filter(kept => kept != mark.byte)
-    invariant every i in 0..at {
-      if (text.size - i) % 4 == 0 { text[i] == mark.byte } else { '0' <= text[i] <= '9' }
-    }
-
-    if (text.size - at) % 4 == 0 {
-      if byte != mark.byte { return none }
-    } else {
-      if not byte.is_digit() { return none }
-      digits.push(byte)
-    }
-  }
-
-  digits
 }

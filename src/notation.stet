@@ -65,6 +65,10 @@ pub spec fn written_in_field(text: [u8], marks: Marks) -> WrittenNumber? {
   if trimmed.has('/') { none } else { written_number(trimmed[..trimmed.size - 1], marks, -2) }
 }
 
+pub spec fn written_text(text: [u8], marks: Marks, allows_percent: Bool) -> WrittenNumber? {
+  if allows_percent { written_in_field(text, marks) } else { written_number(text, marks, 0) }
+}
+
 // How text looks to a person, who can't tell a no-break space from a plain one, or a curly
 // apostrophe from a straight one.
 pub spec fn as_seen(text: [u8]) -> [u8] {

@@ -385,3 +385,40 @@ proof fn ints_are_within_limit(n: Int, d: Int) {
   big.bit_size_at_most(absolute(n / common_divisor(n, d)), 64)
   big.bit_size_at_most(d / common_divisor(n, d), 64)
 }
+
+// Putting each side of a "/" in lowest terms first doesn't change the quotient.
+proof fn reduced_sides_keep_quotient(
+  written: WrittenNumber,
+  numerator: Number,
+  divisor: Number,
+  max_bits: Int,
+) {
+  spec above = written.above
+  spec below = written.below
+
+  require numerator.is_exact(), numerator.is_reduced_outcome(above.top(), above.bottom(), max_bits)
+  require divisor.is_exact(), divisor.is_reduced_outcome(below.top(), below.bottom(), max_bits)
+
+  spec n = numerator.top() * divisor.bottom() * (if divisor.top() < 0 { -1 } else { 1 })
+  spec d = numerator.bottom() * absolute(divisor.top())
+  claim (below.digits == 0) == (d == 0)
+  claim if d != 0 {
+    common_divisor(written.top(), written.bottom()) > 0
+      and written.top() / common_divisor(written.top(), written.bottom())
+        == n / common_divisor(n, d)
+      and written.bottom() / common_divisor(written.top(), written.bottom())
+        == d / common_divisor(n, d)
+  }
+
+  divisors.parts_are_coprime(above.top(), above.bottom())
+  divisors.parts_are_coprime(below.top(), below.bottom())
+  (g, h) =
+    (common_divisor(above.top(), above.bottom()), common_divisor(below.top(), below.bottom()))
+  prove above.top() == g * numerator.top() and above.bottom() == g * numerator.bottom()
+  prove below.top() == h * divisor.top() and below.bottom() == h * divisor.bottom()
+  prove (below.digits < 0) == (divisor.top() < 0) and (below.digits == 0) == (divisor.top() == 0)
+  if divisor.top() != 0 {
+    prove written.top() == g * h * n and written.bottom() == g * h * d
+    decimal_laws.equal_fractions_reduce_alike(n, d, written.top(), written.bottom())
+  }
+}

@@ -1,13 +1,12 @@
 // Decimal numbers with an exponent of any size, and the ways between them, fractions and floats.
 
 import big { Integer, power }
-import system
 import ./decimal_laws { rounded }
 import ./digit_laws { leading_place, to_digits }
 import ./divisors { absolute }
 import ./float { Float }
-import ./marks { Marks, in_groups, default_marks, without_groups }
-import ./notation { Written, are_digits, unsigned, written_decimal, written_integer }
+import ./marks { Marks, in_groups, default_marks }
+import ./notation { Written }
 import ./power_laws
 import ./problem { Problem }
 import ./ratio { Ratio, reduced_bits }
@@ -28,7 +27,7 @@ pub spec fn Scientific.written(self) -> Written {
 }
 
 // No F64, and no point halfway between two, needs this many decimal places or digits.
-const f64_digits = 1100
+pub const f64_digits = 1100
 
 // log10(2) * 2^64.
 const log10_of_2 = 0x4d10_4d42_7de7_fbcc
@@ -370,7 +369,7 @@ fn with_point(digits: Integer, places: Size, min_places: Size, marks: Marks) -> 
   text
 }
 
-fn without_last_zeros(digits: Str) -> Str {
+pub fn without_last_zeros(digits: Str) -> Str {
   claim result.size <= digits.size and result == digits.bytes[..result.size]
   claim result.size == 0 or result[result.size - 1] != '0'
   claim every i in result.size..digits.size { digits[i] == '0' }
@@ -383,111 +382,4 @@ fn without_last_zeros(digits: Str) -> Str {
 pub spec fn Scientific.stands_for(self, written: Written, max_bits: Int) -> Bool {
   @top() * written.bottom() == written.top() * @bottom()
     or (reduced_bits(@top(), @bottom()) > max_bits and written.bits() > max_bits)
-}
-
-// Reads text such as "12", "-.5" or "6.02e23", and multiplies it by 10^shift.
-pub fn parse(text: Str, marks: Marks, shift: i8, max_bits: Size) -> Scientific? {
-  claim (result is none) == (written_decimal(text, marks, shift) is none)
-  claim if result is some(decimal) and written_decimal(text, marks, shift) is some(written) {
-    decimal.stands_for(written, max_bits)
-  }
-
-  lower = text.lower_ascii()
-  (mantissa, exponent_text) = lower.cut('e')
-  exponent = if exponent_text is some(after_e) {
-    try parse_integer(after_e)
-  } else {
-    Integer.from_int(0)
-  }
-
-  (is_negative, unsigned_mantissa) = split_sign(mantissa)
-  (before_point, after_point) = unsigned_mantissa.cut(marks.decimal.byte)
-  fraction = after_point else ""
-
-  // In "1.234e+25", the point is surely a decimal mark, whatever this format uses it for.
-  if exponent_text is not none and marks.group is some(mark) and mantissa.has(mark.byte) {
-    return none
-  }
-
-  var digits = try without_groups(before_point, marks.group)
-  digits.add(fraction)
-  if digits.is_empty() or not digits.bytes.all(byte => byte.is_digit()) { return none }
-  from_digits(is_negative, digits, exponent.add_int(Int(shift) - fraction.size), max_bits)
-}
-
-// `big` has one of these, but only claims to read text that it would write.
-fn parse_integer(text: Str) -> Integer? {
-  claim (result is none) == (written_integer(text) is none)
-  claim if result is some(n) { written_integer(text) == some(n.value()) }
-
-  (is_negative, digits) = split_sign(text)
-  Integer.from_sign_and_magnitude(is_negative, try big.Nat.parse_decimal(digits, system.no_limit))
-}
-
-// Returns whether the text starts with a minus, and what follows its sign if it has one.
-fn split_sign(text: Str) -> (Bool, Str) {
-  claim result.0 == (text.size > 0 and text[0] == '-') and result.1 == unsigned(text)
-
-  if text.strip_prefix("-") is some(rest) { (true, rest) } else { (false, text.trim_prefix("+")) }
-}
-
-// If there are too many digits for the value to fit in `max_bits`, the last ones are replaced by a
-// single 1. That's still too long to be exact, and it keeps the time in proportion to the text.
-// Outside an F64's range, a tie between two floats can have more digits than are kept.
-fn from_digits(is_negative: Bool, digits: Str, exponent: Integer, max_bits: Size) -> Scientific {
-  proved require are_digits(digits)
-
-  spec sign = if is_negative { -1 } else { 1 }
-  spec written = Written { digits: sign * value_of_digits(digits, 10), exponent: exponent.value() }
-  claim result.stands_for(written, max_bits)
-
-  leading_zeros = digits.skip(0, "0")
-  significant = without_last_zeros(digits[leading_zeros..])
-  if significant.is_empty() {
-    proof notation.leading_zeros_add_nothing(digits, digits.size)
-    return Scientific { digits: Integer.from_int(0), exponent }
-  }
-
-  max_digits = max(max_bits, f64_digits)
-  is_cut = significant.size > max_digits
-  kept = if is_cut { "{significant[..max_digits]}1" } else { significant }
-  magnitude = big.Nat.parse_decimal(kept, system.no_limit) else never
-  decimal = Scientific {
-    digits: Integer.from_sign_and_magnitude(is_negative, magnitude),
-    exponent: exponent.add_int(digits.size - leading_zeros - kept.size),
-  }
-
-  // The significant digits have the written value. If they were cut, both are too many.
-  proof {
-    zeros = digits.size - leading_zeros - significant.size
-    all = Written {
-      digits: sign * value_of_digits(significant, 10),
-      exponent: exponent.value() + zeros,
-    }
-
-    notation.leading_zeros_add_nothing(digits, leading_zeros)
-    notation.last_zeros_scale(digits.bytes[leading_zeros..], significant.size)
-    prove written.digits == all.digits * power(10, zeros)
-    decimal_laws.zeros_move_to_exponent(all.digits, zeros, written.exponent)
-    prove all.top() * written.bottom() == written.top() * all.bottom()
-    if is_cut {
-      notation.first_digit_counts(significant)
-      notation.first_digit_counts(kept)
-      prove value_of_digits(significant, 10) % 10 != 0 and value_of_digits(kept, 10) % 10 != 0
-      decimal_laws.many_digits_are_long(all.digits, all.exponent, significant.size - 1)
-      decimal_laws.many_digits_are_long(
-        decimal.digits.value(),
-        decimal.exponent.value(),
-        max_digits,
-      )
-      decimal_laws.equal_fractions_reduce_alike(
-        all.top(),
-        all.bottom(),
-        written.top(),
-        written.bottom(),
-      )
-    }
-  }
-
-  decimal
 }

@@ -1,8 +1,10 @@
+import ./syntax
+
 type Shift = Int where -float.max_exponent + 1100 <= it <= float.max_exponent - 1100
 
 fn reads_back(x: Float) -> Bool {
-  decimal = parse(float_text(x), default_marks, 0, 64) else return false
-  decimal.to_float() == x and shown(x).to_float() == x
+  figures = syntax.scan(float_text(x), default_marks, 64, allows_percent: false) else return false
+  figures.above.to_float() == x and shown(x).to_float() == x
 }
 
 test "a float's text reads back as that float, at any size" (x: F64, shift: Shift) {
