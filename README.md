@@ -156,7 +156,7 @@ Two gaps run through these rules:
 - Every call ends.
 - No call panics, overflows or indexes out of range, apart from running out of memory or stack (`big` recurses), and six checks that are made at run time:
   - Two in `whole.estimate_root`, that an F64's `log2` and `exp2` gave a usable first guess. Powers and roots reach them.
-  - Four in `scientific.shown`, that a float has a short decimal. Printing, showing, rounding, comparing, `smaller`, `larger`, `clamp` and `assume_exact` reach them.
+  - Four in `scientific.printed_decimal`, that a float has a short decimal. Printing, showing, rounding, comparing, `smaller`, `larger`, `clamp` and `assume_exact` reach them.
 
 `stet add` doesn't use the proofs, so it still reports a few guards and three loops. The `must` lines in number.stet make `stet prove` fail unless it rules those out.
 

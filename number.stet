@@ -145,7 +145,7 @@ pub fn Number.sign(self) -> Int {
 // Returns -1, 0 or 1, as this is less than, equal to or greater than the other. A float counts as
 // the decimal that it prints as, so ~0.1 is level with 1/10. This is a total order.
 pub fn Number.compare(self, other: Number) -> Int {
-  claim never panics except ["deep recursion", scientific.shown]
+  claim never panics except ["deep recursion", scientific.printed_decimal]
   spec difference = @top() * other.bottom() - other.top() * @bottom()
   claim if @is_exact() and other.is_exact() {
     result == if difference < 0 { -1 } else if difference == 0 { 0 } else { 1 }
@@ -155,8 +155,8 @@ pub fn Number.compare(self, other: Number) -> Int {
   claim if @rank() != other.rank() {
     result == if @rank() < other.rank() { -1 } else { 1 }
   } else if @is_exact() != other.is_exact() {
-    @shown_value(system.no_limit) is some(a)
-      and other.shown_value(system.no_limit) is some(b)
+    @printed_value(system.no_limit) is some(a)
+      and other.printed_value(system.no_limit) is some(b)
       and result == sign_of(a.top() * b.bottom() - b.top() * a.bottom())
   } else if not @is_exact() {
     result == 0
@@ -178,26 +178,26 @@ pub fn Number.compare(self, other: Number) -> Int {
   if order != 0 or not (@is_exact() or other.is_exact()) { return order }
 
   // The float is about as long as the exact number.
-  a = @shown_value(system.no_limit) else never
-  b = other.shown_value(system.no_limit) else never
+  a = @printed_value(system.no_limit) else never
+  b = other.printed_value(system.no_limit) else never
   a.compare(b)
 }
 
 // Takes an approximate number to be exactly the decimal that it prints as, so ~0.1 gives 1/10. This
 // is the only way back to exactness. Returns none if the result would be past the size limit.
 pub fn Number.assume_exact(self, max_bits: MaxBits = default_max_bits) -> Number? {
-  claim never panics except ["deep recursion", scientific.shown]
+  claim never panics except ["deep recursion", scientific.printed_decimal]
   claim if @is_exact() {
     (result is not none) == (fraction_bits(@top(), @bottom()) <= max_bits)
       and if result is some(same) { same.is_exactly(@top(), @bottom()) }
   }
 
-  claim if @form is :approximate(value, _) and scientific.shown(value) returns decimal {
+  claim if @form is :approximate(value, _) and scientific.printed_decimal(value) returns decimal {
     (result is not none) == (reduced_bits(decimal.top(), decimal.bottom()) <= max_bits)
       and if result is some(exact) { exact.has_value(decimal.top(), decimal.bottom()) }
   }
 
-  simplest(try @shown_value(max_bits))
+  simplest(try @printed_value(max_bits))
 }
 
 // Returns none unless this is an exact integer that fits.
@@ -242,14 +242,14 @@ fn Number.exact_value(self) -> Ratio? {
 }
 
 // The value that this prints as, unless it's longer than `max_bits`.
-fn Number.shown_value(self, max_bits: Size) -> Ratio? {
+fn Number.printed_value(self, max_bits: Size) -> Ratio? {
   proved require max_bits >= 1
   claim if max_bits == system.no_limit and (@is_exact() or not @is_extreme()) { result is not none }
 
   claim if @is_exact() and result is some(value) { @is_exactly(value.top(), value.bottom()) }
 
   if @form is :approximate(value, _) {
-    decimal = scientific.shown(value)
+    decimal = scientific.printed_decimal(value)
     proof decimal_laws.near_exponent_is_short(decimal.digits.value(), decimal.exponent.value(), 80)
     return decimal.to_ratio(max_bits)
   }

@@ -7,7 +7,7 @@ part of number
 // Returns the lower of the two values. If either is approximate, it's the highest float that isn't
 // above either.
 pub fn Number.smaller(self, other: Number) -> Number {
-  claim never panics except ["deep recursion", scientific.shown]
+  claim never panics except ["deep recursion", scientific.printed_decimal]
   claim result.compare(self) <= 0 and result.compare(other) <= 0
   claim if @is_exact() and other.is_exact() {
     result == if other.is_below(self) { other } else { self }
@@ -21,7 +21,7 @@ pub fn Number.smaller(self, other: Number) -> Number {
 // Returns the higher of the two values. If either is approximate, it's the lowest float that isn't
 // below either.
 pub fn Number.larger(self, other: Number) -> Number {
-  claim never panics except ["deep recursion", scientific.shown]
+  claim never panics except ["deep recursion", scientific.printed_decimal]
   claim result.compare(self) >= 0 and result.compare(other) >= 0
   claim if @is_exact() and other.is_exact() {
     result == if @is_below(other) { other } else { self }
@@ -36,7 +36,7 @@ pub fn Number.larger(self, other: Number) -> Number {
 // it's the float nearest to that, or the next one inward if only that one is within the bounds.
 // Fails if `lowest` is above `highest`.
 pub fn Number.clamp(self, lowest: Number, highest: Number) -> Number fails Problem {
-  claim never panics except ["deep recursion", scientific.shown]
+  claim never panics except ["deep recursion", scientific.printed_decimal]
   claim if lowest.compare(highest) > 0 { fails :crossed_bounds } else { succeeds }
   claim if succeeds {
     if @is_exact() and lowest.is_exact() and highest.is_exact() {

@@ -15,6 +15,10 @@ pub const max_exponent = 1 << 60
 // That's more than an F64's own ties need, since a subnormal has all 53 bits here.
 pub const tie_places = 1129
 
+// Such a tie has fewer significant decimal digits than this, and at most 806. It takes fewer digits
+// than places, because the smallest ties start with over 300 zeros.
+pub const tie_digits = 1100
+
 type Significand = Int where it == 0 or (1 << 52) <= it < (1 << 53) or -(1 << 53) < it <= -(1 << 52)
 pub type Exponent = Int where -max_exponent <= it <= max_exponent
 

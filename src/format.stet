@@ -60,7 +60,7 @@ pub fn Format.new(
 
 // Writes x, rounded once. The text starts with ~ unless it's the whole truth about x.
 pub fn Format.show(self, x: Number) -> Text {
-  claim never panics except ["deep recursion", scientific.shown]
+  claim never panics except ["deep recursion", scientific.printed_decimal]
   spec true_result = @rounding_of(x)
   claim result.starts_with("~") != x.has_value(true_result.top(), true_result.bottom())
   claim result.trim() == result and as_seen(result) == result
@@ -87,7 +87,7 @@ pub fn Format.show(self, x: Number) -> Text {
 // Returns the value that this format shows for x. An exact number stays exact within the size
 // limit, and an approximate one keeps its reasons and becomes the nearest float.
 pub fn Format.round(self, x: Number, max_bits: MaxBits = default_max_bits) -> Number fails Problem {
-  claim never panics except ["deep recursion", scientific.shown]
+  claim never panics except ["deep recursion", scientific.printed_decimal]
   spec true_result = @rounding_of(x)
   claim if x.is_exact() {
     if succeeds {
@@ -133,7 +133,7 @@ fn Format.rounded(self, x: Number) -> Scientific {
   }
 
   // A float's exponent can be far too large to work out its value as a fraction.
-  decimal = scientific.shown(x.nearest_float())
+  decimal = scientific.printed_decimal(x.nearest_float())
   proof digit_laws.short_integer_has_low_place(decimal.digits.value())
   match @kept_precision() {
     :places(count) => decimal.round(count, @rounding) else decimal

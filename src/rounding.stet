@@ -5,7 +5,7 @@ part of number
 
 // Rounds to a whole number. By default, that's the nearest, and a half goes away from zero.
 pub fn Number.round(self, rounding: Round = :half_up) -> Number {
-  claim never panics except ["deep recursion", scientific.shown]
+  claim never panics except ["deep recursion", scientific.printed_decimal]
   claim if @is_exact() {
     result.is_exact()
       and result.bottom() == 1
@@ -25,7 +25,7 @@ pub fn Number.round(self, rounding: Round = :half_up) -> Number {
 }
 
 pub fn Number.floor(self) -> Number {
-  claim never panics except ["deep recursion", scientific.shown]
+  claim never panics except ["deep recursion", scientific.printed_decimal]
   claim if @is_exact() {
     result.is_exact()
       and result.bottom() == 1
@@ -38,7 +38,7 @@ pub fn Number.floor(self) -> Number {
 }
 
 pub fn Number.ceil(self) -> Number {
-  claim never panics except ["deep recursion", scientific.shown]
+  claim never panics except ["deep recursion", scientific.printed_decimal]
   claim if @is_exact() {
     result.is_exact()
       and result.bottom() == 1
@@ -57,7 +57,7 @@ pub fn Number.round_to(
   rounding: Round = :half_up,
   max_bits: MaxBits = default_max_bits,
 ) -> Number fails Problem {
-  claim never panics except ["deep recursion", scientific.shown]
+  claim never panics except ["deep recursion", scientific.printed_decimal]
 
   // The true result is a whole number of steps, each of which is step_top / step_bottom.
   spec step_top = power(10, -places)
@@ -103,6 +103,6 @@ pub fn Number.round_to(
 fn round_float(x: Float, places: Int, rounding: Round) -> Float fails Problem {
   claim if fails { (fails :too_large) and absolute(places) >= 1 << 46 }
 
-  decimal = scientific.shown(x)
+  decimal = scientific.printed_decimal(x)
   if decimal.round(places, rounding) is some(shorter) { shorter.to_float() } else { x }
 }

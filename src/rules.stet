@@ -183,9 +183,9 @@ pub proof fn compare_is_total_order(a: Number, b: Number, c: Number) {
     if first <= 0 and second <= 0 { across == min(first, second) }
   }
 
-  if a.shown_value(system.no_limit) returns some(x)
-      and b.shown_value(system.no_limit) returns some(y)
-      and c.shown_value(system.no_limit) returns some(z) {
+  if a.printed_value(system.no_limit) returns some(x)
+      and b.printed_value(system.no_limit) returns some(y)
+      and c.printed_value(system.no_limit) returns some(z) {
     fractions_are_ordered(x.top(), x.bottom(), y.top(), y.bottom(), z.top(), z.bottom())
   }
 

@@ -36,8 +36,9 @@ pub spec fn Scientific.stands_for(self, written: Written, max_bits: Int) -> Bool
     or (reduced_bits(@top(), @bottom()) > max_bits and written.bits() > max_bits)
 }
 
-// No F64, and no point halfway between two, needs this many decimal places or digits.
-pub const f64_digits = 1100
+// How far an exponent may go beyond the digits' length in bits, and still have `to_float` divide
+// exactly. That covers every decimal in an F64's range, which ends at about 2^-1075 and 2^1024.
+const exact_reach = 1100
 
 // log10(2) * 2^64.
 const log10_of_2 = 0x4d10_4d42_7de7_fbcc
@@ -103,7 +104,7 @@ pub fn Scientific.to_float(self) -> Float fails Problem {
   proof decimal_laws.far_exponent_is_far(@digits.value(), @exponent.value())
 
   // Past this exponent, the value can't be halfway between two floats.
-  if @as_fraction(f64_digits + bit_length(@digits)) is some((top, bottom)) {
+  if @as_fraction(exact_reach + bit_length(@digits)) is some((top, bottom)) {
     return float.nearest(top, bottom)
   }
 
@@ -136,7 +137,7 @@ fn times_power_of_ten(x: Operand, exponent: Integer) -> wide.Wide fails Problem 
 }
 
 // The decimal that x prints as: a short one whose nearest float is x.
-pub fn shown(x: Float) -> Scientific {
+pub fn printed_decimal(x: Float) -> Scientific {
   claim absolute(result.digits.value()) <= power(2, 80)
   claim absolute(result.exponent.value()) <= absolute(x.exponent) / 3 + 400
 
@@ -144,8 +145,8 @@ pub fn shown(x: Float) -> Scientific {
   proof big.exponents_add(2, 60, 20)
   proof big.power_of_two_is_shift(60)
   proof big.power_of_two_is_shift(64)
-  if x.to_normal_f64() is some(plain) {
-    (digits, exponent) = plain.decimal_digits() else panic("it's finite")
+  if x.to_normal_f64() is some(normal) {
+    (digits, exponent) = normal.decimal_digits() else panic("it's finite")
     return Scientific { digits: Integer.from_int(digits), exponent: Integer.from_int(exponent) }
   }
 

@@ -4,7 +4,7 @@ type Shift = Int where -float.max_exponent + 1100 <= it <= float.max_exponent - 
 
 fn reads_back(x: Float) -> Bool {
   figures = syntax.scan(float_text(x), default_marks, 64, allows_percent: false) else return false
-  figures.above.to_float() == x and shown(x).to_float() == x
+  figures.above.to_float() == x and printed_decimal(x).to_float() == x
 }
 
 test "a float's text reads back as that float, at any size" (x: F64, shift: Shift) {

@@ -43,7 +43,7 @@ pub fn round_to_digits(value: Ratio, count: Int, rounding: Round) -> Scientific 
     <= count + absolute(leading_place(value.top(), value.bottom())) + 1
   claim absolute(leading_place(value.top(), value.bottom())) <= Size.max_items()
 
-  rounded_value = round_ratio(value, count - 1 - first_digit_place(value), rounding)
+  rounded_value = round_ratio(value, count - 1 - leading_place_of_ratio(value), rounding)
   proof {
     digit_laws.size_gives_length(absolute(rounded_value.digits.value()), count)
     if value.top() != 0 {
@@ -61,7 +61,7 @@ pub fn round_to_digits(value: Ratio, count: Int, rounding: Round) -> Scientific 
 }
 
 // The power of ten that a fraction's first significant digit stands for, which is 0 for zero.
-fn first_digit_place(value: Ratio) -> Int {
+fn leading_place_of_ratio(value: Ratio) -> Int {
   claim result == leading_place(value.top(), value.bottom())
     and absolute(result) <= Size.max_items()
 

@@ -4,9 +4,9 @@ part of scientific
 
 // The text of x, in the style of an F64's.
 pub fn float_text(x: Float) -> Text {
-  if x.to_normal_f64() is some(plain) { return "{plain}" }
+  if x.to_normal_f64() is some(normal) { return "{normal}" }
 
-  shown(x).exponent_text(0, default_marks)
+  printed_decimal(x).exponent_text(0, default_marks)
 }
 
 // Writes a fraction as a decimal, or returns none if its digits never end.

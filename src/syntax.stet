@@ -9,12 +9,13 @@
 import big { Integer, power }
 import system
 import ./decimal_laws
+import ./float
 import ./marks { GroupMark, Marks }
 import ./notation {
   Written, WrittenNumber, are_digits, ungrouped, unsigned, written_decimal, written_integer,
   written_text,
 }
-import ./scientific { Scientific, f64_digits, without_last_zeros }
+import ./scientific { Scientific, without_last_zeros }
 
 // What a number's text holds. `below` is the figure after a "/", and a "%" is already in `above`.
 pub data Figures { is_float: Bool, above: Scientific, below: Scientific? }
@@ -147,7 +148,7 @@ fn from_digits(is_negative: Bool, digits: Str, exponent: Integer, max_bits: Size
     return Scientific { digits: Integer.from_int(0), exponent }
   }
 
-  max_digits = max(max_bits, f64_digits)
+  max_digits = max(max_bits, float.tie_digits)
   is_cut = significant.size > max_digits
   kept = if is_cut { "{significant[..max_digits]}1" } else { significant }
   magnitude = big.Nat.parse_decimal(kept, system.no_limit) else never

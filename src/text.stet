@@ -6,7 +6,7 @@ part of number
 // Such as "12", "-1/3", "~1.4142135623730951" or "~1e+100000".
 Number is Shown {
   fn text(self) -> Text {
-    claim never panics except ["deep recursion", scientific.shown]
+    claim never panics except ["deep recursion", scientific.printed_decimal]
     claim if not @is_exact() {
       result.starts_with("~")
     } else if @bottom() == 1 {
@@ -27,7 +27,7 @@ Number is Shown {
 // The number's text, except that a fraction whose decimal digits end is written with them, so 5/4
 // is "1.25". Nothing is rounded, so a third is still "1/3".
 pub fn Number.decimal_text(self) -> Text {
-  claim never panics except ["deep recursion", scientific.shown]
+  claim never panics except ["deep recursion", scientific.printed_decimal]
 
   if @form is :fraction(value) and scientific.decimal_text(value) is some(text) { return text }
   "{self}"
