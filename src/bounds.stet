@@ -5,7 +5,7 @@
 part of number
 
 // Returns the lower of the two values. If either is approximate, it's the highest float that isn't
-// above either.
+// above either, as `no_float_is_closer` promises.
 pub fn Number.smaller(self, other: Number) -> Number {
   claim never panics except ["deep recursion", scientific.printed_decimal]
   claim result.compare(self) <= 0 and result.compare(other) <= 0
@@ -15,11 +15,13 @@ pub fn Number.smaller(self, other: Number) -> Number {
     result.inherits(self, other)
   }
 
-  picked(if @compare(other) <= 0 { self } else { other }, @losses().union(other.losses()), -1)
+  pick = if @compare(other) <= 0 { self } else { other }
+  losses = @losses().union(other.losses())
+  if losses == Losses {} { pick } else { Bounds { highest: pick }.float_for(pick, losses) }
 }
 
 // Returns the higher of the two values. If either is approximate, it's the lowest float that isn't
-// below either.
+// below either, as `no_float_is_closer` promises.
 pub fn Number.larger(self, other: Number) -> Number {
   claim never panics except ["deep recursion", scientific.printed_decimal]
   claim result.compare(self) >= 0 and result.compare(other) >= 0
@@ -29,7 +31,9 @@ pub fn Number.larger(self, other: Number) -> Number {
     result.inherits(self, other)
   }
 
-  picked(if @compare(other) >= 0 { self } else { other }, @losses().union(other.losses()), 1)
+  pick = if @compare(other) >= 0 { self } else { other }
+  losses = @losses().union(other.losses())
+  if losses == Losses {} { pick } else { Bounds { lowest: pick }.float_for(pick, losses) }
 }
 
 // Returns the bound that this is beyond, or else its own value. If any of the three is approximate,
@@ -43,49 +47,52 @@ pub fn Number.clamp(self, lowest: Number, highest: Number) -> Number fails Probl
       result
         == if @is_below(lowest) { lowest } else if highest.is_below(self) { highest } else { self }
     } else {
-      not result.is_exact()
-        and (result.rank() == min(max(@rank(), lowest.rank()), highest.rank())
-          or (result.compare(lowest) >= 0 and result.compare(highest) <= 0))
-        and every reason: Reason {
-          result.has_reason(reason)
-            == (@has_reason(reason) or lowest.has_reason(reason) or highest.has_reason(reason))
-        }
+      not result.is_exact() and every reason: Reason {
+        result.has_reason(reason)
+          == (@has_reason(reason) or lowest.has_reason(reason) or highest.has_reason(reason))
+      }
     }
+  }
+
+  // A float is the one nearest to the pick, or a neighbor of that one that's within the bounds.
+  // `clamp_keeps_to_bounds` says which: it's inside if any float is, and none inside is closer.
+  spec nearest = min(max(@rank(), lowest.rank()), highest.rank())
+  claim if succeeds and not result.is_exact() and result.rank() != nearest {
+    float.is_neighbor_of(result.rank(), nearest)
+      and result.compare(lowest) >= 0
+      and result.compare(highest) <= 0
   }
 
   if lowest.compare(highest) > 0 { fail :crossed_bounds }
 
+  pick = if @compare(lowest) < 0 { lowest } else if @compare(highest) > 0 { highest } else { self }
   losses = @losses().union(lowest.losses()).union(highest.losses())
-  pick = match @side_of(lowest, highest) {
-    -1 => lowest
-    1 => highest
-    else => self
-  }
+  if losses == Losses {} { pick } else { Bounds { lowest, highest }.float_for(pick, losses) }
+}
 
-  if losses == Losses {} { return pick }
+// What a result mustn't pass. `smaller` and `larger` have only one bound, which is their pick.
+data Bounds { lowest: read Number? = none, highest: read Number? = none }
+
+// The float nearest to the pick, or the next one inward if only that one is within the bounds.
+fn Bounds.float_for(self, pick: Number, losses: Losses) -> Number {
+  proved require losses != Losses {}
 
   value = pick.nearest_float()
   nearest = approximate(value, losses)
-  side = if pick.is_exact() { nearest.side_of(lowest, highest) } else { 0 }
-  if side == 0 { return nearest }
+  if not pick.is_exact() { return nearest }
 
-  // If this one is outside too, there's no float between the bounds.
-  inward = approximate(value.neighbor(-side), losses)
-  if inward.side_of(lowest, highest) == 0 { inward } else { nearest }
+  // A step that passes the other bound shows that there's no float between the two.
+  if @is_too_low(nearest) {
+    next = approximate(value.neighbor(:up), losses)
+    if not @is_too_high(next) { return next }
+  } else if @is_too_high(nearest) {
+    next = approximate(value.neighbor(:down), losses)
+    if not @is_too_low(next) { return next }
+  }
+
+  nearest
 }
 
-// Returns -1, 0 or 1, as this is below, within or above the bounds.
-fn Number.side_of(self, lowest: Number, highest: Number) -> Int {
-  if @compare(lowest) < 0 { -1 } else if @compare(highest) > 0 { 1 } else { 0 }
-}
+fn Bounds.is_too_low(self, x: Number) -> Bool { @lowest is some(bound) and x.compare(bound) < 0 }
 
-// The result of picking x from among operands that have these losses between them. A float may
-// differ from x only in the direction `inward`.
-fn picked(take x: Number, losses: Losses, inward: float.Direction) -> Number {
-  if losses == Losses {} { return x }
-
-  value = x.nearest_float()
-  nearest = approximate(value, losses)
-  is_outside = x.is_exact() and nearest.compare(x) == -inward
-  if is_outside { approximate(value.neighbor(inward), losses) } else { nearest }
-}
+fn Bounds.is_too_high(self, x: Number) -> Bool { @highest is some(bound) and x.compare(bound) > 0 }

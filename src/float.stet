@@ -22,8 +22,10 @@ pub const tie_digits = 1100
 type Significand = Int where it == 0 or (1 << 52) <= it < (1 << 53) or -(1 << 53) < it <= -(1 << 52)
 pub type Exponent = Int where -max_exponent <= it <= max_exponent
 
-// Down or up.
-pub type Direction = Int where it == -1 or it == 1
+pub table Direction | step: Int {
+  down              | -1
+  up                | 1
+}
 
 // The number significand * 2^exponent. Each has one form, so == compares values. There's no NaN,
 // infinity or negative zero.
@@ -38,6 +40,11 @@ pub const zero = Float { significand: 0, exponent: 0 }
 pub spec fn Float.rank(self) -> Int {
   size = (@exponent + max_exponent) * (1 << 52) + absolute(@significand)
   if @significand < 0 { -size } else if @significand == 0 { 0 } else { size }
+}
+
+// Whether a float with this rank is one step from a float with the other. Ranks skip around zero.
+pub spec fn is_neighbor_of(rank: Int, other: Int) -> Bool {
+  absolute(rank - other) == if other == 0 { 1 << 52 } else { 1 }
 }
 
 // The rank of the float that's nearest to n / d.
@@ -243,14 +250,15 @@ pub fn Float.neg(self) -> Float { Float { significand: -@significand, exponent: 
 // Returns the next float in that direction.
 pub fn Float.neighbor(self, direction: Direction) -> Float {
   proved require absolute(@exponent) < max_exponent
-  claim result.rank() == if @is_zero() { direction * (1 << 52) } else { @rank() + direction }
+  claim result.rank()
+    == if @is_zero() { direction.step * (1 << 52) } else { @rank() + direction.step }
 
   if @is_zero() {
-    return Float { significand: direction * (1 << 52), exponent: -max_exponent }
+    return Float { significand: direction.step * (1 << 52), exponent: -max_exponent }
   }
 
   // Below a power of two, the floats are twice as close together.
-  size = (@significand + direction).abs()
+  size = (@significand + direction.step).abs()
   if size < 1 << 52 {
     return Float { significand: @sign() * ((1 << 53) - 1), exponent: @exponent - 1 }
   }

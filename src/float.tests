@@ -55,9 +55,9 @@ test "a tie goes to the even neighbor, even if that has the next exponent" {
 
 test "a float's neighbors are an F64's, on both sides of a power of two" {
   x = F64(each(1 << 52, (1 << 52) + 1, (1 << 53) - 1)) * each(1.0, -1.0)
-  expect scaled(x, 0).neighbor(1) == scaled(x.nextafter(F64.infinity()), 0)
-  expect scaled(x, 0).neighbor(-1) == scaled(x.nextafter(-F64.infinity()), 0)
-  expect zero.neighbor(-1) == scaled(-1.0, -max_exponent + 52)
+  expect scaled(x, 0).neighbor(:up) == scaled(x.nextafter(F64.infinity()), 0)
+  expect scaled(x, 0).neighbor(:down) == scaled(x.nextafter(-F64.infinity()), 0)
+  expect zero.neighbor(:down) == scaled(-1.0, -max_exponent + 52)
 }
 
 test "a subnormal F64 keeps its value" {

@@ -240,6 +240,16 @@ pub proof fn no_float_is_closer(a: Number, b: Number, rival: Number) {
   claim if a.larger(b) returns found and rival.compare(a) >= 0 and rival.compare(b) >= 0 {
     rival.rank() >= found.rank()
   }
+
+  if a.smaller(b) returns found {
+    reasons_are_ignored(rival, approximate(a.nearest_float(), found.losses()), a, b)
+    reasons_are_ignored(rival, approximate(b.nearest_float(), found.losses()), a, b)
+  }
+
+  if a.larger(b) returns found {
+    reasons_are_ignored(rival, approximate(a.nearest_float(), found.losses()), a, b)
+    reasons_are_ignored(rival, approximate(b.nearest_float(), found.losses()), a, b)
+  }
 }
 
 // An exact result is within its bounds. So is an approximate one if any float is, and then no such
@@ -267,10 +277,20 @@ pub proof fn clamp_keeps_to_bounds(x: Number, lowest: Number, highest: Number, r
     nearest = approximate(value, found.losses())
     reasons_are_ignored(rival, nearest, lowest, highest)
     if pick.is_exact() {
-      reasons_are_ignored(rival, approximate(value.neighbor(1), found.losses()), lowest, highest)
-      reasons_are_ignored(rival, approximate(value.neighbor(-1), found.losses()), lowest, highest)
+      reasons_are_ignored(rival, approximate(value.neighbor(:up), found.losses()), lowest, highest)
+      reasons_are_ignored(
+        rival,
+        approximate(value.neighbor(:down), found.losses()),
+        lowest,
+        highest,
+      )
     } else {
       reasons_are_ignored(pick, nearest, lowest, highest)
+    }
+
+    if rival.compare(lowest) >= 0 and rival.compare(highest) <= 0 {
+      prove lowest.rank() <= rival.rank() <= highest.rank()
+      prove min(pick.rank(), rival.rank()) <= found.rank() <= max(pick.rank(), rival.rank())
     }
   }
 }
