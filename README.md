@@ -108,7 +108,7 @@ Asking for any other format fails with a `FormatProblem`: `bad_precision` or `sa
 **Fill a field from `show`,** in the format that will read it, and not from `"{x}"` or `decimal_text`. Text can't always say which marks it was written with: 9/8's `decimal_text` is "1.125", and with points for groups `read` takes that as the exact 1125.
 
 ## What's proved
-The terms that the claims use are in src/rules.stet and src/format_rules.stet, and the meaning of a number's text is in src/notation.stet. The proofs rely on the claims of Stet's `big` and std.
+The terms that the claims use are in src/terms.stet, and the meaning of a number's text is in src/notation.stet. The proofs rely on the claims of Stet's `big` and std.
 
 Two gaps run through these rules:
 - Each float stands for a short decimal, called "its decimal" below. That this is the decimal that it prints as, or is even close to the float, is only tested.

@@ -9,11 +9,12 @@ must terminate
 part src/arithmetic
 part src/bounds
 part src/format
-part src/format_rules
+part src/number_laws
 part src/powers
+part src/promises
 part src/reading
 part src/rounding
-part src/rules
+part src/terms
 part src/text
 
 import big { Integer, power }
