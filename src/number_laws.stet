@@ -2,6 +2,36 @@
 
 part of number
 
+proof fn level_numbers_are_equal(a: Number, b: Number) {
+  require b.is_exact(), a.has_value(b.top(), b.bottom())
+  claim a == b
+
+  divisors.lowest_terms_are_unique(a.top(), a.bottom(), b.top(), b.bottom())
+  if a.form is :long(m) and b.form is :long(n) { m.equals_by_value(n) }
+  if a.form is :fraction(m) and b.form is :fraction(n) {
+    m.numerator.equals_by_value(n.numerator)
+    m.denominator.equals_by_value(n.denominator)
+  }
+}
+
+proof fn compare_is_transitive(a: Number, b: Number, c: Number) {
+  claim if a.compare(b) returns first
+      and b.compare(c) returns second
+      and a.compare(c) returns across {
+    if first <= 0 and second <= 0 { across == min(first, second) }
+  }
+
+  if a.printed_value(system.no_limit) returns some(x)
+      and b.printed_value(system.no_limit) returns some(y)
+      and c.printed_value(system.no_limit) returns some(z) {
+    fractions_are_ordered(x.top(), x.bottom(), y.top(), y.bottom(), z.top(), z.bottom())
+  }
+
+  if a.is_exact() and b.is_exact() and c.is_exact() {
+    fractions_are_ordered(a.top(), a.bottom(), b.top(), b.bottom(), c.top(), c.bottom())
+  }
+}
+
 proof fn fractions_are_ordered(a: Int, b: Int, c: Int, d: Int, e: Int, f: Int) {
   require b > 0, d > 0, f > 0
   claim if a * d <= c * b and c * f <= e * d {
@@ -10,6 +40,64 @@ proof fn fractions_are_ordered(a: Int, b: Int, c: Int, d: Int, e: Int, f: Int) {
 
   // The whole gap is the sum of the two smaller ones.
   prove (e * b - a * f) * d == (c * b - a * d) * f + (e * d - c * f) * b
+}
+
+// The approximate half of `clamp_keeps_to_bounds`.
+proof fn clamped_float_is_closest(x: Number, lowest: Number, highest: Number, rival: Number) {
+  require not rival.is_exact()
+  claim if x.clamp(lowest, highest) returns found
+      and not found.is_exact()
+      and rival.compare(lowest) >= 0
+      and rival.compare(highest) <= 0 {
+    found.compare(lowest) >= 0
+      and found.compare(highest) <= 0
+      and absolute(found.rank() - x.rank()) <= absolute(rival.rank() - x.rank())
+  }
+
+  // The rival is the float nearest to the pick, or one of its neighbors, or further off.
+  if x.clamp(lowest, highest) returns found and not found.is_exact() {
+    compare_is_total_order(lowest, highest, x)
+    compare_is_total_order(highest, lowest, x)
+    pick = if x.compare(lowest) < 0 { lowest } else if x.compare(highest) > 0 { highest } else { x }
+    prove pick.compare(lowest) >= 0 and pick.compare(highest) <= 0
+    prove pick.rank() == min(max(x.rank(), lowest.rank()), highest.rank())
+    value = pick.nearest_float()
+    nearest = approximate(value, found.losses())
+    reasons_are_ignored(rival, nearest, lowest, highest)
+    if pick.is_exact() {
+      reasons_are_ignored(rival, approximate(value.neighbor(:up), found.losses()), lowest, highest)
+      reasons_are_ignored(
+        rival,
+        approximate(value.neighbor(:down), found.losses()),
+        lowest,
+        highest,
+      )
+    } else {
+      reasons_are_ignored(pick, nearest, lowest, highest)
+    }
+
+    if rival.compare(lowest) returns to_lowest
+        and rival.compare(highest) returns to_highest
+        and to_lowest >= 0
+        and to_highest <= 0 {
+      prove lowest.rank() <= rival.rank() <= highest.rank()
+      prove min(pick.rank(), rival.rank()) <= found.rank() <= max(pick.rank(), rival.rank())
+    }
+  }
+}
+
+proof fn clamped_float_stays(x: Number, lowest: Number, highest: Number, once: Number) {
+  require not once.is_exact(), x.clamp(lowest, highest) returns once
+  claim if once.clamp(lowest, highest) returns again { again == once }
+
+  if once.clamp(lowest, highest) returns again
+      and once.form is :approximate(first, _)
+      and again.form is :approximate(second, _) {
+    clamp_keeps_to_bounds(x, lowest, highest, again)
+    clamp_keeps_to_bounds(once, lowest, highest, once)
+    prove first.compare(second) == 0
+    prove every reason: Reason { once.has_reason(reason) == again.has_reason(reason) }
+  }
 }
 
 // Two floats with the same value compare alike with each bound, whatever their reasons are.
@@ -112,9 +200,63 @@ proof fn reduced_sides_keep_quotient(
   }
 }
 
+// Text that spells just the value of x is read as x.
+proof fn exact_text_reads_back(
+  format: Format,
+  text: Str,
+  value: Written,
+  x: Number,
+  max_bits: MaxBits,
+) {
+  require x.has_value(value.top(), value.bottom()), as_seen(text) == text
+  require written_in_field(text, format.marks()) is some(found)
+    and not found.is_float
+    and found.is_just(value)
+  claim if fraction_bits(x.top(), x.bottom()) <= max_bits { format.read(text, max_bits) == x }
+
+  if written_in_field(text, format.marks()) is some(written) {
+    above = written.above
+    form_is_simplest(x)
+    equal_fractions_chain(
+      above.top(),
+      above.bottom(),
+      value.top(),
+      value.bottom(),
+      x.top(),
+      x.bottom(),
+    )
+    divisors.lowest_terms_are_unique(above.top(), above.bottom(), x.top(), x.bottom())
+    divisors.lowest_terms_are_unique(1, 1, 1, 1)
+    prove above.bits() == fraction_bits(x.top(), x.bottom()) and written.below.bits() == 1
+    prove written.top() == above.top() and written.bottom() == above.bottom()
+    if format.read(text, max_bits) returns found and found.is_exact() {
+      equal_values_are_equal(found, x)
+    }
+  }
+}
+
 proof fn equal_fractions_chain(a: Int, b: Int, c: Int, d: Int, e: Int, f: Int) {
   require d > 0, a * d == c * b, e * d == c * f
   claim a * f == e * b
+}
+
+proof fn stored_number_has_same_figure(format: Format, x: Number, stored: Number, max_bits: Int) {
+  spec value = format.rounding_of(x)
+
+  require x.is_exact(), stored.is_exact()
+  require stored.is_reduced_outcome(value.top(), value.bottom(), max_bits)
+
+  claim stored.has_value(value.top(), value.bottom()) and format.rounding_of(stored) == value
+  claim if format.rounded(x) returns first and format.rounded(stored) returns second {
+    first == second
+  }
+
+  divisors.parts_are_coprime(value.top(), value.bottom())
+  rounding_again_changes_nothing(format, x, stored)
+  if format.rounded(x) returns first and format.rounded(stored) returns second {
+    first.digits.equals_by_value(second.digits)
+    first.exponent.equals_by_value(second.exponent)
+  }
 }
 
 proof fn rounding_again_changes_nothing(format: Format, x: Number, stored: Number) {

@@ -18,15 +18,7 @@ pub proof fn equal_values_are_equal(a: Number, b: Number) {
   require a.is_exact(), b.is_exact()
   claim (a == b) == (a.top() * b.bottom() == b.top() * a.bottom())
 
-  if a.top() * b.bottom() == b.top() * a.bottom() {
-    divisors.lowest_terms_are_unique(a.top(), a.bottom(), b.top(), b.bottom())
-  }
-
-  if a.form is :long(m) and b.form is :long(n) { m.equals_by_value(n) }
-  if a.form is :fraction(m) and b.form is :fraction(n) {
-    m.numerator.equals_by_value(n.numerator)
-    m.denominator.equals_by_value(n.denominator)
-  }
+  if a.has_value(b.top(), b.bottom()) { level_numbers_are_equal(a, b) }
 }
 
 // `compare` is a total order, over exact and approximate numbers together.
@@ -42,15 +34,7 @@ pub proof fn compare_is_total_order(a: Number, b: Number, c: Number) {
     if first <= 0 and second <= 0 { across == min(first, second) }
   }
 
-  if a.printed_value(system.no_limit) returns some(x)
-      and b.printed_value(system.no_limit) returns some(y)
-      and c.printed_value(system.no_limit) returns some(z) {
-    fractions_are_ordered(x.top(), x.bottom(), y.top(), y.bottom(), z.top(), z.bottom())
-  }
-
-  if a.is_exact() and b.is_exact() and c.is_exact() {
-    fractions_are_ordered(a.top(), a.bottom(), b.top(), b.bottom(), c.top(), c.bottom())
-  }
+  compare_is_transitive(a, b, c)
 }
 
 // Swapping the two numbers changes neither the value nor the reasons of `smaller` or `larger`.
@@ -68,13 +52,8 @@ pub proof fn clamping_again_changes_nothing(x: Number, lowest: Number, highest: 
     again == once
   }
 
-  if x.clamp(lowest, highest) returns once and once.clamp(lowest, highest) returns again {
-    if once.form is :approximate(first, _) and again.form is :approximate(second, _) {
-      clamp_keeps_to_bounds(x, lowest, highest, again)
-      clamp_keeps_to_bounds(once, lowest, highest, once)
-      prove first.compare(second) == 0
-      prove every reason: Reason { once.has_reason(reason) == again.has_reason(reason) }
-    }
+  if x.clamp(lowest, highest) returns once and not once.is_exact() {
+    clamped_float_stays(x, lowest, highest, once)
   }
 }
 
@@ -90,15 +69,9 @@ pub proof fn no_float_is_closer(a: Number, b: Number, rival: Number) {
     rival.rank() >= found.rank()
   }
 
-  if a.smaller(b) returns found {
-    reasons_are_ignored(rival, approximate(a.nearest_float(), found.losses()), a, b)
-    reasons_are_ignored(rival, approximate(b.nearest_float(), found.losses()), a, b)
-  }
-
-  if a.larger(b) returns found {
-    reasons_are_ignored(rival, approximate(a.nearest_float(), found.losses()), a, b)
-    reasons_are_ignored(rival, approximate(b.nearest_float(), found.losses()), a, b)
-  }
+  losses = a.losses().union(b.losses())
+  reasons_are_ignored(rival, approximate(a.nearest_float(), losses), a, b)
+  reasons_are_ignored(rival, approximate(b.nearest_float(), losses), a, b)
 }
 
 // An exact result is within its bounds. So is an approximate one if any float is, and then no such
@@ -115,33 +88,7 @@ pub proof fn clamp_keeps_to_bounds(x: Number, lowest: Number, highest: Number, r
     }
   }
 
-  // The rival is the float nearest to the pick, or one of its neighbors, or further off.
-  if x.clamp(lowest, highest) returns found and not found.is_exact() {
-    compare_is_total_order(lowest, highest, x)
-    compare_is_total_order(highest, lowest, x)
-    pick = if x.compare(lowest) < 0 { lowest } else if x.compare(highest) > 0 { highest } else { x }
-    prove pick.compare(lowest) >= 0 and pick.compare(highest) <= 0
-    prove pick.rank() == min(max(x.rank(), lowest.rank()), highest.rank())
-    value = pick.nearest_float()
-    nearest = approximate(value, found.losses())
-    reasons_are_ignored(rival, nearest, lowest, highest)
-    if pick.is_exact() {
-      reasons_are_ignored(rival, approximate(value.neighbor(:up), found.losses()), lowest, highest)
-      reasons_are_ignored(
-        rival,
-        approximate(value.neighbor(:down), found.losses()),
-        lowest,
-        highest,
-      )
-    } else {
-      reasons_are_ignored(pick, nearest, lowest, highest)
-    }
-
-    if rival.compare(lowest) >= 0 and rival.compare(highest) <= 0 {
-      prove lowest.rank() <= rival.rank() <= highest.rank()
-      prove min(pick.rank(), rival.rank()) <= found.rank() <= max(pick.rank(), rival.rank())
-    }
-  }
+  clamped_float_is_closest(x, lowest, highest, rival)
 }
 
 // A root that says it's exact gives back the number, so there's no exact square root of 2.
@@ -193,26 +140,8 @@ pub proof fn shown_text_reads_back(format: Format, x: Number, max_bits: MaxBits)
     }
   }
 
-  if format.show(x) returns text
-      and not text.starts_with("~")
-      and written_in_field(text, format.marks()) is some(written) {
-    (above, value) = (written.above, format.rounding_of(x))
-    form_is_simplest(x)
-    equal_fractions_chain(
-      above.top(),
-      above.bottom(),
-      value.top(),
-      value.bottom(),
-      x.top(),
-      x.bottom(),
-    )
-    divisors.lowest_terms_are_unique(above.top(), above.bottom(), x.top(), x.bottom())
-    divisors.lowest_terms_are_unique(1, 1, 1, 1)
-    prove above.bits() == fraction_bits(x.top(), x.bottom()) and written.below.bits() == 1
-    prove written.top() == above.top() and written.bottom() == above.bottom()
-    if format.read(text, max_bits) returns found and found.is_exact() {
-      equal_values_are_equal(found, x)
-    }
+  if format.show(x) returns text and not text.starts_with("~") {
+    exact_text_reads_back(format, text, format.rounding_of(x), x, max_bits)
   }
 }
 
@@ -226,15 +155,6 @@ pub proof fn show_and_round_agree(format: Format, x: Number, max_bits: MaxBits) 
   }
 
   if format.round(x, max_bits) returns stored and stored.is_exact() {
-    value = format.rounding_of(x)
-    divisors.parts_are_coprime(value.top(), value.bottom())
-    rounding_again_changes_nothing(format, x, stored)
-
-    // So it's the same figure that's written.
-    if format.rounded(x) returns first and format.rounded(stored) returns second {
-      first.digits.equals_by_value(second.digits)
-      first.exponent.equals_by_value(second.exponent)
-      prove first == second
-    }
+    stored_number_has_same_figure(format, x, stored, max_bits)
   }
 }
