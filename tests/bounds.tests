@@ -1,5 +1,5 @@
 import number { Number, Problem }
-import ./samples { float, int, long_power, money, over }
+import ./samples { float, int, long_power, money, nearest_float, over, with_float_operand }
 
 // Whether Smaller and Larger give just these results, with a and b in either order.
 fn sorts_to(a: Number, b: Number, lower: Number, higher: Number) -> Bool {
@@ -41,11 +41,11 @@ test "a number past the default size limit comes through whole" {
   expect int(1).clamp(long, long) == long
 
   // It's the float that costs it its exactness here, and not its size.
-  expect long.smaller(Number.parse("~1e30000")) == long.mul(float(1.0))
+  expect long.smaller(Number.parse("~1e30000")) == nearest_float(long)
   expect long.larger(float(1.0)).reasons() == [:float_operand]
 
   // That float prints as a little less than the number, so Larger takes the next one.
-  expect long.mul(float(1.0)).compare(long) < 0
+  expect nearest_float(long).compare(long) < 0
   expect long.larger(float(1.0)) == long.mul(float(1.0 + F64.epsilon()))
 }
 
@@ -65,7 +65,7 @@ test "level numbers give the value that they share, with the reasons of both" {
   expect sorts_to(over(3, 10), float(0.3), float(0.3), float(0.3))
 
   root = int(2).sqrt()
-  both = root.mul(float(1.0))
+  both = with_float_operand(root)
   expect both.reasons() == [:float_operand, :irrational]
   expect sorts_to(root, Number.parse("{root}"), both, both)
 }
@@ -183,8 +183,8 @@ fn awkward_numbers() -> List<Number> {
 fn is_floor_then_cap(found: Number, x: Number, lowest: Number, highest: Number) -> Bool {
   if found.is_exact() { return found == x.larger(lowest).smaller(highest) }
 
-  chained = x.mul(float(1.0)).larger(lowest).smaller(highest)
-  nearest = (if x.compare(lowest) < 0 { lowest } else { highest }).mul(float(1.0))
+  chained = nearest_float(x).larger(lowest).smaller(highest)
+  nearest = nearest_float(if x.compare(lowest) < 0 { lowest } else { highest })
   found.compare(if chained.compare(lowest) >= 0 { chained } else { nearest }) == 0
     and found.reasons() == x.larger(lowest).smaller(highest).reasons()
 }

@@ -1,5 +1,5 @@
 import number { Number }
-import ./samples { as_printed, float, int, long_power, over }
+import ./samples { as_printed, float, int, long_power, nearest_float, over }
 
 test "numbers of every kind are in one order" {
   huge = int(10).pow(int(1_000_000_000))
@@ -40,7 +40,7 @@ fn close_numbers(significand: Int, exponent: Int) -> List<Number> {
   var numbers = List<Number>()
   for step in -1..=1 {
     bits = int(significand + step).mul(unit)
-    nearest = bits.mul(float(1.0))
+    nearest = nearest_float(bits)
     printed = as_printed(nearest)
     halfway = bits.add(unit.div(int(2)))
     numbers.extend([nearest, bits, halfway, printed, printed.add(hair), printed.sub(hair)])

@@ -1,6 +1,6 @@
 import number { Format, Number }
 import ./samples {
-  as_printed, digits, euro, float, int, long_power, money, over, percent, scientific,
+  as_printed, digits, euro, int, long_power, money, nearest_float, over, percent, scientific,
 }
 
 fn rounded(format: Format, text: Str) -> Text { format.round(Number.parse(text)).decimal_text() }
@@ -52,7 +52,7 @@ test "places round as round_to does, and percent keeps two more" (
   rounding: Round,
 ) {
   if d == 0 { return }
-  for x in [over(n, d), over(n, d).mul(float(1.0))] {
+  for x in [over(n, d), nearest_float(over(n, d))] {
     expect Format(:places(places), rounding).round(x) == x.round_to(places, rounding)
     expect Format(:places(places), rounding, is_percent: true).round(x)
       == x.round_to(places + 2, rounding)
@@ -67,5 +67,5 @@ test "a float rounds as the exact number that it prints as" (
   exponent: Exponent,
 ) {
   x = Number.parse("~{n}e{exponent}")
-  expect format.round(x) == format.round(as_printed(x)).mul(float(1.0))
+  expect format.round(x) == nearest_float(format.round(as_printed(x)))
 }

@@ -1,5 +1,5 @@
 import number { Number, Problem }
-import ./samples { float, int, long_power, over }
+import ./samples { float, int, long_power, nearest_float, over }
 
 test "whole powers are exact" {
   expect int(2).pow(int(100)) == long_power(2, 100)
@@ -134,13 +134,13 @@ test "an approximate power is the float that its exact value rounds to" (
   // The root is chosen so that its power is often a tie.
   odd = (F64(target).pow(1.0 / F64(count)).to_int() else panic("it fits")) | 1
   root = int(odd).mul(int(2).pow(int(twos)))
-  nearest = root.pow(int(count)).mul(float(1.0))
+  nearest = nearest_float(root.pow(int(count)))
 
   sign = if is_flipped { -1 } else { 1 }
   expect root.pow(int(sign)).pow(float(F64(sign * count))) == nearest
 
   limited = root.pow(int(sign * degree)).pow(over(count, sign * degree), max_bits: 64)
-  expect limited.mul(float(1.0)).compare(nearest) == 0
+  expect nearest_float(limited).compare(nearest) == 0
 }
 
 test "a root that's a hair from halfway goes to the nearer float" (

@@ -1,7 +1,7 @@
 import number { DecimalMark, Format, Number }
-import ./samples { euro, float, french, int, long_power, money, over, percent, swiss }
-
-fn spaced() -> Format { Format(:places(0), decimal_mark: :comma, group_mark: :space) }
+import ./samples {
+  euro, float, french, int, long_power, money, nearest_float, over, percent, swiss,
+}
 
 fn reread(format: Format, text: Str) -> Text { "{format.read(text)}" }
 
@@ -18,8 +18,8 @@ test reread {
   euro(), "1.234,50"           => "2469/2"
   euro(), "1.500"              => "1500"
   euro(), ",5"                 => "1/2"
-  spaced(), " 1000 / 3 000,0 " => "1/3"
-  spaced(), "~ 1 000 %"        => "~10"
+  french(), " 1000 / 3 000,0 " => "1/3"
+  french(), "~ 1 000 %"        => "~10"
   Format(:places(0), group_mark: :apostrophe), "1'234'567" => "1234567"
   percent(0), "15"             => "15"
 }
@@ -53,7 +53,7 @@ test "a mark in the wrong place is refused" {
     )
   ) fails :not_a_number
   expect euro().read(each("1.5", "1,234.567", "1,2,3")) fails :not_a_number
-  expect spaced()
+  expect french()
     .read(each("1.5", "1 5", "- 100", "1  000", "1\t000", "1 000 ,5")) fails :not_a_number
   expect Format(:places(2)).read("1,000") fails :not_a_number
 }
@@ -144,10 +144,10 @@ test "shown text with no ~ reads back as the very number, and text with one as a
 ) {
   if d == 0 { return }
   x = over(n, d).mul(int(10).pow(int(tens)))
-  for number in [x, format.round(x), x.mul(float(1.0))] {
+  for number in [x, format.round(x), nearest_float(x)] {
     text = format.show(number)
     if text.starts_with("~") {
-      expect format.read(text) == format.round(number).mul(float(1.0))
+      expect format.read(text) == nearest_float(format.round(number))
     } else {
       expect format.read(text) == number
     }

@@ -1,5 +1,5 @@
 import number { Number }
-import ./samples { as_printed, float, int, long_power, over }
+import ./samples { as_printed, float, int, long_power, nearest_float, over }
 
 fn rounded(text: Str, places: Int, rounding: Round) -> Text {
   Number.parse(text).round_to(places, rounding).decimal_text()
@@ -46,7 +46,7 @@ test "a float rounds to a whole number as an F64 does, and stays approximate" (x
 
 test "it does so as the number that it prints as, in every mode" (quarters: i32, rounding: Round) {
   x = float(F64(quarters) / 4.0)
-  expect x.round(rounding) == as_printed(x).round(rounding).mul(float(1.0))
+  expect x.round(rounding) == nearest_float(as_printed(x).round(rounding))
 }
 
 type FloatExponent = Int where -400 <= it <= 400
@@ -60,7 +60,7 @@ test "a float rounds as the exact number that it prints as" (
 ) {
   x = Number.parse("~{digits}e{exponent}")
   places = nearby - exponent
-  expect x.round_to(places, rounding) == as_printed(x).round_to(places, rounding).mul(float(1.0))
+  expect x.round_to(places, rounding) == nearest_float(as_printed(x).round_to(places, rounding))
 }
 
 test "rounding keeps the reasons" {
@@ -117,6 +117,6 @@ test "a long result is its own nearest float, however close to a tie, down to th
   for places in [40, 52, 60, 400, 599, 1126, 1200, 1700] {
     found = x.round_to(places, rounding, max_bits)
     exact = x.round_to(places, rounding)
-    expect exact.is_exact() and found.mul(float(1.0)).compare(exact.mul(float(1.0))) == 0
+    expect exact.is_exact() and nearest_float(found).compare(nearest_float(exact)) == 0
   }
 }

@@ -13,6 +13,17 @@ pub fn long_power(base: Int, exponent: Size) -> Number {
   Number.from_integer(Integer.from_int(base).pow(exponent))
 }
 
+// The float nearest to x, with `float_operand` among its reasons. An exact number is rounded to the
+// nearest float when it meets one, and multiplying by ~1 changes nothing more.
+pub fn nearest_float(x: Number) -> Number { x.mul(float(1.0)) }
+
+// An approximate number as it is, but with `float_operand` added to its reasons.
+pub fn with_float_operand(x: Number) -> Number {
+  require not x.is_exact()
+
+  nearest_float(x)
+}
+
 // The exact number that x's text spells.
 pub fn as_printed(x: Number) -> Number { Number.parse("{x}".trim_prefix("~")) }
 

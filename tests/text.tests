@@ -1,6 +1,6 @@
 import big { Integer }
 import number { Number }
-import ./samples { float, int, long_power, over }
+import ./samples { float, int, long_power, nearest_float, over }
 
 fn reread(text: Str) -> Text { "{Number.parse(text)}" }
 
@@ -103,7 +103,7 @@ test "a tie between two F64s is read by all of its digits" (
   tie = int(target | 1).mul(int(2).pow(int(twos)))
   for side in -1..=1 {
     x = tie.add(int(side).div(long_power(10, 2000)))
-    expect Number.parse("~{x.decimal_text()}", max_bits: 64) == x.mul(float(1.0))
+    expect Number.parse("~{x.decimal_text()}", max_bits: 64) == nearest_float(x)
   }
 }
 
