@@ -33,7 +33,7 @@ test "arithmetic carries on past an F64's range" {
   expect huge.add(scaled(1.0, -max_exponent / 2)) == huge
 }
 
-test "past its own range, it fails or becomes zero" {
+test "past its own range, a float fails or becomes zero" {
   largest = scaled(1.0, max_exponent + 52)
   expect largest.add(largest) fails :too_large
   expect largest.mul(largest) fails :too_large

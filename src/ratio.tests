@@ -30,6 +30,6 @@ test "a sum cancels the factors that its denominators share" {
   expect plain(1, 4).add(plain(3, 4)).is_whole()
 }
 
-test "the size is that of the longer part" {
+test "a fraction's size is that of its longer part" {
   expect plain(-255, 2).bits() == 8 and plain(1, 256).bits() == 9
 }

@@ -13,7 +13,7 @@ test "a float's text reads back as that float, at any size" (x: F64, shift: Shif
   }
 }
 
-test "so do the floats at each edge of a range" {
+test "the text of a float at each edge of a range reads back as that float" {
   significand = F64(each(1 << 52, (1 << 52) + 1, (1 << 53) - 1)) * each(1.0, -1.0)
   exponent = each(-float.max_exponent, -1075, -1074, 971, 972, float.max_exponent)
   expect reads_back(float.scaled(significand, exponent))

@@ -23,7 +23,7 @@ test "every small root is found, and no other" {
   }
 }
 
-test "high degrees don't take many steps" {
+test "roots of high degree don't take many steps" {
   (root, degree) = each((2, 65_535), (3, 41_000), (1_000_003, 3000))
   n = Integer.from_int(root).pow(degree)
   expect exact_root(n, Integer.from_int(degree)) == Integer.from_int(root)

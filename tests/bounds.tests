@@ -17,7 +17,7 @@ test "smaller and larger go by value" {
   expect sorts_to(Number.parse("0.5"), over(1, 2), over(1, 2), over(1, 2))
 }
 
-test "they tell apart exact numbers that no float could" {
+test "smaller and larger tell apart exact numbers that no float could" {
   long = long_power(2, 64)
   higher = long.larger(long.add(int(1)))
   expect "{higher}" == "18446744073709551617" and higher.kind() == :long_integer
@@ -25,7 +25,7 @@ test "they tell apart exact numbers that no float could" {
   expect sorts_to(just_over_a_third(), over(1, 3), over(1, 3), just_over_a_third())
 }
 
-test "an approximate number that's picked stays as it is" {
+test "an approximate number that smaller or larger picks stays as it is" {
   higher = int(2).sqrt().larger(int(1))
   expect "{higher}" == "~1.4142135623730951" and higher.reasons() == [:irrational]
 
@@ -34,7 +34,7 @@ test "an approximate number that's picked stays as it is" {
   expect "{over(1, 3).larger(Number.parse("~5e347063955532709836"))}" == "~5e+347063955532709836"
 }
 
-test "a number past the default size limit comes through whole" {
+test "a number past the default size limit comes through a floor or a cap whole" {
   long = int(2).pow(int(70_000), max_bits: 100_000)
   expect long.is_exact() and sorts_to(long, int(1), int(1), long)
   expect long.clamp(int(1), long.add(long, max_bits: 100_000)) == long
@@ -61,7 +61,7 @@ test "an exact number that's picked over an approximate one isn't called exact" 
   expect "{lost} {lost.larger(int(500))}" == "~0 ~500"
 }
 
-test "level numbers give the value that they share, with the reasons of both" {
+test "smaller and larger of level numbers give their value, with the reasons of both" {
   expect sorts_to(over(3, 10), float(0.3), float(0.3), float(0.3))
 
   root = int(2).sqrt()
@@ -79,7 +79,7 @@ test "a fee is 2.9%, but at least 0.30 and at most 25" {
   expect fees.map(fee => money().show(fee)) == ["0.30", "2.90", "25.00"]
 }
 
-test "both bounds count as inside, and may be level" {
+test "clamp counts both bounds as inside, and they may be level" {
   expect int(0).clamp(int(0), int(100)) == int(0) and int(100).clamp(int(0), int(100)) == int(100)
   expect over(-1, 1000).clamp(int(0), int(100)) == int(0)
   expect Number.parse("100.001").clamp(int(0), int(100)) == int(100)
@@ -140,19 +140,19 @@ test "smaller and larger don't pass an exact number that no float prints as" {
   expect "{float(-2.0).larger(over(-5, 7))}" == "~-0.7142857142857142"
 }
 
-test "the nearest float is kept if it's inside" {
+test "a floor or a cap keeps the nearest float if that's inside" {
   expect "{int(2).sqrt().smaller(over(1, 3))}" == "~0.3333333333333333"
   expect clamped("~0.1", "0.30", "25") == "~0.3" and clamped("5", "0", "~100") == "~5"
 }
 
-test "it's also kept if no float is within the bounds" {
+test "clamp keeps the nearest float if no float is within the bounds" {
   expect clamped(each("~0", "~1"), "1/3", "1/3") == "~0.3333333333333333"
   expect clamped(each("~0", "~1"), "5/7", "5/7") == "~0.7142857142857143"
 }
 
 type Tens = Int where -1000 <= it <= 1000
 
-test "no result passes an exact number of any size, and none is far from it" (
+test "no floor or cap passes an exact bound of any size, and none is far from it" (
   n: Int,
   d: Int,
   tens: Tens,
@@ -189,7 +189,7 @@ fn is_floor_then_cap(found: Number, x: Number, lowest: Number, highest: Number) 
     and found.reasons() == x.larger(lowest).smaller(highest).reasons()
 }
 
-test "swapping two numbers changes nothing, and nor does clamping again" {
+test "swapping the numbers of smaller or larger changes nothing, and nor does clamping again" {
   set_time_limit(120s)
   numbers = awkward_numbers()
   for a in numbers {

@@ -74,7 +74,7 @@ test "close numbers compare as their texts do" (
   )
 }
 
-test "so do those where the floats' spacing or the way that they print changes" {
+test "close numbers compare as their texts do where the floats' spacing or printing changes" {
   significand = each(1 << 52, (1 << 53) - 1)
   exponent = each(-1127, -1126, -1075, -1074, -53, -52, 0, 1, 10, 11, 971, 972)
   expect compare_as_printed(close_numbers(significand, exponent))

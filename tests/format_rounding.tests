@@ -24,12 +24,12 @@ test rounded {
   digits(1000), "~5e347063955532709836" => "~5e+347063955532709836"
 }
 
-test "an approximate number keeps its reasons" {
+test "a format's round keeps an approximate number's reasons" {
   root = digits(3).round(int(2).sqrt())
   expect "{root}" == "~1.41" and root.reasons() == [:irrational]
 }
 
-test "an exact number stays exact only within the size limit" {
+test "a format's round keeps a number exact only within the size limit" {
   third = Format(:places(30)).round(over(1, 3), max_bits: 64)
   expect "{third}" == "~0.3333333333333333" and third.reasons() == [:size_limit]
 
@@ -38,14 +38,14 @@ test "an exact number stays exact only within the size limit" {
   expect digits(19).round(largest, max_bits: 64).reasons() == [:size_limit]
 }
 
-test "rounding up can leave a float's range" {
+test "a format's round fails if rounding up leaves a float's range" {
   largest = Number.parse("~5.1e347063955532709836")
   expect Format(:significant_digits(1), :up).round(largest) fails :too_large
 }
 
 type Places = Int where 0 <= it <= 1000
 
-test "places round as round_to does, and percent keeps two more" (
+test "a format's places round as round_to does, and percent keeps two more" (
   n: Int,
   d: Int,
   places: Places,
@@ -61,7 +61,7 @@ test "places round as round_to does, and percent keeps two more" (
 
 type Exponent = Int where -400 <= it <= 400
 
-test "a float rounds as the exact number that it prints as" (
+test "a format rounds a float as the exact number that it prints as" (
   format: Format,
   n: Int,
   exponent: Exponent,

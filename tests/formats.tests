@@ -8,7 +8,7 @@ test "a format has 0 to 1,000 places, or 1 to 1,000 significant digits" {
   expect Format(:significant_digits(each(0, 1001))) fails :bad_precision
 }
 
-test "its marks differ" {
+test "a format's group mark must differ from its decimal mark" {
   (decimal_mark, group_mark) = (each(DecimalMark.all), each(GroupMark.all))
   if decimal_mark.name == group_mark.name {
     expect Format(:places(2), decimal_mark: decimal_mark, group_mark: group_mark) fails :same_marks
@@ -18,6 +18,6 @@ test "its marks differ" {
   }
 }
 
-test "by default a half goes away from zero, with a point, no groups, no percent and no exponent" {
+test "by default a format rounds a half away from zero, and has a point and nothing more" {
   expect Format(:places(2)) == Format(:places(2), :half_up, :point, none, false, false)
 }

@@ -29,7 +29,7 @@ test "text with a ~ is a float, and a percentage is rounded to one only once" {
   expect reread(money(), "~5e347063955532709838%") == "~5e+347063955532709836"
 }
 
-test "a mark in the wrong place is refused" {
+test "read refuses a mark in the wrong place" {
   expect money().read(
     each(
       "1,5",
@@ -58,7 +58,7 @@ test "a mark in the wrong place is refused" {
   expect Format(:places(2)).read("1,000") fails :not_a_number
 }
 
-test "so is a percent sign that doesn't end a single decimal" {
+test "read refuses a percent sign that doesn't end a single decimal" {
   expect money()
     .read(each("1/2%", "1%/2", "1/0%", "%", "~%", "%5", "5%%", "5%e1")) fails :not_a_number
 }
@@ -68,7 +68,7 @@ test "a figure with an exponent can't have group marks" {
   expect money().read(each("1,234e5", "123,456E-3", " -1,000e1\t% ")) fails :not_a_number
 }
 
-test "either is fine by itself, even across a /" {
+test "a figure can have group marks or an exponent, whichever the other side of a / has" {
   expect euro().read("1,234e+25") == int(1234).mul(long_power(10, 22))
   expect euro().read("1.125") == int(1125) and euro().read("1.000/1e3") == int(1)
 }
@@ -78,7 +78,7 @@ test "the figure before a / can't have spaces as group marks" {
     .read(each("5 127/128", "5\u{a0}127/128", "1 100/200", " 1 000 / 3 000,0 ")) fails :not_a_number
 }
 
-test "a fraction can have any other spaces and group marks" {
+test "a fraction can have spaces around its / and in its divisor, and commas before it" {
   expect french().read("5127 / 128") == over(5127, 128)
   expect french().read("1/1 000") == over(1, 1000) and money().read("1,000/3") == over(1000, 3)
 }
@@ -102,27 +102,27 @@ test "pasted text can have no-break spaces and curly apostrophes" {
   expect money().read("\u{a0}15\u{a0}%") == over(3, 20)
 }
 
-test "they're refused where the plain ones are, and without a format" {
+test "no-break spaces and curly apostrophes are refused where plain ones are, and by parse" {
   expect french().read(each("12\u{a0}34,50", "1\u{a0}\u{a0}234")) fails :not_a_number
   expect money().read(each("1’234.50", "1\u{a0}234.50")) fails :not_a_number
   expect Number.parse("\u{a0}15") fails :not_a_number
 }
 
-test "other spaces and quotes are refused" {
+test "read refuses look-alikes other than no-break spaces and the curly apostrophe" {
   expect french().read(each("1\u{2009}234", "\u{feff}1", "1\u{3000}")) fails :not_a_number
   expect swiss().read(each("1‘234", "1`234")) fails :not_a_number
 }
 
-test "show writes the plain ones" {
+test "show writes ASCII's space and apostrophe" {
   expect french().show(over(2469, 2)) == "1 234,50" and swiss().show(over(2469, 2)) == "1'234.50"
 }
 
-test "text with no value fails as it does for parse" {
+test "read fails as parse does for text with no value" {
   expect money().read("1,000/0") fails :division_by_zero
   expect money().read("1e99999999999999999999999%") fails :too_large
 }
 
-test "parse still takes neither groups nor percent" {
+test "parse takes neither groups nor percent" {
   expect Number.parse(each("1,234.50", "15%")) fails :not_a_number
 }
 

@@ -44,7 +44,10 @@ test "a float rounds to a whole number as an F64 does, and stays approximate" (x
   expect float(x).round(:half_even) == float(x.round_half_even())
 }
 
-test "it does so as the number that it prints as, in every mode" (quarters: i32, rounding: Round) {
+test "in every mode, a float rounds to a whole number as the number that it prints as" (
+  quarters: i32,
+  rounding: Round,
+) {
   x = float(F64(quarters) / 4.0)
   expect x.round(rounding) == nearest_float(as_printed(x).round(rounding))
 }
@@ -52,7 +55,7 @@ test "it does so as the number that it prints as, in every mode" (quarters: i32,
 type FloatExponent = Int where -400 <= it <= 400
 type NearbyPlaces = Int where -20 <= it <= 3
 
-test "a float rounds as the exact number that it prints as" (
+test "round_to rounds a float as the exact number that it prints as" (
   digits: Int,
   exponent: FloatExponent,
   nearby: NearbyPlaces,
@@ -67,7 +70,7 @@ test "rounding keeps the reasons" {
   expect each(int(2).sqrt().round(), int(2).sqrt().round_to(3)).reasons() == [:irrational]
 }
 
-test "any number of places is answered without the work" {
+test "round_to answers for any number of places without the work" {
   many = each(1_000_000_000, Int.max_value())
   expect over(1, 4).round_to(many) == over(1, 4) and float(0.1).round_to(many) == float(0.1)
   expect over(1, 3).round_to(many).reasons() == [:size_limit]
@@ -106,7 +109,7 @@ test rounded_past_64_bits {
 
 type LowLimit = Int where 64 <= it <= 400
 
-test "a long result is its own nearest float, however close to a tie, down to the least F64" (
+test "round_to gives a long result's nearest float, even by a tie, down to the least F64" (
   odd: u32,
   max_bits: LowLimit,
   rounding: Round,

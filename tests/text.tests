@@ -26,7 +26,7 @@ test reread {
   "1e-99999999999999999999999" => "~0"
 }
 
-test "other text is refused" {
+test "parse refuses text that isn't a number" {
   text = each(
     "",
     "~",
