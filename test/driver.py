@@ -1,12 +1,30 @@
-"""Runs cases through the built package, for the scripts beside this file."""
+"""The setup that the scripts beside this file share. It runs their cases through the built package."""
 
+import decimal
+import random
 import subprocess
 import sys
 import tempfile
 
+from answers import context
 
-def check(cases):
-    """Each case is a line for tests/driver, and a check of the words in its answer."""
+if hasattr(sys, "set_int_max_str_digits"):
+    sys.set_int_max_str_digits(0)
+decimal.setcontext(context(120))
+rng = random.Random(1)
+
+# The default size limit.
+LIMIT = 65536
+
+cases = []
+
+
+def expect(line, is_right):
+    """Adds a case: a line for tests/driver, and a check of its answer from answers.py."""
+    cases.append((line, is_right))
+
+
+def run_cases():
     with tempfile.TemporaryDirectory() as folder:
         program = f"{folder}/driver"
         subprocess.run(["stet", "build", "tests/driver/main.stet", "-o", program], check=True)

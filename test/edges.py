@@ -3,16 +3,12 @@
 
 import decimal
 import operator
-import sys
 from decimal import Decimal
 from fractions import Fraction
 
-import driver
+from answers import context, float_for, just, outcome
+from driver import LIMIT, expect, run_cases
 
-if hasattr(sys, "set_int_max_str_digits"):
-    sys.set_int_max_str_digits(0)
-decimal.setcontext(decimal.Context(prec=120, Emax=decimal.MAX_EMAX, Emin=decimal.MIN_EMIN))
-LIMIT = 65536
 TWO = Decimal(2)
 TOO_LARGE, SMALLEST = TWO ** (2**60 + 53), TWO ** (-(2**60) + 52)
 ARITHMETIC = {"add": operator.add, "sub": operator.sub, "mul": operator.mul, "div": operator.truediv}
@@ -41,37 +37,23 @@ class Operand:
         written = Decimal(top) / Decimal(bottom or 1)
 
         # Below 2^64, 60 digits hold any of these floats that's whole, and drop the division's error.
-        self.rounded = decimal.Context(prec=60, Emax=decimal.MAX_EMAX, Emin=decimal.MIN_EMIN).plus(nearest_float(written))
+        self.rounded = context(60).plus(nearest_float(written))
         self.value = self.rounded if self.reasons else written
 
 
-def fails(problem):
-    return lambda words: words == [problem]
-
-
-def approximately(value, reasons):
+def within_range(value, reasons):
+    """An approximate result, which fails above a float's range and is zero below it."""
     if abs(value) >= TOO_LARGE * (1 - TWO**-54):
-        return fails("too_large")
-    if abs(value) < SMALLEST * (1 - TWO**-54):
-        value = 0
-    return lambda words: (
-        words[1:] == ["float", ",".join(sorted(reasons))]
-        and abs(Decimal(words[0].removeprefix("~")) - value) <= abs(value) * TWO**-52
-    )
-
-
-def exactly(x, estimate):
-    if max(x.numerator.bit_length(), x.denominator.bit_length()) > LIMIT:
-        return approximately(estimate, {"size_limit"})
-    return lambda words: words[0] == str(x) and len(words) == 2
+        return just("too_large")
+    return float_for(0 if abs(value) < SMALLEST * (1 - TWO**-54) else value, *reasons)
 
 
 def arithmetic(name, x, y):
     if name == "div" and y.value == 0:
-        return fails("division_by_zero")
+        return just("division_by_zero")
     if x.reasons or y.reasons:
-        return approximately(ARITHMETIC[name](x.rounded, y.rounded), x.reasons | y.reasons)
-    return exactly(ARITHMETIC[name](x.exact, y.exact), ARITHMETIC[name](x.value, y.value))
+        return within_range(ARITHMETIC[name](x.rounded, y.rounded), x.reasons | y.reasons)
+    return outcome(ARITHMETIC[name](x.exact, y.exact), LIMIT)
 
 
 def whole_root(n, degree):
@@ -87,16 +69,16 @@ def whole_root(n, degree):
 
 def power(x, y):
     if x.value == 0 and y.value < 0:
-        return fails("division_by_zero")
+        return just("division_by_zero")
     if y.reasons:
         is_real = y.value == y.value.to_integral_value()
         is_odd = abs(y.value) < 2**53 and y.value % 2 != 0
     else:
         is_real, is_odd = y.exact.denominator % 2 == 1, y.exact.numerator % 2 == 1
     if x.value < 0 and not is_real:
-        return fails("not_real")
+        return just("not_real")
     if x.value < 0 and y.reasons and abs(y.value) >= 2**53:
-        return fails("unknown_sign")
+        return just("unknown_sign")
 
     sign = -1 if x.value < 0 and is_odd else 1
     if x.value == 0:
@@ -105,34 +87,34 @@ def power(x, y):
         # Past 2^60, either way, the result is far outside a float's range.
         estimate = sign * max(-(TWO**60), min(abs(x.value).ln() * y.value, TWO**60)).exp()
     if x.reasons or y.reasons:
-        return approximately(estimate, x.reasons | y.reasons)
+        return within_range(estimate, x.reasons | y.reasons)
 
     top, bottom = (whole_root(part, y.exact.denominator) for part in abs(x.exact).as_integer_ratio())
     if top is None or bottom is None:
-        return approximately(estimate, {"irrational"})
+        return within_range(estimate, {"irrational"})
     if (max(top, bottom).bit_length() - 1) * abs(y.exact.numerator) > LIMIT:
-        return approximately(estimate, {"size_limit"})
-    return exactly(sign * Fraction(top, bottom) ** y.exact.numerator, estimate)
+        return within_range(estimate, {"size_limit"})
+    return outcome(sign * Fraction(top, bottom) ** y.exact.numerator, LIMIT)
 
 
-cases = []
 operands = {text: Operand(text) for text in EDGES}
 for left, x in operands.items():
     for right, y in operands.items():
-        cases += [(f"{LIMIT} {name} {left} {right}", arithmetic(name, x, y)) for name in ARITHMETIC]
-        cases.append((f"{LIMIT} pow {left} {right}", power(x, y)))
+        for name in ARITHMETIC:
+            expect(f"{LIMIT} {name} {left} {right}", arithmetic(name, x, y))
+        expect(f"{LIMIT} pow {left} {right}", power(x, y))
 
 # Each part of a number's text, at a length where quadratic work would take far too long.
 LONG = 5_000_000
 for text, is_right in [
-    ("1e" + "7" * LONG, fails("too_large")),
-    ("1e-" + "7" * LONG, approximately(0, {"size_limit"})),
-    ("1e" + "0" * LONG + "2", exactly(Fraction(100), None)),
-    ("0" * LONG + "1" + "0" * LONG + f"e-{LONG}", exactly(Fraction(1), None)),
-    ("7" * LONG + "/" + "1" * LONG, approximately(Decimal(7), {"size_limit"})),
-    ("~" + "9" * LONG, approximately(Decimal(10) ** LONG, {"float_operand"})),
-    ("7" * LONG + "x", fails("not_a_number")),
+    ("1e" + "7" * LONG, just("too_large")),
+    ("1e-" + "7" * LONG, float_for(0, "size_limit")),
+    ("1e" + "0" * LONG + "2", outcome(Fraction(100), LIMIT)),
+    ("0" * LONG + "1" + "0" * LONG + f"e-{LONG}", outcome(Fraction(1), LIMIT)),
+    ("7" * LONG + "/" + "1" * LONG, float_for(Decimal(7), "size_limit")),
+    ("~" + "9" * LONG, float_for(Decimal(10) ** LONG, "float_operand")),
+    ("7" * LONG + "x", just("not_a_number")),
 ]:
-    cases.append((f"{LIMIT} parse {text}", is_right))
+    expect(f"{LIMIT} parse {text}", is_right)
 
-driver.check(cases)
+run_cases()

@@ -3,29 +3,20 @@
 
 import decimal
 import itertools
-import random
 import re
-import sys
 from dataclasses import dataclass
 from decimal import Decimal
 from fractions import Fraction
 
-import driver
+from answers import any_float, context, float_for, just, outcome
+from driver import LIMIT, expect, rng, run_cases
 
-if hasattr(sys, "set_int_max_str_digits"):
-    sys.set_int_max_str_digits(0)
-rng = random.Random(1)
-LIMIT = 65536
 MODES = ["up", "down", "ceiling", "floor", "half_up", "half_down", "half_even"]
 MARKS = {"none": "", "point": ".", "comma": ",", "apostrophe": "'", "space": "_"}
 MARK_PAIRS = [(mark, group) for mark in ["point", "comma"] for group in MARKS if group != mark]
 
-
-def context(digits, rounding):
-    return decimal.Context(prec=digits, rounding=rounding, Emax=decimal.MAX_EMAX, Emin=decimal.MIN_EMIN)
-
-
-decimal.setcontext(context(50_000, decimal.ROUND_HALF_EVEN))
+# The model writes out figures of over 20,000 digits.
+decimal.setcontext(context(50_000))
 
 
 @dataclass
@@ -83,57 +74,37 @@ class Format:
         return top / bottom if bottom else "division_by_zero"
 
 
-def is_float_for(value, reason):
-    """Within an F64's range, it's the very float. Outside it, it's within a step."""
-    if value == 0 or Decimal("1e-300") < abs(value) < Decimal("1e300"):
-        return lambda words: words[1:] == ["float", reason] and float(words[0][1:]) == float(value)
-    return lambda words: words[1:] == ["float", reason] and abs(Decimal(words[0][1:]) / value - 1) <= 2**-52
-
-
-def is_outcome(value, limit):
-    if max(value.numerator.bit_length(), value.denominator.bit_length()) > limit:
-        return is_float_for(Decimal(value.numerator) / value.denominator, "size_limit")
-    return lambda words: words[0] == str(value) and len(words) == 2
-
-
-def is_text(text):
-    return lambda words: words == [text]
-
-
-# Each case is a line for the driver, and a check of the words in its answer.
-cases = []
-
-
 def add_exact(x, format, limit):
     # ROUND_05UP keeps enough for any shorter rounding to come out as if it were the only one.
     digits = max(x.numerator.bit_length() - x.denominator.bit_length(), 0) // 3 + 1010
     figure = format.figure(context(digits, decimal.ROUND_05UP).divide(x.numerator, x.denominator))
     value, text = Fraction(figure.scaleb(-2 * format.is_percent)), format.text(figure, False)
-    cases.append((f"{limit} show {x} {format}", is_text("~" * (value != x) + text)))
-    cases.append((f"{limit} round {x} {format}", is_outcome(value, limit)))
-    cases.append((f"{limit} read {text} {format}", is_outcome(value, limit)))
+    expect(f"{limit} show {x} {format}", just("~" * (value != x) + text))
+    expect(f"{limit} round {x} {format}", outcome(value, limit))
+    expect(f"{limit} read {text} {format}", outcome(value, limit))
 
 
 def add_float(printed, format):
     figure = format.figure(Decimal(printed))
     text = "~" + format.text(figure, True)
-    is_right = is_float_for(figure.scaleb(-2 * format.is_percent), "float_operand")
-    cases.append((f"{LIMIT} show ~{printed} {format}", is_text(text)))
-    cases.append((f"{LIMIT} round ~{printed} {format}", is_right))
-    cases.append((f"{LIMIT} read {text} {format}", is_right))
+    is_right = float_for(figure.scaleb(-2 * format.is_percent), "float_operand")
+    expect(f"{LIMIT} show ~{printed} {format}", just(text))
+    expect(f"{LIMIT} round ~{printed} {format}", is_right)
+    expect(f"{LIMIT} read {text} {format}", is_right)
 
 
 def add_reading(text, format):
     value = format.read(text)
     if isinstance(value, str):
-        is_right = is_text(value)
+        is_right = just(value)
     elif "~" not in text:
-        is_right = is_outcome(value, LIMIT)
+        is_right = outcome(value, LIMIT)
     elif "/" in text:
-        is_right = lambda words: words[1:] == ["float", "float_operand"]
+        # Each side is rounded before the division, so the result needn't be the nearest float.
+        is_right = any_float("float_operand")
     else:
-        is_right = is_float_for(Decimal(value.numerator) / value.denominator, "float_operand")
-    cases.append((f"{LIMIT} read {text} {format}", is_right))
+        is_right = float_for(value, "float_operand")
+    expect(f"{LIMIT} read {text} {format}", is_right)
 
 
 def any_format():
@@ -183,12 +154,12 @@ for x in [Fraction(LONGEST), Fraction(-1, LONGEST), Fraction(LONGEST, 7**23000)]
         add_exact(x, Format(kind, 1000, "up", "comma", "space", True, is_scientific), LIMIT)
 
 MONEY, GROUPS = Format("places", 2, group="comma"), 2_000_000
-cases.append((f"{LIMIT} read 1{',000' * GROUPS}% {MONEY}", is_float_for(Decimal(1).scaleb(3 * GROUPS - 2), "size_limit")))
-cases.append((f"{LIMIT} read 1{'000' * GROUPS}e-{3 * GROUPS}% {MONEY}", is_outcome(Fraction(1, 100), LIMIT)))
-cases.append((f"{LIMIT} read 1{',000' * GROUPS}e-{3 * GROUPS}% {MONEY}", is_text("not_a_number")))
-cases.append((f"{LIMIT} read 1{',000' * GROUPS},00 {MONEY}", is_text("not_a_number")))
+expect(f"{LIMIT} read 1{',000' * GROUPS}% {MONEY}", float_for(Decimal(1).scaleb(3 * GROUPS - 2), "size_limit"))
+expect(f"{LIMIT} read 1{'000' * GROUPS}e-{3 * GROUPS}% {MONEY}", outcome(Fraction(1, 100), LIMIT))
+expect(f"{LIMIT} read 1{',000' * GROUPS}e-{3 * GROUPS}% {MONEY}", just("not_a_number"))
+expect(f"{LIMIT} read 1{',000' * GROUPS},00 {MONEY}", just("not_a_number"))
 
 FRENCH, PASTED = Format("places", 2, mark="comma", group="space"), "\u00a0000\u202f000" * (GROUPS // 2)
-cases.append((f"{LIMIT} read 1{PASTED} {FRENCH}", is_float_for(Decimal(1).scaleb(3 * GROUPS), "size_limit")))
+expect(f"{LIMIT} read 1{PASTED} {FRENCH}", float_for(Decimal(1).scaleb(3 * GROUPS), "size_limit"))
 
-driver.check(cases)
+run_cases()

@@ -1,59 +1,13 @@
 #!/usr/bin/env python3
 """Compares the built package with Python's fractions and decimals, up to the size limit."""
 
-import decimal
 import itertools
 import math
-import random
-import sys
 from decimal import Decimal
 from fractions import Fraction
 
-import driver
-
-if hasattr(sys, "set_int_max_str_digits"):
-    sys.set_int_max_str_digits(0)
-decimal.setcontext(decimal.Context(prec=120, Emax=decimal.MAX_EMAX, Emin=decimal.MIN_EMIN))
-rng = random.Random(1)
-LIMIT = 65536
-
-# Each case is a line for the driver, and a check of the words in its answer.
-cases = []
-
-
-def bits(x):
-    return max(x.numerator.bit_length(), x.denominator.bit_length())
-
-
-def to_decimal(x):
-    # Converting all of a long number would take Decimal far longer.
-    shift = 450 - x.numerator.bit_length() + x.denominator.bit_length()
-    return math.floor(x * Fraction(2) ** shift) * Decimal(2) ** -shift
-
-
-def near(value, reason):
-    """Half a step for the rounding, and half a step for the printing."""
-    return lambda words: (
-        words[1:] == ["float", reason]
-        and words[0].startswith("~")
-        and abs(Decimal(words[0][1:]) - value) <= abs(value) * Decimal(2) ** -52
-    )
-
-
-def exactly(x, limit, is_nearest=False):
-    if bits(x) > limit and is_nearest and sys.float_info.min <= abs(x) <= sys.float_info.max:
-        return same_float(float(x), "size_limit")
-    if bits(x) > limit:
-        return near(to_decimal(x), "size_limit")
-    if x.denominator > 1:
-        kind = "fraction"
-    else:
-        kind = "small_integer" if -(2**63) <= x < 2**63 else "long_integer"
-    return lambda words: words == [str(x), kind]
-
-
-def same_float(x, reason="float_operand"):
-    return lambda words: words[1:] == ["float", reason] and float(words[0][1:]) == x
+from answers import float_for, just, outcome, to_decimal
+from driver import LIMIT, expect, rng, run_cases
 
 
 def whole(length):
@@ -70,45 +24,45 @@ def add_arithmetic(length, limit):
     common = whole(length // 2)
     x, y = fraction(length // 2) / common, fraction(length // 2) * Fraction(common) ** rng.choice([1, -1])
     for name, result in [("add", x + y), ("sub", x - y), ("mul", x * y), ("div", x / y)]:
-        cases.append((f"{limit} {name} {x} {y}", exactly(result, limit)))
-    cases.append((f"{limit} compare {x} {y}", exactly(Fraction((x > y) - (x < y)), limit)))
+        expect(f"{limit} {name} {x} {y}", outcome(result, limit))
+    expect(f"{limit} compare {x} {y}", outcome(Fraction((x > y) - (x < y)), limit))
 
 
 def add_floats():
     x, y = fraction(80), rng.uniform(-1, 1) * 10.0 ** rng.randint(-30, 30)
     for name, result in [("add", x + y), ("sub", x - y), ("mul", x * y), ("div", x / y)]:
-        cases.append((f"{LIMIT} {name} {x} ~{y!r}", same_float(result)))
+        expect(f"{LIMIT} {name} {x} ~{y!r}", float_for(result, "float_operand"))
 
     exponent = rng.uniform(-1, 1) * 10.0 ** rng.randint(-5, 14)
     expected = Decimal(abs(y)) ** Decimal(exponent)
-    cases.append((f"{LIMIT} pow ~{abs(y)!r} ~{exponent!r}", near(expected, "float_operand")))
+    expect(f"{LIMIT} pow ~{abs(y)!r} ~{exponent!r}", float_for(expected, "float_operand"))
 
 
 def add_powers(length, degree, limit):
     root, count = abs(fraction(length)), rng.choice([1, -1, rng.randint(-9, 9)])
-    cases.append((f"{limit} pow {root**degree} {count}/{degree}", exactly(root**count, limit)))
+    expect(f"{limit} pow {root**degree} {count}/{degree}", outcome(root**count, limit))
 
     # Twice a perfect power isn't one.
     exponent = Fraction(count * degree + 1, degree)
     expected = to_decimal(2 * root**degree) ** to_decimal(exponent)
-    cases.append((f"{limit} pow {2 * root**degree} {exponent}", near(expected, "irrational")))
+    expect(f"{limit} pow {2 * root**degree} {exponent}", float_for(expected, "irrational"))
 
 
 def add_huge_power():
     n = rng.randint(2, 10 ** rng.randint(1, 30))
     base, exponent = Fraction(n + rng.choice([1, -1]), n), n * rng.randint(LIMIT, 10**15)
-    cases.append((f"{LIMIT} pow {base} {exponent}", near(to_decimal(base) ** exponent, "size_limit")))
+    expect(f"{LIMIT} pow {base} {exponent}", float_for(to_decimal(base) ** exponent, "size_limit"))
 
 
 def add_rounding(x, places, limit):
     step = Fraction(10) ** -places
     for mode, to_whole in [("floor", math.floor), ("ceiling", math.ceil), ("half_even", round)]:
-        cases.append((f"{limit} round_to {x} {places} {mode}", exactly(to_whole(x / step) * step, limit, is_nearest=True)))
+        expect(f"{limit} round_to {x} {places} {mode}", outcome(to_whole(x / step) * step, limit))
 
 
 def add_parsing(length, limit):
     text = f"{whole(length)}.{whole(length)}e{rng.randint(-length, length)}"
-    cases.append((f"{limit} parse {text}", exactly(Fraction(text), limit)))
+    expect(f"{limit} parse {text}", outcome(Fraction(text), limit))
 
 
 def add_bounds(texts):
@@ -117,16 +71,16 @@ def add_bounds(texts):
 
     def picked(value, operands, is_inside):
         if not any("~" in text for text in operands):
-            return exactly(value, LIMIT)
+            return outcome(value, LIMIT)
         nearest = float(value)
         choices = [nearest, math.nextafter(nearest, -math.inf), math.nextafter(nearest, math.inf)]
-        return same_float(next((y for y in choices if is_inside(Fraction(repr(y)))), nearest))
+        return float_for(next((y for y in choices if is_inside(Fraction(repr(y)))), nearest), "float_operand")
 
     pair = f"{texts[0]} {texts[1]}"
-    cases.append((f"{LIMIT} smaller {pair}", picked(min(x, low), texts[:2], lambda y: y <= x and y <= low)))
-    cases.append((f"{LIMIT} larger {pair}", picked(max(x, low), texts[:2], lambda y: y >= x and y >= low)))
+    expect(f"{LIMIT} smaller {pair}", picked(min(x, low), texts[:2], lambda y: y <= x and y <= low))
+    expect(f"{LIMIT} larger {pair}", picked(max(x, low), texts[:2], lambda y: y >= x and y >= low))
     clamped = picked(sorted([x, low, high])[1], texts, lambda y: low <= y <= high)
-    cases.append((f"{LIMIT} clamp {' '.join(texts)}", clamped if low <= high else lambda words: words == ["crossed_bounds"]))
+    expect(f"{LIMIT} clamp {' '.join(texts)}", clamped if low <= high else just("crossed_bounds"))
 
 
 def hard_to_order():
@@ -174,6 +128,6 @@ for _ in range(8):
     add_bounds(longest)
     add_bounds([rng.choice(["~0", "~1e30"]), *longest[1:]])
 
-cases.append((f"{LIMIT} parse 0.{'3' * 10_000_000}", near(Decimal(1) / 3, "size_limit")))
+expect(f"{LIMIT} parse 0.{'3' * 10_000_000}", float_for(Decimal(1) / 3, "size_limit"))
 
-driver.check(cases)
+run_cases()
