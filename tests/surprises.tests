@@ -1,7 +1,7 @@
 // What README.md warns everyday users of, with each remedy that it gives.
 
 import number { Number }
-import ./samples { float, int, money, over }
+import ./samples { digits, float, int, money, over }
 
 test "rounding in one direction turns a float's last bit into a whole step" {
   expect "{float(0.1).add(float(0.2)).round_to(2, :up)}" == "~0.31"
@@ -35,6 +35,11 @@ test "a format can show more digits than a float has" {
   amount = Number.parse("123456789012345678.91")
   expect money().show(amount) == "123,456,789,012,345,678.91"
   expect money().show(amount.add(float(0.0))) == "~123,456,789,012,345,680.00"
+}
+
+test "a format with 15 significant digits shows none that the float lacks" {
+  amount = Number.parse("123456789012345678.91").add(float(0.0))
+  expect digits(15).show(amount) == "~123,456,789,012,346,000"
 }
 
 test "with an approximate operand, clamp isn't always larger and then smaller" {
