@@ -26,10 +26,6 @@ proof fn compare_is_transitive(a: Number, b: Number, c: Number) {
       and c.printed_value(system.no_limit) returns some(z) {
     fractions_are_ordered(x.top(), x.bottom(), y.top(), y.bottom(), z.top(), z.bottom())
   }
-
-  if a.is_exact() and b.is_exact() and c.is_exact() {
-    fractions_are_ordered(a.top(), a.bottom(), b.top(), b.bottom(), c.top(), c.bottom())
-  }
 }
 
 proof fn fractions_are_ordered(a: Int, b: Int, c: Int, d: Int, e: Int, f: Int) {
@@ -193,7 +189,6 @@ proof fn reduced_sides_keep_quotient(
     (common_divisor(above.top(), above.bottom()), common_divisor(below.top(), below.bottom()))
   prove above.top() == g * numerator.top() and above.bottom() == g * numerator.bottom()
   prove below.top() == h * divisor.top() and below.bottom() == h * divisor.bottom()
-  prove (below.digits < 0) == (divisor.top() < 0) and (below.digits == 0) == (divisor.top() == 0)
   if divisor.top() != 0 {
     prove written.top() == g * h * n and written.bottom() == g * h * d
     decimal_laws.equal_fractions_reduce_alike(n, d, written.top(), written.bottom())
@@ -216,28 +211,13 @@ proof fn exact_text_reads_back(
 
   if written_in_field(text, format.marks()) is some(written) {
     above = written.above
-    form_is_simplest(x)
-    equal_fractions_chain(
-      above.top(),
-      above.bottom(),
-      value.top(),
-      value.bottom(),
-      x.top(),
-      x.bottom(),
-    )
     divisors.lowest_terms_are_unique(above.top(), above.bottom(), x.top(), x.bottom())
-    divisors.lowest_terms_are_unique(1, 1, 1, 1)
     prove above.bits() == fraction_bits(x.top(), x.bottom()) and written.below.bits() == 1
     prove written.top() == above.top() and written.bottom() == above.bottom()
     if format.read(text, max_bits) returns found and found.is_exact() {
       equal_values_are_equal(found, x)
     }
   }
-}
-
-proof fn equal_fractions_chain(a: Int, b: Int, c: Int, d: Int, e: Int, f: Int) {
-  require d > 0, a * d == c * b, e * d == c * f
-  claim a * f == e * b
 }
 
 proof fn stored_number_has_same_figure(format: Format, x: Number, stored: Number, max_bits: Int) {
